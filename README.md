@@ -1,0 +1,3 @@
+# flock
+
+Tracks poultry cohorts through hatches, moves, losses and treatments.
