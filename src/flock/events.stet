@@ -1,0 +1,56 @@
+// The records that a history is made of, and the order in which they take effect.
+
+pub module
+
+import time { Date }
+import unicode
+
+// Names are compared exactly, so one can't have the differences that a reader wouldn't see.
+pub type Name = Text where is_name(it)
+pub type Birds = Int where it >= 1
+pub type Days = Int where it >= 0
+
+pub data Transfer { from: Name, to: Name, birds: Birds } where from != to
+pub data Treatment { cohort: Name, medicine: Name, withdrawal_days: Days }
+
+pub type Action =
+  | hatch(cohort: Name, birds: Birds)
+  | transfer(Transfer)
+  | death(cohort: Name, birds: Birds)
+  | cull(cohort: Name, birds: Birds)
+  | treatment(Treatment)
+
+// Corrections and refusals refer to an event by its id, which the caller chooses.
+pub data Event { id: Name, date: Date, action: Action } where fits_calendar(date, action)
+
+fn is_name(text: Str) -> Bool {
+  not text.is_empty()
+    and unicode.trim(text).size == text.size
+    and not text.chars.any(char => char.is_unsafe_to_print())
+}
+
+// A withdrawal period has to end on a date that exists, which is by the end of the year 9999.
+pub fn fits_calendar(date: Date, action: Action) -> Bool {
+  :treatment(treatment) = action else return true
+  date.plus_days(treatment.withdrawal_days) is not none
+}
+
+// Records have no time of day, so each day runs in these stages. Treatments come before transfers
+// so that birds moved on the day of a treatment always carry it, and losses come last so that birds
+// can die on the day that they arrive.
+table stage(action: Action) -> u8 {
+  :hatch(_, _)                => 0
+  :treatment(_)               => 1
+  :transfer(_)                => 2
+  :death(_, _) or :cull(_, _) => 3
+}
+
+fn position(event: Event) -> Int { event.date.day_number() * 4 + stage(event.action) }
+
+// Returns the events in the order that they take effect: by date, then by stage, and then in the
+// order given.
+pub fn in_time_order(events: [Event]) -> List<Event> {
+  var timeline = copy events
+  timeline.sort_by_int(position)
+  timeline
+}
