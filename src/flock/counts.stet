@@ -1,0 +1,73 @@
+// Counts each cohort's birds through a timeline, and finds the first event that is impossible.
+
+import ./events { Action, Birds, Event, Name }
+
+// A cohort is listed from the first event that puts birds in it, even after it's been emptied.
+pub type Counts = Map<Name, Int>
+
+pub type Problem =
+  | too_few_birds(cohort: Name, present: Int, needed: Birds)
+  | too_many_birds(cohort: Name)  // The count wouldn't fit in an Int.
+  | no_birds_to_treat(cohort: Name)
+
+pub data Conflict { event: Event, problem: Problem }
+
+// Fails with the first event that conflicts with those before it.
+pub fn check_timeline(timeline: [Event]) fails Conflict {
+  arrivals = arrivals_in(timeline)
+  var counts = Counts()
+  for event in timeline {
+    // Treatments run before the day's transfers, but may be for birds that those bring.
+    if event.action is :treatment(treatment)
+        and birds_in(counts, treatment.cohort) == 0
+        and not arrivals.has((treatment.cohort, event.date.day_number())) {
+      fail Conflict { event, problem: :no_birds_to_treat(treatment.cohort) }
+    }
+
+    apply(edit counts, event.action) catch problem { fail Conflict { event, problem } }
+  }
+}
+
+// The timeline has to be one that `check_timeline` accepts, or the start of one.
+pub fn counts_after(timeline: [Event]) -> Counts {
+  var counts = Counts()
+  for event in timeline {
+    apply(edit counts, event.action) catch _ { panic("the timeline has been checked") }
+  }
+
+  counts
+}
+
+// Returns each cohort that a transfer goes to, with the transfer's day number.
+fn arrivals_in(timeline: [Event]) -> Set<(Name, Int)> {
+  var arrivals = Set<(Name, Int)>()
+  for event in timeline {
+    if event.action is :transfer(transfer) { arrivals.add((transfer.to, event.date.day_number())) }
+  }
+
+  arrivals
+}
+
+fn birds_in(counts: Counts, cohort: Name) -> Int { counts.get(cohort) else 0 }
+
+fn apply(edit counts: Counts, action: Action) fails Problem {
+  match action {
+    :hatch(cohort, birds) => add_birds(edit counts, cohort, birds)
+    :transfer(transfer) => {
+      remove_birds(edit counts, transfer.from, transfer.birds)
+      add_birds(edit counts, transfer.to, transfer.birds)
+    }
+    :death(cohort, birds) | :cull(cohort, birds) => remove_birds(edit counts, cohort, birds)
+    :treatment(_) => {}
+  }
+}
+
+fn add_birds(edit counts: Counts, cohort: Name, birds: Birds) fails Problem {
+  counts[cohort] = birds_in(counts, cohort).checked_add(birds) else fail :too_many_birds(cohort)
+}
+
+fn remove_birds(edit counts: Counts, cohort: Name, birds: Birds) fails Problem {
+  present = birds_in(counts, cohort)
+  if present < birds { fail :too_few_birds(cohort, present, birds) }
+  counts[cohort] = present - birds
+}

@@ -1,0 +1,54 @@
+import ./samples { cull, death, hatch, march, transfer, treatment }
+
+test "hatches, transfers and losses change the counts" {
+  timeline = [
+    hatch("h1", 1, "A", 100),
+    hatch("h2", 2, "A", 10),
+    transfer("m", 3, "A", "B", 40),
+    death("d", 4, "A", 3),
+    cull("c", 5, "B", 40),
+  ]
+
+  check_timeline(timeline)
+  expect counts_after(timeline) == Map.of_pairs([("A", 67), ("B", 0)])
+  expect counts_after(timeline[..2]) == Map.of_pairs([("A", 110)])
+}
+
+test "a shortfall is a conflict, even if a later hatch would make it up" {
+  event = each(death("x", 2, "A", 11), cull("x", 2, "A", 11), transfer("x", 2, "A", "B", 11))
+  expect check_timeline([hatch("h1", 1, "A", 10), event, hatch("h2", 3, "A", 10)]) fails Conflict {
+    event,
+    problem: :too_few_birds("A", 10, 11),
+  }
+}
+
+test "two transfers can't pay for each other" {
+  there = transfer("there", 1, "A", "B", 5)
+  expect check_timeline([there, transfer("back", 1, "B", "A", 5)]) fails Conflict {
+    event: there,
+    problem: :too_few_birds("A", 0, 5),
+  }
+}
+
+test "a count that's too large for an Int is a conflict" {
+  one_more = Event { id: "one more", date: march(2), action: :hatch("A", 1) }
+  expect check_timeline([hatch("h", 1, "A", Int.max_value()), one_more]) fails Conflict {
+    event: one_more,
+    problem: :too_many_birds("A"),
+  }
+}
+
+test "a treatment needs birds in its cohort at some time that day" {
+  start = hatch("h", 1, "A", 10)
+  dose = treatment("t", 2, "B", 7)
+  refusal = Conflict { event: dose, problem: :no_birds_to_treat("B") }
+
+  check_timeline([start, dose, transfer("m", 2, "A", "B", 5)])
+  expect check_timeline([start, dose, transfer("m", 3, "A", "B", 5)]) fails refusal
+  expect check_timeline([
+    start,
+    transfer("m", 1, "A", "B", 5),
+    cull("c", 1, "B", 5),
+    dose,
+  ]) fails refusal
+}
