@@ -1,0 +1,58 @@
+import ./samples { cull, hatch, march, transfer, treatment }
+
+// Lists each restricted cohort with its last day of March and its treatment's id.
+fn summary(timeline: [Event]) -> Text {
+  restrictions_after(timeline)
+    .map((cohort, restriction) => "{cohort} {restriction.last_day.day} {restriction.event_id}")
+    .join(", ")
+}
+
+test "a restriction lasts through the last day of its period" {
+  restriction = restrictions_after([treatment("t", 1, "A", 7)])["A"]
+  expect restriction.last_day == march(8)
+  expect not restriction.has_ended_before(march(8))
+  expect restriction.has_ended_before(march(9))
+}
+
+test "a shorter treatment doesn't cut a longer one short" {
+  expect summary([treatment("long", 1, "A", 20), treatment("short", 2, "A", 3)]) == "A 21 long"
+}
+
+test "a cohort takes the latest end date among its birds, and passes it on" {
+  timeline = [
+    treatment("a", 1, "A", 20),
+    treatment("b", 1, "B", 5),
+    treatment("d", 1, "D", 25),
+    transfer("m1", 2, "A", "B", 1),
+    transfer("m2", 3, "B", "C", 1),
+    transfer("m3", 4, "C", "D", 1),
+  ]
+
+  expect summary(timeline) == "A 21 a, B 21 a, D 26 d, C 21 a"
+}
+
+test "a restriction doesn't reach birds that left earlier, or go back along a transfer" {
+  timeline = [
+    transfer("m1", 1, "A", "B", 1),
+    treatment("t", 2, "A", 7),
+    transfer("m2", 3, "C", "A", 1),
+  ]
+
+  expect summary(timeline) == "A 9 t"
+}
+
+test "in a tie, the restriction that came first stays responsible" {
+  timeline = [treatment("a", 1, "A", 9), treatment("b", 2, "B", 8), transfer("m", 3, "A", "B", 1)]
+  expect summary(timeline) == "A 10 a, B 10 b"
+}
+
+test "emptying a cohort doesn't lift its restriction" {
+  timeline = [
+    hatch("h1", 1, "A", 5),
+    treatment("t", 1, "A", 7),
+    cull("c", 2, "A", 5),
+    hatch("h2", 3, "A", 5),
+  ]
+
+  expect summary(timeline) == "A 8 t"
+}
