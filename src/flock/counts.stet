@@ -1,19 +1,13 @@
 // Counts each cohort's birds through a timeline, and finds the first event that is impossible.
 
 import ./events { Action, Birds, Event, Name }
+import ./refusals { Problem, Refusal }
 
 // A cohort is listed from the first event that puts birds in it, even after it's been emptied.
 pub type Counts = Map<Name, Int>
 
-pub type Problem =
-  | too_few_birds(cohort: Name, present: Int, needed: Birds)
-  | too_many_birds(cohort: Name)  // The count wouldn't fit in an Int.
-  | no_birds_to_treat(cohort: Name)
-
-pub data Conflict { event: Event, problem: Problem }
-
 // Fails with the first event that conflicts with those before it.
-pub fn check_timeline(timeline: [Event]) fails Conflict {
+pub fn check_timeline(timeline: [Event]) fails Refusal {
   arrivals = arrivals_in(timeline)
   var counts = Counts()
   for event in timeline {
@@ -21,10 +15,10 @@ pub fn check_timeline(timeline: [Event]) fails Conflict {
     if event.action is :treatment(treatment)
         and birds_in(counts, treatment.cohort) == 0
         and not arrivals.has((treatment.cohort, event.date.day_number())) {
-      fail Conflict { event, problem: :no_birds_to_treat(treatment.cohort) }
+      fail :conflict(event, :no_birds_to_treat(treatment.cohort))
     }
 
-    apply(edit counts, event.action) catch problem { fail Conflict { event, problem } }
+    apply(edit counts, event.action) catch problem { fail :conflict(event, problem) }
   }
 }
 

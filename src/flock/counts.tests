@@ -16,32 +16,33 @@ test "hatches, transfers and losses change the counts" {
 
 test "a shortfall is a conflict, even if a later hatch would make it up" {
   event = each(death("x", 2, "A", 11), cull("x", 2, "A", 11), transfer("x", 2, "A", "B", 11))
-  expect check_timeline([hatch("h1", 1, "A", 10), event, hatch("h2", 3, "A", 10)]) fails Conflict {
+  expect check_timeline([
+    hatch("h1", 1, "A", 10),
     event,
-    problem: :too_few_birds("A", 10, 11),
-  }
+    hatch("h2", 3, "A", 10),
+  ]) fails Refusal.conflict(event, :too_few_birds("A", 10, 11))
 }
 
 test "two transfers can't pay for each other" {
   there = transfer("there", 1, "A", "B", 5)
-  expect check_timeline([there, transfer("back", 1, "B", "A", 5)]) fails Conflict {
-    event: there,
-    problem: :too_few_birds("A", 0, 5),
-  }
+  expect check_timeline([there, transfer("back", 1, "B", "A", 5)]) fails Refusal.conflict(
+    there,
+    :too_few_birds("A", 0, 5),
+  )
 }
 
 test "a count that's too large for an Int is a conflict" {
   one_more = Event { id: "one more", date: march(2), action: :hatch("A", 1) }
-  expect check_timeline([hatch("h", 1, "A", Int.max_value()), one_more]) fails Conflict {
-    event: one_more,
-    problem: :too_many_birds("A"),
-  }
+  expect check_timeline([hatch("h", 1, "A", Int.max_value()), one_more]) fails Refusal.conflict(
+    one_more,
+    :too_many_birds("A"),
+  )
 }
 
 test "a treatment needs birds in its cohort at some time that day" {
   start = hatch("h", 1, "A", 10)
   dose = treatment("t", 2, "B", 7)
-  refusal = Conflict { event: dose, problem: :no_birds_to_treat("B") }
+  refusal = Refusal.conflict(dose, :no_birds_to_treat("B"))
 
   check_timeline([start, dose, transfer("m", 2, "A", "B", 5)])
   expect check_timeline([start, dose, transfer("m", 3, "A", "B", 5)]) fails refusal

@@ -1,0 +1,48 @@
+import ./samples { cull, death, hatch, march, transfer, treatment }
+
+// Lists each cohort with its count, and the id of the treatment that restricts it.
+fn History.summary(self, day: Int) -> Text {
+  @on(march(day))
+    .map((cohort, status) => "{cohort} {status.birds} {status.restriction?.event_id else "clear"}")
+    .join(", ")
+}
+
+fn farm() -> History {
+  History.new([
+    hatch("h1", 2, "A", 100),
+    hatch("h2", 2, "B", 50),
+    treatment("t", 5, "A", 10),
+    transfer("m1", 7, "A", "B", 20),
+    transfer("m2", 9, "B", "C", 60),
+    death("d", 11, "C", 55),
+  ])
+}
+
+test "a history answers for any date" {
+  history = farm()
+  expect history.summary(1) == ""
+  expect history.summary(4) == "A 100 clear, B 50 clear"
+  expect history.summary(5) == "A 100 t, B 50 clear"
+  expect history.summary(7) == "A 80 t, B 70 t"
+  expect history.summary(15) == "A 80 t, B 10 t, C 5 t"
+  expect history.summary(16) == "A 80 clear, B 10 clear, C 5 clear"
+}
+
+test "a whole day can be recorded backward" {
+  history = History.new([
+    cull("c", 1, "B", 1),
+    transfer("m", 1, "A", "B", 4),
+    treatment("t", 1, "A", 0),
+    hatch("h", 1, "A", 10),
+  ])
+
+  expect history.summary(1) == "A 6 t, B 3 t"
+  expect history.summary(2) == "A 6 clear, B 3 clear"
+}
+
+test "an impossible history is refused" {
+  start = hatch("h", 2, "A", 1)
+  early = death("d", 1, "A", 1)
+  expect History.new([start, early]) fails :conflict(early, :too_few_birds("A", 0, 1))
+  expect History.new([start, start]) fails :duplicate_id("h")
+}

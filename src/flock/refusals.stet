@@ -1,0 +1,32 @@
+// The reasons that a history or a correction can be refused for.
+
+pub module
+
+import ./events { Birds, Event, Name }
+
+pub type Refusal =
+  | conflict(event: Event, problem: Problem)  // The first event in time that can't have happened.
+  | duplicate_id(Name)
+
+pub type Problem =
+  | too_few_birds(cohort: Name, present: Int, needed: Birds)
+  | too_many_birds(cohort: Name)  // The count wouldn't fit in an Int.
+  | no_birds_to_treat(cohort: Name)
+
+Refusal is Shown {
+  fn text(self) -> Text {
+    match self {
+      :conflict(event, problem) => "event {event.id} on {event.date} {describe(problem)}"
+      :duplicate_id(id) => "two events have the id {id}"
+    }
+  }
+}
+
+fn describe(problem: Problem) -> Text {
+  match problem {
+    :too_few_birds(cohort, present, needed) =>
+      "takes {needed.with_noun("bird", "birds")} from {cohort}, which would have {present}"
+    :too_many_birds(cohort) => "gives {cohort} more birds than can be counted"
+    :no_birds_to_treat(cohort) => "treats {cohort}, which would have no birds that day"
+  }
+}
