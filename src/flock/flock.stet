@@ -3,6 +3,7 @@
 pub module
 
 import time { Date }
+import ./corrections { Change }
 import ./counts
 import ./events { Event, Name }
 import ./refusals { Refusal }
@@ -26,6 +27,12 @@ pub fn History.new(take recorded: List<Event>) -> History fails Refusal {
   timeline = events.in_time_order(recorded)
   counts.check_timeline(timeline)
   History { events: recorded, timeline }
+}
+
+// Makes all of the changes or none. Only the history that they end with has to be possible. Each
+// call checks the whole history, so to add many events, pass them together.
+pub fn History.correct(edit self, changes: [Change]) fails Refusal {
+  self = History.new(corrections.with_changes(@events, changes))
 }
 
 // Returns the status at the end of `date` of each cohort that has had birds by then.

@@ -46,3 +46,56 @@ test "an impossible history is refused" {
   expect History.new([start, early]) fails :conflict(early, :too_few_birds("A", 0, 1))
   expect History.new([start, start]) fails :duplicate_id("h")
 }
+
+test "a corrected count reaches everything downstream" {
+  var history = farm()
+  history.correct([:replace(transfer("m1", 7, "A", "B", 30))])
+  expect history.summary(15) == "A 70 t, B 20 t, C 5 t"
+}
+
+test "a corrected treatment reaches everything downstream" {
+  var history = farm()
+  history.correct([:replace(treatment("t", 8, "A", 10))])
+  expect history.summary(15) == "A 80 t, B 10 clear, C 5 clear"
+
+  history.correct([:add(treatment("late", 9, "B", 20))])
+  expect history.summary(15) == "A 80 t, B 10 late, C 5 late"
+
+  history.correct([:remove("t"), :remove("late")])
+  expect history.summary(15) == "A 80 clear, B 10 clear, C 5 clear"
+}
+
+test "a correction that leaves a later event short is refused whole" {
+  var history = farm()
+  changes: List<Change> = [:remove("t"), :replace(transfer("m2", 9, "B", "C", 54))]
+  expect history.correct(changes) fails :conflict(
+    death("d", 11, "C", 55),
+    :too_few_birds("C", 54, 55),
+  )
+
+  expect history == farm()
+}
+
+test "changes that only work together are taken together" {
+  var history = farm()
+  history.correct([:remove("m2"), :replace(death("d", 11, "B", 55))])
+  expect history.summary(11) == "A 80 t, B 15 t"
+}
+
+test "a change has to name an event that exists, and an addition one that doesn't" {
+  var history = farm()
+  expect history.correct([:remove("d"), :remove("d")]) fails :unknown_id("d")
+  expect history.correct([:replace(hatch("x", 1, "A", 1))]) fails :unknown_id("x")
+  expect history.correct([:add(hatch("h1", 1, "A", 1))]) fails :duplicate_id("h1")
+  expect history == farm()
+}
+
+test "removing a transfer and adding it again puts it last in its day" {
+  var history = farm()
+  onward = transfer("m2", 9, "B", "C", 60)
+  history.correct([:add(treatment("long", 8, "A", 20)), :add(transfer("m3", 9, "A", "B", 1))])
+  expect history.summary(20) == "A 79 long, B 11 long, C 5 clear"
+
+  history.correct([:remove("m2"), :add(onward)])
+  expect history.summary(20) == "A 79 long, B 11 long, C 5 long"
+}

@@ -7,6 +7,7 @@ import ./events { Birds, Event, Name }
 pub type Refusal =
   | conflict(event: Event, problem: Problem)  // The first event in time that can't have happened.
   | duplicate_id(Name)
+  | unknown_id(Name)
 
 pub type Problem =
   | too_few_birds(cohort: Name, present: Int, needed: Birds)
@@ -18,6 +19,7 @@ Refusal is Shown {
     match self {
       :conflict(event, problem) => "event {event.id} on {event.date} {describe(problem)}"
       :duplicate_id(id) => "two events have the id {id}"
+      :unknown_id(id) => "no event has the id {id}"
     }
   }
 }
