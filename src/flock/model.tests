@@ -1,0 +1,159 @@
+// Compares a history with a slow model that's written from the spec and shares none of its code.
+// The model walks the calendar, and remembers every treatment that has reached each cohort.
+import random
+import ./corrections { Change }
+import ./events { Event, Name }
+import ./flock { History }
+import ./samples { cull, death, hatch, march, transfer, treatment }
+
+// There are few of each, so that events often share a cohort, a day or an end date.
+const cohort_names: List<Name> = ["A", "B", "C", "D"]
+const last_event_day = 6
+const last_checked_day = 13
+
+data Dose { id: Text, last_day: Int }
+data Pen { birds: Int = 0, doses: List<Dose> = [] }
+data Impossible { id: Text }
+
+fn pens_on(records: [Event], last_day: Int) -> Map<Text, Pen> fails Impossible {
+  var pens = Map<Text, Pen>()
+  for day in 1..=last_day {
+    run_day(edit pens, records.filter(event => event.date.day == day))
+  }
+
+  pens
+}
+
+fn run_day(edit pens: Map<Text, Pen>, today: [Event]) fails Impossible {
+  for event in today {
+    if event.action is :hatch(cohort, birds) { pens.get_or_insert(cohort, Pen {}).birds += birds }
+  }
+
+  for event in today {
+    :treatment(given) = event.action else continue
+    edit pen = pens.get_or_insert(given.cohort, Pen {})
+    is_expecting = today.any(other => other.action is :transfer(move) and move.to == given.cohort)
+    if pen.birds == 0 and not is_expecting { fail Impossible { id: event.id } }
+    pen.doses.push(Dose { id: event.id, last_day: event.date.day + given.withdrawal_days })
+  }
+
+  for event in today {
+    :transfer(move) = event.action else continue
+    take_out(edit pens, move.from, move.birds, event.id)
+    carried = copy pens[move.from].doses
+    edit pen = pens.get_or_insert(move.to, Pen {})
+    pen.birds += move.birds
+    for dose in carried { pen.doses.push_unique(dose) }
+  }
+
+  for event in today {
+    if event.action is :death(cohort, birds) | :cull(cohort, birds) {
+      take_out(edit pens, cohort, birds, event.id)
+    }
+  }
+}
+
+fn take_out(edit pens: Map<Text, Pen>, cohort: Str, birds: Int, id: Str) fails Impossible {
+  edit pen = pens.get_or_insert(cohort, Pen {})
+  pen.birds -= birds
+  if pen.birds < 0 { fail Impossible { id } }
+}
+
+// Returns the corrected records, or fails with the id that a refusal should name.
+fn corrected(records: [Event], changes: [Change]) -> List<Event> fails Impossible {
+  var edited = copy records
+  for change in changes {
+    match change {
+      :add(event) => {
+        if edited.any(other => other.id == event.id) { fail Impossible { id: event.id } }
+        edited.push(event)
+      }
+      :replace(event) => {
+        at = place_of(edited, event.id)
+        edited[at] = event
+      }
+      :remove(id) => {
+        at = place_of(edited, id)
+        _ = edited.remove(at)
+      }
+    }
+  }
+
+  _ = pens_on(edited, last_event_day)
+  edited
+}
+
+fn place_of(records: [Event], id: Str) -> Int fails Impossible {
+  records.find_where(event => event.id == id) else fail Impossible { id }
+}
+
+fn random_change(edit rng: random.Rng) -> Change {
+  id: Name = "e{rng.below(30)}"
+  day = 1 + rng.below(last_event_day)
+  from = rng.below(4)
+  cohort = cohort_names[from]
+  birds = 1 + rng.below(4)
+  event = match rng.below(8) {
+    0 | 1 => hatch(id, day, cohort, 2 * birds)
+    2 | 3 => treatment(id, day, cohort, rng.below(7))
+    4 => if rng.below(2) == 0 {
+      death(id, day, cohort, birds)
+    } else {
+      cull(id, day, cohort, birds)
+    }
+    else => transfer(id, day, cohort, cohort_names[(from + 1 + rng.below(3)) % 4], birds)
+  }
+
+  match rng.below(6) {
+    0 => :remove(id)
+    1 | 2 => :replace(event)
+    else => :add(event)
+  }
+}
+
+// Returns the id that the refusal names, or none if the correction is taken.
+fn refused_id(edit history: History, changes: [Change]) -> Text? {
+  history.correct(changes) catch refusal {
+    return match refusal {
+      :conflict(event, _) => event.id
+      :duplicate_id(id) | :unknown_id(id) => id
+    }
+  }
+
+  none
+}
+
+fn expect_same_answers(history: History, records: [Event]) {
+  for day in 1..=last_checked_day {
+    statuses = history.on(march(day))
+    pens = pens_on(records, day)
+    expect statuses.size == pens.size
+    for cohort, pen in pens {
+      status = statuses[cohort]
+      running = pen.doses.filter(dose => dose.last_day >= day)
+      expect status.birds == pen.birds
+      expect status.restriction?.last_day.day == running.map(dose => dose.last_day).max()
+      if status.restriction is some(held) {
+        expect running.has(Dose { id: held.event_id, last_day: held.last_day.day })
+      }
+    }
+  }
+}
+
+test "a history agrees with the model through a run of corrections" (seed: u64) {
+  var rng = random.new(seed), history = History.new([]), records = List<Event>()
+  for round in 1..=120 {
+    var changes = List<Change>()
+    for _ in 0..=rng.below(2) { changes.push(random_change(edit rng)) }
+
+    var expected_id: Text? = none
+    records = corrected(records, changes) catch impossible {
+      expected_id = impossible.id
+      records
+    }
+
+    expect refused_id(edit history, changes) == expected_id
+    expect history.events == records
+    if round % 20 == 0 { expect_same_answers(history, records) }
+  }
+}
