@@ -1,0 +1,137 @@
+// Reads and writes events as CSV. README.md gives the layout.
+
+pub module
+
+import csv
+import time { Date }
+import unicode
+import ./events { Action, Birds, Days, Event, Name, Transfer, Treatment }
+
+pub data BadLine { line: Int, reason: Text }
+
+BadLine is Shown {
+  fn text(self) -> Text { "line {@line}: {@reason}" }
+}
+
+type Column = id | date | event | cohort | birds | to | medicine | withdrawal_days
+
+// Reading a cell empties it, so whatever is left at the end was in a column that doesn't apply.
+type Row { line: Int, cells: List<Text> }
+
+pub fn read_events(text: Str) -> List<Event> fails BadLine {
+  var recorded = List<Event>()
+  each_row(text, event_header(), (edit row) => recorded.push(row.take_event()))
+  recorded
+}
+
+pub fn write_events(recorded: [Event]) -> Text {
+  var writer = csv.Writer.for_programs(',', line_ending: :lf)
+  writer.write_row(event_header())
+  for event in recorded {
+    writer.write_row([event.id, "{event.date}"] + action_cells(event.action))
+  }
+
+  writer.take_text()
+}
+
+fn event_header() -> List<Text> { Column.all.map(column => "{column.name}") }
+
+fn action_cells(action: Action) -> List<Text> {
+  match action {
+    :hatch(cohort, birds) => ["hatch", cohort, "{birds}", "", "", ""]
+    :transfer(moved) => ["transfer", moved.from, "{moved.birds}", moved.to, "", ""]
+    :death(cohort, birds) => ["death", cohort, "{birds}", "", "", ""]
+    :cull(cohort, birds) => ["cull", cohort, "{birds}", "", "", ""]
+    :treatment(given) => [
+      "treatment",
+      given.cohort,
+      "",
+      "",
+      given.medicine,
+      "{given.withdrawal_days}",
+    ]
+  }
+}
+
+// Anything that `read_row` leaves unread is refused, since saving the events would lose it.
+fn each_row(text: Str, header: [Text], read_row: fn(edit Row) fails BadLine) fails BadLine {
+  var reader = csv.reader(text, ',')
+  if next_row(edit reader)?.cells != header {
+    fail BadLine { line: reader.line, reason: "expected the header {header.join(",")}" }
+  }
+
+  loop {
+    var row = next_row(edit reader) else return
+    if row.cells.size > header.size { fail row.error("there are more cells than columns") }
+    row.cells.grow_to(header.size, "")
+    read_row(edit row)
+    if row.cells.find_where(cell => not cell.is_empty()) is some(at) {
+      fail row.error("{header[at]} has to be empty in this kind of row")
+    }
+  }
+}
+
+// Returns the next row that isn't blank, without the empty cells at its end.
+fn next_row(edit reader: csv.Reader) -> Row? fails BadLine {
+  loop {
+    has_row = reader.next() catch e { fail BadLine { line: e.line, reason: "{e.kind.message()}" } }
+    if not has_row { return none }
+
+    var cells: List<Text> = reader.row.map(cell => "{unicode.trim(cell)}")
+    last = cells.find_last_where(cell => not cell.is_empty()) else continue
+    cells.truncate(last + 1)
+    return Row { line: reader.line, cells }
+  }
+}
+
+fn Row.error(self, take reason: Text) -> BadLine { BadLine { line: @line, reason } }
+
+fn Row.take_event(edit self) -> Event fails BadLine {
+  id = @take_name(:id)
+  date = Date.parse(@take_cell(:date)) else fail @error("date has to be a real date, as YYYY-MM-DD")
+  action = @take_action()
+  if not events.fits_calendar(date, action) {
+    fail @error("the withdrawal period ends after the year 9999")
+  }
+
+  Event { id, date, action }
+}
+
+fn Row.take_action(edit self) -> Action fails BadLine {
+  kind = @take_cell(:event)
+  cohort = @take_name(:cohort)
+  match kind {
+    "hatch" => :hatch(cohort, @take_birds())
+    "death" => :death(cohort, @take_birds())
+    "cull" => :cull(cohort, @take_birds())
+    "transfer" => {
+      to = @take_name(:to)
+      if to == cohort { fail @error("a transfer has to go to another cohort") }
+      :transfer(Transfer { from: cohort, to, birds: @take_birds() })
+    }
+    "treatment" => {
+      medicine = @take_name(:medicine)
+      :treatment(Treatment { cohort, medicine, withdrawal_days: @take_days() })
+    }
+    else => fail @error("event has to be hatch, transfer, death, cull or treatment")
+  }
+}
+
+fn Row.take_name(edit self, column: Column) -> Name fails BadLine {
+  Name.of(@take_cell(column)) else fail @error("{column.name} has a control character")
+}
+
+fn Row.take_birds(edit self) -> Birds fails BadLine { @take_number(:birds, 1) }
+
+fn Row.take_days(edit self) -> Days fails BadLine { @take_number(:withdrawal_days, 0) }
+
+fn Row.take_number(edit self, column: Column, least: Int) -> Int fails BadLine {
+  if @take_cell(column).to_int() is some(number) and number >= least { return number }
+  fail @error("{column.name} has to be a whole number from {least} to {Int.max_value()}")
+}
+
+fn Row.take_cell(edit self, column: Column) -> Text fails BadLine {
+  cell = replace(edit @cells[Int(column)], "")
+  if cell.is_empty() { fail @error("{column.name} is missing") }
+  cell
+}

@@ -1,0 +1,73 @@
+import ./samples { cull, death, hatch, transfer, treatment }
+
+const header = "id,date,event,cohort,birds,to,medicine,withdrawal_days"
+
+const every_kind = """
+  id,date,event,cohort,birds,to,medicine,withdrawal_days
+  h,2027-03-01,hatch,"House 1, east",100,,,
+  t,2027-03-02,treatment,A,,,tylosin,7
+  m,2027-03-03,transfer,A,40,B,,
+  d,2027-03-04,death,A,3,,,
+  c,2027-03-05,cull,B,2,,,
+
+  """
+
+test "each kind of event is read and written" {
+  recorded = [
+    hatch("h", 1, "House 1, east", 100),
+    treatment("t", 2, "A", 7),
+    transfer("m", 3, "A", "B", 40),
+    death("d", 4, "A", 3),
+    cull("c", 5, "B", 2),
+  ]
+
+  expect read_events(every_kind) == recorded
+  expect write_events(recorded) == every_kind
+}
+
+test "any events read back as they were written" (recorded: List<Event>) {
+  expect read_events(write_events(recorded)) == recorded
+}
+
+test "a spreadsheet's habits and short rows are accepted" {
+  text = "\u{feff}{header},\r\n\r\n,,,,,,,\r\n h , 2027-03-01 ,hatch, A\u{a0},5"
+  expect read_events(text) == [hatch("h", 1, "A", 5)]
+}
+
+test "a file has to begin with the header" {
+  expect read_events(each("", "h,2027-03-01,hatch,A,5", "{header},note")) fails BadLine {
+    line: 1,
+    reason: "expected the header {header}",
+  }
+}
+
+test "a bad row is refused with its line and the reason" {
+  (row, reason) = each(
+    (",2027-03-01,hatch,A,5", "id is missing"),
+    ("x,2027-02-29,hatch,A,5", "date has to be a real date, as YYYY-MM-DD"),
+    ("x,2027-03-01,sale,A,5", "event has to be hatch, transfer, death, cull or treatment"),
+    ("x,2027-03-01,hatch,A\u{1b}B,5", "cohort has a control character"),
+    ("x,2027-03-01,cull,A,0", "birds has to be a whole number from 1 to {Int.max_value()}"),
+    ("x,2027-03-01,cull,A,1.5", "birds has to be a whole number from 1 to {Int.max_value()}"),
+    ("x,2027-03-01,transfer,A,5", "to is missing"),
+    ("x,2027-03-01,transfer,A,5,A", "a transfer has to go to another cohort"),
+    ("x,2027-03-01,treatment,A,,,tylosin", "withdrawal_days is missing"),
+    (
+      "x,2027-03-01,treatment,A,,,tylosin,-1",
+      "withdrawal_days has to be a whole number from 0 to {Int.max_value()}",
+    ),
+    ("x,9999-12-31,treatment,A,,,tylosin,1", "the withdrawal period ends after the year 9999"),
+    ("x,2027-03-01,treatment,A,5,,tylosin,7", "birds has to be empty in this kind of row"),
+    ("x,2027-03-01,hatch,A,5,,,,note", "there are more cells than columns"),
+    ("x,2027-03-01,hatch,\"A,5", "a quote isn't closed"),
+  )
+
+  expect read_events("{header}\n\n{row}\n") fails BadLine { line: 3, reason }
+}
+
+test "a damaged file is read or refused, and never panics" (position: u16, new_byte: u8?) {
+  var damaged = copy every_kind.bytes
+  at = Int(position) % damaged.size
+  if new_byte is some(byte) { damaged[at] = byte } else { damaged.truncate(at) }
+  _ = read_events(damaged.utf8_lossy()) catch e { expect e.line >= 1 }
+}
