@@ -1,10 +1,11 @@
-// Reads and writes events as CSV. README.md gives the layout.
+// Reads and writes events as CSV, and reads corrections. README.md gives the layout.
 
 pub module
 
 import csv
 import time { Date }
 import unicode
+import ./corrections { Change }
 import ./events { Action, Birds, Days, Event, Name, Transfer, Treatment }
 
 pub data BadLine { line: Int, reason: Text }
@@ -13,20 +14,29 @@ BadLine is Shown {
   fn text(self) -> Text { "line {@line}: {@reason}" }
 }
 
-type Column = id | date | event | cohort | birds | to | medicine | withdrawal_days
+type Column = change | id | date | event | cohort | birds | to | medicine | withdrawal_days
+
+const correction_columns: List<Column> = Column.all
+const event_columns: List<Column> = Column.all.filter(column => column != :change)
 
 // Reading a cell empties it, so whatever is left at the end was in a column that doesn't apply.
-type Row { line: Int, cells: List<Text> }
+type Row { line: Int, columns: [Column], cells: List<Text> }
 
 pub fn read_events(text: Str) -> List<Event> fails BadLine {
   var recorded = List<Event>()
-  each_row(text, event_header(), (edit row) => recorded.push(row.take_event()))
+  each_row(text, event_columns, (edit row) => recorded.push(row.take_event()))
   recorded
+}
+
+pub fn read_correction(text: Str) -> List<Change> fails BadLine {
+  var changes = List<Change>()
+  each_row(text, correction_columns, (edit row) => changes.push(row.take_change()))
+  changes
 }
 
 pub fn write_events(recorded: [Event]) -> Text {
   var writer = csv.Writer.for_programs(',', line_ending: :lf)
-  writer.write_row(event_header())
+  writer.write_row(header_of(event_columns))
   for event in recorded {
     writer.write_row([event.id, "{event.date}"] + action_cells(event.action))
   }
@@ -34,7 +44,7 @@ pub fn write_events(recorded: [Event]) -> Text {
   writer.take_text()
 }
 
-fn event_header() -> List<Text> { Column.all.map(column => "{column.name}") }
+fn header_of(columns: [Column]) -> List<Text> { columns.map(column => "{column.name}") }
 
 fn action_cells(action: Action) -> List<Text> {
   match action {
@@ -54,14 +64,16 @@ fn action_cells(action: Action) -> List<Text> {
 }
 
 // Anything that `read_row` leaves unread is refused, since saving the events would lose it.
-fn each_row(text: Str, header: [Text], read_row: fn(edit Row) fails BadLine) fails BadLine {
+fn each_row(text: Str, columns: [Column], read_row: fn(edit Row) fails BadLine) fails BadLine {
+  header = header_of(columns)
   var reader = csv.reader(text, ',')
-  if next_row(edit reader)?.cells != header {
+  if next_cells(edit reader) != header {
     fail BadLine { line: reader.line, reason: "expected the header {header.join(",")}" }
   }
 
   loop {
-    var row = next_row(edit reader) else return
+    cells = next_cells(edit reader) else return
+    var row = Row { line: reader.line, columns, cells }
     if row.cells.size > header.size { fail row.error("there are more cells than columns") }
     row.cells.grow_to(header.size, "")
     read_row(edit row)
@@ -72,7 +84,7 @@ fn each_row(text: Str, header: [Text], read_row: fn(edit Row) fails BadLine) fai
 }
 
 // Returns the next row that isn't blank, without the empty cells at its end.
-fn next_row(edit reader: csv.Reader) -> Row? fails BadLine {
+fn next_cells(edit reader: csv.Reader) -> List<Text>? fails BadLine {
   loop {
     has_row = reader.next() catch e { fail BadLine { line: e.line, reason: "{e.kind.message()}" } }
     if not has_row { return none }
@@ -80,11 +92,20 @@ fn next_row(edit reader: csv.Reader) -> Row? fails BadLine {
     var cells: List<Text> = reader.row.map(cell => "{unicode.trim(cell)}")
     last = cells.find_last_where(cell => not cell.is_empty()) else continue
     cells.truncate(last + 1)
-    return Row { line: reader.line, cells }
+    return cells
   }
 }
 
 fn Row.error(self, take reason: Text) -> BadLine { BadLine { line: @line, reason } }
+
+fn Row.take_change(edit self) -> Change fails BadLine {
+  match @take_cell(:change) {
+    "add" => :add(@take_event())
+    "replace" => :replace(@take_event())
+    "remove" => :remove(@take_name(:id))
+    else => fail @error("change has to be add, replace or remove")
+  }
+}
 
 fn Row.take_event(edit self) -> Event fails BadLine {
   id = @take_name(:id)
@@ -131,7 +152,8 @@ fn Row.take_number(edit self, column: Column, least: Int) -> Int fails BadLine {
 }
 
 fn Row.take_cell(edit self, column: Column) -> Text fails BadLine {
-  cell = replace(edit @cells[Int(column)], "")
+  at = @columns.find(column) else panic("this kind of file has that column")
+  cell = replace(edit @cells[at], "")
   if cell.is_empty() { fail @error("{column.name} is missing") }
   cell
 }

@@ -71,3 +71,19 @@ test "a damaged file is read or refused, and never panics" (position: u16, new_b
   if new_byte is some(byte) { damaged[at] = byte } else { damaged.truncate(at) }
   _ = read_events(damaged.utf8_lossy()) catch e { expect e.line >= 1 }
 }
+
+test "a correction has a change in each row" {
+  rows = "add,h,2027-03-01,hatch,A,5\nreplace,c,2027-03-02,cull,A,1\nremove,t\n"
+  expect read_correction("change,{header}\n{rows}")
+    == [:add(hatch("h", 1, "A", 5)), :replace(cull("c", 2, "A", 1)), :remove("t")]
+}
+
+test "a bad change is refused with its line and the reason" {
+  (row, reason) = each(
+    ("delete,t", "change has to be add, replace or remove"),
+    ("replace,t", "date is missing"),
+    ("remove,t,2027-03-01", "date has to be empty in this kind of row"),
+  )
+
+  expect read_correction("change,{header}\n{row}\n") fails BadLine { line: 2, reason }
+}
