@@ -10,6 +10,7 @@ import ./report
 // Tracks poultry cohorts and their withdrawal periods.
 type Command =
   | show(events: cli.File, date: Date)  // print each cohort at the end of DATE (YYYY-MM-DD)
+  | correct(events: cli.File, correction: cli.File)  // make all of its changes, or none
 
 Command is cli.Cli
 
@@ -33,12 +34,29 @@ fn main() -> u8 {
 fn run(command: Command) {
   match command {
     :show(events, date) => show(events.path(), date)
+    :correct(events, correction) => correct(events.path(), correction.path())
   }
 }
 
 fn show(path: Path, date: Date) {
   history = read_history(path, io.read_text(path))
   io.with_stdout(print => print(report.status_table(history.on(date), date)))
+}
+
+fn correct(path: Path, correction_path: Path) {
+  correction = io.read_text(correction_path)
+  changes = event_file.read_correction(correction) catch e { fail bad_file(correction_path, "{e}") }
+
+  // Runs take turns here, so each correction is checked against the history that it's saved into.
+  io.update(path, contents => {
+    saved = contents else fail io.error(path, :missing)
+    var history = read_history(path, saved.utf8() else fail io.error(path, :not_utf8))
+    history.correct(changes) catch refusal {
+      fail Failure { exit_code: exit_refused, message: "correction refused: {refusal}" }
+    }
+
+    event_file.write_events(history.events).into_bytes()
+  })
 }
 
 fn read_history(path: Path, text: Str) -> History fails Failure {

@@ -1,5 +1,7 @@
 // These tests run the real main on a simulated machine.
-import server/scenarios { CommandResult, run_command, write_file }
+import server/scenarios {
+  CommandResult, check_all_or_nothing, check_concurrent, read_file, run_command, write_file,
+}
 
 const header = "id,date,event,cohort,birds,to,medicine,withdrawal_days\n"
 
@@ -15,7 +17,15 @@ const farm = """
   """
 
 fn with_farm(scene: fn()) {
-  scenarios.run(main, autostart: false, files: [("farm.csv", farm)], scene)
+  // Either of these corrections fits the farm, but east hasn't enough birds for both.
+  cull = "change,{header}add,c1,2027-03-12,cull,east,30\n"
+  move = "change,{header}replace,m2,2027-03-09,transfer,east,380,range\n"
+  scenarios.run(
+    main,
+    autostart: false,
+    files: [("farm.csv", farm), ("cull.csv", cull), ("move.csv", move)],
+    scene,
+  )
 }
 
 fn complaint(exit_code: u8, message: Str) -> CommandResult {
@@ -64,4 +74,66 @@ test "show reports a bad file or date" with scenarios {
       == complaint(2, "gone.csv: no such file or folder")
     expect run_command("show farm.csv 2027-02-30").exit_code == 2
   })
+}
+
+test "correct saves the corrected events" with scenarios {
+  with_farm(() => {
+    expect run_command("correct farm.csv move.csv") == CommandResult {}
+    expect read_file("farm.csv") == farm.replace("350", "380")
+  })
+}
+
+test "a refused correction names the event, and leaves the file's bytes alone" with scenarios {
+  (rows, reason) = each(
+    (
+      "remove,t1\nreplace,h2,2027-03-01,hatch,east,249",
+      "event m2 on 2027-03-09 takes 350 birds from east, which would have 349",
+    ),
+    (
+      "add,t2,2027-03-06,treatment,North,,,tylosin,10",
+      "event t2 on 2027-03-06 treats North, which would have no birds that day",
+    ),
+    ("remove,t1\nremove,t2", "no event has the id t2"),
+    ("add,h1,2027-03-01,hatch,east,1", "two events have the id h1"),
+  )
+
+  with_farm(() => {
+    spaced = farm.replace(",", ", ")
+    write_file("farm.csv", spaced)
+    write_file("fix.csv", "change,{header}{rows}\n")
+    expect run_command("correct farm.csv fix.csv") == complaint(1, "correction refused: {reason}")
+    expect read_file("farm.csv") == spaced
+  })
+}
+
+test "correct reports a bad file, and writes nothing" with scenarios {
+  with_farm(() => {
+    expect run_command("correct gone.csv cull.csv")
+      == complaint(2, "gone.csv: no such file or folder")
+    expect read_file("gone.csv") is none
+
+    expect run_command("correct farm.csv farm.csv")
+      == complaint(2, "farm.csv: line 1: expected the header change,{header.trim()}")
+    expect read_file("farm.csv") == farm
+
+    write_file("latin1.csv", concat([header, "h,2027-03-01,hatch,", [0xe9], ",5\n"]))
+    expect run_command("correct latin1.csv cull.csv")
+      == complaint(2, "latin1.csv: it isn't UTF-8 text")
+  })
+}
+
+table Run | arguments: Str {
+  cull    | "correct farm.csv cull.csv"
+  move    | "correct farm.csv move.csv"
+  show    | "show farm.csv 2027-03-15"
+}
+
+test "two commands at once act as if one ran after the other" with scenarios {
+  first = each(Run.all)
+  second = each(Run.all)
+  with_farm(() => check_concurrent(first.arguments, second.arguments))
+}
+
+test "whatever fails, the file has the old history or the corrected one" with scenarios {
+  with_farm(() => check_all_or_nothing(Run.move.arguments))
 }
