@@ -1,0 +1,45 @@
+#!/bin/sh
+# Runs the built program on a long chain of cohorts, where the first events decide the last.
+set -eu
+
+cohorts=${COHORTS:-50000}
+columns=id,date,event,cohort,birds,to,medicine,withdrawal_days
+
+# Each cohort hatches 10 birds, loses one, and passes 5 to the next.
+awk -v n="$cohorts" -v columns="$columns" 'BEGIN {
+  print columns
+  print "t,2027-03-01,treatment,c1,,,tylosin,7"
+  for (i = 1; i <= n; i++) {
+    print "d" i ",2027-03-03,death,c" i ",1,,,"
+    print "h" i ",2027-03-01,hatch,c" i ",10,,,"
+    if (i < n) print "m" i ",2027-03-02,transfer,c" i ",5,c" (i + 1) ",,"
+  }
+}' > farm.csv
+
+last_cohort_on() { "$PROGRAM" show farm.csv "$1" | grep "^c$cohorts " | tr -s ' '; }
+
+expect_same() {
+  [ "$1" = "$2" ] || { echo "expected '$2', but got '$1'"; exit 1; }
+}
+
+cause='t: tylosin given to c1 on 2027-03-01'
+expect_same "$(last_cohort_on 2027-03-08)" "c$cohorts 14 restricted 2027-03-08 $cause"
+expect_same "$(last_cohort_on 2027-03-09)" "c$cohorts 14 clear"
+
+# One correction lengthens the treatment and removes every death but the first.
+awk -v n="$cohorts" -v columns="$columns" 'BEGIN {
+  print "change," columns
+  print "replace,t,2027-03-01,treatment,c1,,,tylosin,14"
+  for (i = 2; i <= n; i++) print "remove,d" i
+}' > fix.csv
+"$PROGRAM" correct farm.csv fix.csv
+expect_same "$(last_cohort_on 2027-03-09)" "c$cohorts 15 restricted 2027-03-15 $cause"
+
+cp farm.csv before.csv
+printf 'change,%s\nreplace,h1,2027-03-01,hatch,c1,5\n' "$columns" > fix.csv
+code=0
+"$PROGRAM" correct farm.csv fix.csv 2> error || code=$?
+expect_same "$code" 1
+expect_same "$(cat error)" \
+  'flock: correction refused: event d1 on 2027-03-03 takes 1 bird from c1, which would have 0'
+cmp farm.csv before.csv
