@@ -2,15 +2,30 @@
 
 import ./events { Action, Birds, Event, Name }
 import ./refusals { Problem, Refusal }
+import ./rules {
+  all_possible, gain, has_arrival, has_had_birds, head_count, is_first_conflict, is_possible,
+}
 
 // A cohort is listed from the first event that puts birds in it, even after it's been emptied.
 pub type Counts = Map<Name, Int>
 
 // Fails with the first event that conflicts with those before it.
 pub fn check_timeline(timeline: [Event]) fails Refusal {
+  claim succeeds == all_possible(timeline)
+  claim if fails Refusal(refusal) {
+    refusal is :conflict(event, _) and is_first_conflict(timeline, event)
+  }
+
   arrivals = arrivals_in(timeline)
   var counts = Counts()
-  for event in timeline {
+  for at, event in timeline {
+    invariant every cohort: Name {
+      birds_in(counts, cohort) == head_count(timeline[..at], cohort)
+    }
+
+    invariant every cohort: Name { birds_in(counts, cohort) >= 0 }
+    invariant every earlier in 0..at { is_possible(timeline, earlier) }
+
     // Treatments run before the day's transfers, but may be for birds that those bring.
     if event.action is :treatment(treatment)
         and birds_in(counts, treatment.cohort) == 0
@@ -24,8 +39,17 @@ pub fn check_timeline(timeline: [Event]) fails Refusal {
 
 // The timeline has to be one that `check_timeline` accepts, or the start of one.
 pub fn counts_after(timeline: [Event]) -> Counts {
+  claim every cohort: Name { birds_in(result, cohort) == head_count(timeline, cohort) }
+  claim every cohort: Name { result.has(cohort) == has_had_birds(timeline, cohort) }
+
   var counts = Counts()
-  for event in timeline {
+  for at, event in timeline {
+    invariant every cohort: Name {
+      birds_in(counts, cohort) == head_count(timeline[..at], cohort)
+    }
+
+    invariant every cohort: Name { counts.has(cohort) == has_had_birds(timeline[..at], cohort) }
+
     apply(edit counts, event.action) catch _ { panic("the timeline has been checked") }
   }
 
@@ -34,8 +58,16 @@ pub fn counts_after(timeline: [Event]) -> Counts {
 
 // Returns each cohort that a transfer goes to, with the transfer's day number.
 fn arrivals_in(timeline: [Event]) -> Set<(Name, Int)> {
+  claim every cohort: Name, day: Int {
+    result.has((cohort, day)) == has_arrival(timeline, cohort, day)
+  }
+
   var arrivals = Set<(Name, Int)>()
-  for event in timeline {
+  for at, event in timeline {
+    invariant every cohort: Name, day: Int {
+      arrivals.has((cohort, day)) == has_arrival(timeline[..at], cohort, day)
+    }
+
     if event.action is :transfer(transfer) { arrivals.add((transfer.to, event.date.day_number())) }
   }
 

@@ -1,0 +1,56 @@
+// What the claims mean, in the spec's terms. None of this runs, or calls the code that it judges.
+import ./events { Action, Event, Name }
+
+// How many birds an action adds to a cohort, which is negative if it takes them away.
+pub spec fn gain(action: Action, cohort: Name) -> Int {
+  match action {
+    :hatch(into, birds) => if into == cohort { birds } else { 0 }
+    :transfer(moved) => if moved.to == cohort {
+      moved.birds
+    } else if moved.from == cohort {
+      -moved.birds
+    } else {
+      0
+    }
+    :death(from, birds) | :cull(from, birds) => if from == cohort { -birds } else { 0 }
+    :treatment(_) => 0
+  }
+}
+
+pub spec fn head_count(timeline: [Event], cohort: Name) -> Int {
+  timeline.sum(event => gain(event.action, cohort))
+}
+
+pub spec fn has_had_birds(timeline: [Event], cohort: Name) -> Bool {
+  any event in timeline { gain(event.action, cohort) > 0 }
+}
+
+pub spec fn has_arrival(timeline: [Event], cohort: Name, day: Int) -> Bool {
+  any event in timeline {
+    event.action is :transfer(moved) and moved.to == cohort and event.date.day_number() == day
+  }
+}
+
+// The event at `at` leaves every count in range, and if it's a treatment, it has birds to treat.
+pub spec fn is_possible(timeline: [Event], at: Int) -> Bool {
+  0 <= at < timeline.size
+    and (every cohort: Name {
+      0 <= head_count(timeline[..at + 1], cohort) <= Int.max_value()
+    })
+    and (if timeline[at].action is :treatment(given) {
+      head_count(timeline[..at], given.cohort) > 0
+        or has_arrival(timeline, given.cohort, timeline[at].date.day_number())
+    })
+}
+
+pub spec fn all_possible(timeline: [Event]) -> Bool {
+  every at in 0..timeline.size { is_possible(timeline, at) }
+}
+
+pub spec fn is_first_conflict(timeline: [Event], event: Event) -> Bool {
+  any at in 0..timeline.size {
+    timeline[at] == event
+      and not is_possible(timeline, at)
+      and every earlier in 0..at { is_possible(timeline, earlier) }
+  }
+}
