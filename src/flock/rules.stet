@@ -1,5 +1,6 @@
 // What the claims mean, in the spec's terms. None of this runs, or calls the code that it judges.
 import ./events { Action, Event, Name }
+import ./restrictions { Restriction }
 
 // How many birds an action adds to a cohort, which is negative if it takes them away.
 pub spec fn gain(action: Action, cohort: Name) -> Int {
@@ -53,4 +54,41 @@ pub spec fn is_first_conflict(timeline: [Event], event: Event) -> Bool {
       and not is_possible(timeline, at)
       and every earlier in 0..at { is_possible(timeline, earlier) }
   }
+}
+
+// Whether a cohort was given `dose`, or has received birds from one that it had reached by then.
+pub spec fn has_reached(timeline: [Event], dose: Event, cohort: Name) -> Bool {
+  last = timeline.last() else return false
+  earlier = timeline[..timeline.size - 1]
+  has_reached(earlier, dose, cohort) or match last.action {
+    :treatment(given) => last == dose and given.cohort == cohort
+    :transfer(moved) => moved.to == cohort and has_reached(earlier, dose, moved.from)
+    :hatch(_, _) | :death(_, _) | :cull(_, _) => false
+  }
+}
+
+// Whether `dose` is a treatment whose withdrawal period lasts through the day with this number.
+pub spec fn lasts_through(dose: Event, day: Int) -> Bool {
+  dose.action is :treatment(given) and day <= dose.date.day_number() + given.withdrawal_days
+}
+
+// Whether a restriction gives the details of `dose`, and ends exactly when its period does.
+pub spec fn describes(restriction: Restriction, dose: Event) -> Bool {
+  dose.action is :treatment(given)
+    and restriction.treatment == given
+    and restriction.event_id == dose.id
+    and restriction.treated_on == dose.date
+    and restriction.last_day.day_number() == dose.date.day_number() + given.withdrawal_days
+}
+
+// Whether a treatment that has reached the cohort is the cause of `restriction`.
+pub spec fn is_justified(timeline: [Event], cohort: Name, restriction: Restriction) -> Bool {
+  any dose: Event {
+    has_reached(timeline, dose, cohort) and describes(restriction, dose)
+  }
+}
+
+// Whether `restriction` lasts at least as long as the withdrawal period of `dose`.
+pub spec fn covers(restriction: Restriction?, dose: Event) -> Bool {
+  restriction is some(held) and not lasts_through(dose, held.last_day.day_number() + 1)
 }
