@@ -4,6 +4,7 @@ pub module
 
 import time { Date }
 import unicode
+import ./rules
 
 // Names are compared exactly, so one can't have the differences that a reader wouldn't see.
 pub type Name = Text where is_name(it)
@@ -50,6 +51,8 @@ fn position(event: Event) -> Int { event.date.day_number() * 4 + stage(event.act
 // Returns the events in the order that they take effect: by date, then by stage, and then in the
 // order given.
 pub fn in_time_order(events: [Event]) -> List<Event> {
+  claim rules.is_timeline_of(result, events)
+
   var timeline = copy events
   timeline.sort_by_int(position)
   timeline

@@ -6,8 +6,13 @@ import time { Date }
 import ./corrections { Change }
 import ./counts
 import ./events { Event, Name }
+import ./lemmas
 import ./refusals { Refusal }
 import ./restrictions
+import ./rules {
+  all_possible, covers, has_had_birds, has_reached, has_unique_ids, head_count, is_first_conflict,
+  is_justified, is_timeline_of, lasts_through, up_to,
+}
 
 pub type Restriction = restrictions.Restriction
 
@@ -20,9 +25,20 @@ pub type History {
   pub readonly events: List<Event>,  // In the order that they were recorded.
   timeline: List<Event>,             // The same events, in the order that they take effect.
 }
+  claim has_unique_ids(@events)
+  claim is_timeline_of(@timeline, @events)
+  claim all_possible(@timeline)
 
 // The events can be in any order of dates.
 pub fn History.new(take recorded: List<Event>) -> History fails Refusal {
+  spec ordered = events.in_time_order(old recorded)
+
+  claim succeeds == (has_unique_ids(old recorded) and all_possible(ordered))
+  claim if succeeds { result.events == old recorded }
+  claim if fails Refusal(refusal) and has_unique_ids(old recorded) {
+    refusal is :conflict(event, _) and is_first_conflict(ordered, event)
+  }
+
   if repeated_id(recorded) is some(id) { fail :duplicate_id(id) }
   timeline = events.in_time_order(recorded)
   counts.check_timeline(timeline)
@@ -32,19 +48,71 @@ pub fn History.new(take recorded: List<Event>) -> History fails Refusal {
 // Makes all of the changes or none. Only the history that they end with has to be possible. Each
 // call checks the whole history, so to add many events, pass them together.
 pub fn History.correct(edit self, changes: [Change]) fails Refusal {
+  claim if fails { identical(self, old self) }
+
   self = History.new(corrections.with_changes(@events, changes))
 }
 
 // Returns the status at the end of `date` of each cohort that has had birds by then.
 pub fn History.on(self, date: Date) -> Map<Name, Status> {
-  past = @timeline[..@timeline.partition_point(event => event.date <= date)]
-  latest = restrictions.restrictions_after(past)
-  var statuses = Map<Name, Status>()
-  for cohort, birds in counts.counts_after(past) {
-    statuses[cohort] = Status { birds, restriction: in_force(latest.get(cohort), date) }
+  claim every cohort: Name {
+    result.has(cohort) == has_had_birds(up_to(@events, date), cohort)
   }
 
-  statuses
+  claim every cohort, status in result { status.birds == head_count(up_to(@events, date), cohort) }
+  claim every _, status in result { status.birds >= 0 }
+
+  // No withdrawal period that has reached a cohort is missed or cut short.
+  claim every dose: Event, cohort: Name {
+    if has_reached(up_to(@timeline, date), dose, cohort)
+        and lasts_through(dose, date.day_number()) {
+      result.get(cohort) is some(status) and covers(status.restriction, dose)
+    }
+  }
+
+  // No cohort is held back without a cause, or after it has ended.
+  claim every cohort, status in result {
+    if status.restriction is some(held) {
+      is_justified(up_to(@timeline, date), cohort, held)
+        and date.day_number() <= held.last_day.day_number()
+    }
+  }
+
+  past = @timeline_through(date)
+  proof lemmas.order_does_not_affect_counts(@timeline, @events, date)
+  proof lemmas.never_negative(@timeline, past.size)
+  prove every dose: Event, cohort: Name {
+    if has_reached(past, dose, cohort) { has_had_birds(past, cohort) }
+  } by {
+    lemmas.treated_cohort_has_had_birds(@timeline, date, past.size, cohort)
+  }
+
+  statuses(counts.counts_after(past), restrictions.restrictions_after(past), date)
+}
+
+fn statuses(
+  counted: counts.Counts,
+  latest: Map<Name, Restriction>,
+  date: Date,
+) -> Map<Name, Status> {
+  claim every cohort: Name { result.has(cohort) == counted.has(cohort) }
+  claim every cohort, status in result {
+    counted.get(cohort) == status.birds and status.restriction == in_force(latest.get(cohort), date)
+  }
+
+  var by_cohort = Map<Name, Status>()
+  for cohort, birds in counted {
+    by_cohort[cohort] = Status { birds, restriction: in_force(latest.get(cohort), date) }
+  }
+
+  by_cohort
+}
+
+fn History.timeline_through(self, date: Date) -> [Event] {
+  claim result == up_to(@timeline, date)
+  claim result.size <= @timeline.size and result == @timeline[..result.size]
+
+  @timeline[..@timeline.partition_point(event => event.date.day_number() <= date.day_number())]
 }
 
 fn in_force(latest: Restriction?, date: Date) -> Restriction? {
@@ -53,8 +121,16 @@ fn in_force(latest: Restriction?, date: Date) -> Restriction? {
 }
 
 fn repeated_id(recorded: [Event]) -> Name? {
+  claim (result is none) == has_unique_ids(recorded)
+
   var seen = Set<Name>()
-  for event in recorded {
+  for at, event in recorded {
+    invariant every id: Name {
+      seen.has(id) == any i in 0..at { recorded[i].id == id }
+    }
+
+    invariant has_unique_ids(recorded[..at])
+
     if seen.has(event.id) { return event.id }
     seen.add(event.id)
   }

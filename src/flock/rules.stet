@@ -1,6 +1,36 @@
 // What the claims mean, in the spec's terms. None of this runs, or calls the code that it judges.
+import time { Date }
 import ./events { Action, Event, Name }
 import ./restrictions { Restriction }
+
+// Within a day, hatches come first, then treatments, then transfers, then losses.
+pub spec fn comes_before(a: Event, b: Event) -> Bool {
+  a.date.day_number() < b.date.day_number()
+    or a.date.day_number() == b.date.day_number() and turn(a.action) < turn(b.action)
+}
+
+spec fn turn(action: Action) -> Int {
+  match action {
+    :hatch(_, _) => 1
+    :treatment(_) => 2
+    :transfer(_) => 3
+    :death(_, _) | :cull(_, _) => 4
+  }
+}
+
+pub spec fn is_timeline_of(timeline: [Event], recorded: [Event]) -> Bool {
+  is_permutation(timeline, recorded)
+    and timeline.sorted(comes_before)
+    and keeps_ties(timeline, recorded, comes_before)
+}
+
+pub spec fn up_to(events: [Event], date: Date) -> [Event] {
+  events.filter(event => event.date.day_number() <= date.day_number())
+}
+
+pub spec fn has_unique_ids(events: [Event]) -> Bool {
+  every i in 0..events.size, j in 0..i { events[i].id != events[j].id }
+}
 
 // How many birds an action adds to a cohort, which is negative if it takes them away.
 pub spec fn gain(action: Action, cohort: Name) -> Int {
@@ -56,8 +86,16 @@ pub spec fn is_first_conflict(timeline: [Event], event: Event) -> Bool {
   }
 }
 
+pub spec fn treats(event: Event, cohort: Name) -> Bool {
+  event.action is :treatment(given) and given.cohort == cohort
+}
+
 // Whether a cohort was given `dose`, or has received birds from one that it had reached by then.
 pub spec fn has_reached(timeline: [Event], dose: Event, cohort: Name) -> Bool {
+  claim if result {
+    has_had_birds(timeline, cohort) or any event in timeline { treats(event, cohort) }
+  }
+
   last = timeline.last() else return false
   earlier = timeline[..timeline.size - 1]
   has_reached(earlier, dose, cohort) or match last.action {
