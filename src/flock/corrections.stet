@@ -4,38 +4,107 @@ pub module
 
 import ./events { Event, Name }
 import ./refusals { Refusal }
+import ./rules { can_change, changed, corrected, has_id, has_unique_ids, ids_fit }
 
 pub type Change =
   | add(Event)      // It goes after all the others.
   | replace(Event)  // It takes the place of the event that has its id.
   | remove(id: Name)
 
+// The events partway through a correction. A removal leaves its slot empty, so that the others
+// don't move.
+type Draft { slots: List<Event?> = [], slot_of: Map<Name, Int> = Map() }
+  claim every id: Name {
+    if @slot_of.get(id) is some(at) {
+      0 <= at < @slots.size and @slots[at] is some(event) and event.id == id
+    }
+  }
+  claim every at in 0..@slots.size {
+    if @slots[at] is some(event) { @slot_of.get(event.id) == at }
+  }
+
 // Makes the changes one after another. Whether the outcome is possible is left to the caller, since
 // one change may only make sense along with a later one.
 internal fn with_changes(recorded: [Event], changes: [Change]) -> List<Event> fails Refusal {
-  // A removal leaves its slot empty, so that the others don't move.
-  var slots = List<Event?>(), slot_of = Map<Name, Int>()
-  for event in recorded { append(edit slots, edit slot_of, event) }
+  proved require has_unique_ids(recorded)
 
-  for change in changes {
-    match change {
-      :add(event) => append(edit slots, edit slot_of, event)
-      :replace(event) => {
-        slot = slot_of.get(event.id) else fail :unknown_id(event.id)
-        slots[slot] = event
-      }
-      :remove(id) => {
-        slot = slot_of.swap_remove(id) else fail :unknown_id(id)
-        slots[slot] = none
-      }
+  claim succeeds == ids_fit(recorded, changes)
+  claim if succeeds {
+    result == corrected(recorded, changes) and has_unique_ids(result)
+  }
+
+  var draft = Draft {}
+  for at, event in recorded {
+    invariant filled(draft.slots) == recorded[..at]
+
+    draft.apply(:add(event))
+  }
+
+  for at, change in changes {
+    invariant filled(draft.slots) == corrected(recorded, changes[..at])
+    invariant every earlier in 0..at {
+      can_change(corrected(recorded, changes[..earlier]), changes[earlier])
     }
+
+    draft.apply(change)
+  }
+
+  proof filled_has_unique_ids(draft.slots)
+  draft.slots.filter_map(slot => slot)
+}
+
+fn Draft.apply(edit self, take change: Change) fails Refusal {
+  claim succeeds == can_change(filled(old @slots), old change)
+  claim if succeeds { filled(@slots) == changed(filled(old @slots), old change) }
+
+  match change {
+    :add(event) => {
+      if @slot_of.has(event.id) { fail :duplicate_id(event.id) }
+      @slot_of[event.id] = @slots.size
+      @slots.push(event)
+    }
+    :replace(event) => {
+      at = @slot_of.get(event.id) else fail :unknown_id(event.id)
+      proof editing_one_slot(@slots, at, change)
+      @slots[at] = event
+    }
+    :remove(id) => {
+      at = @slot_of.swap_remove(id) else fail :unknown_id(id)
+      proof editing_one_slot(@slots, at, change)
+      @slots[at] = none
+    }
+  }
+}
+
+spec fn filled(slots: [Event?]) -> [Event] {
+  claim every event in result { slots.has(event) }
+  claim every slot in slots {
+    if slot is some(event) { result.has(event) }
   }
 
   slots.filter_map(slot => slot)
 }
 
-fn append(edit slots: List<Event?>, edit slot_of: Map<Name, Int>, take event: Event) fails Refusal {
-  if slot_of.has(event.id) { fail :duplicate_id(event.id) }
-  slot_of[event.id] = slots.size
-  slots.push(event)
+// A change by id comes to the same as a change to the only slot that has that id.
+proof fn editing_one_slot(slots: [Event?], at: Int, change: Change) {
+  require 0 <= at < slots.size, slots[at] is not none
+  require every other in 0..slots.size { other == at or slots[other]?.id != slots[at]?.id }
+
+  claim if change is :replace(event) and slots[at]?.id == event.id {
+    filled(slots.with_item_at(at, event)) == changed(filled(slots), change)
+  }
+
+  claim if change is :remove(id) and slots[at]?.id == id {
+    filled(slots.with_item_at(at, none)) == changed(filled(slots), change)
+  }
+
+  if at < slots.size - 1 { editing_one_slot(slots[..slots.size - 1], at, change) }
+}
+
+proof fn filled_has_unique_ids(slots: [Event?]) {
+  require every i in 0..slots.size, j in 0..i { slots[i] is none or slots[i]?.id != slots[j]?.id }
+
+  claim has_unique_ids(filled(slots))
+
+  if slots.size > 0 { filled_has_unique_ids(slots[..slots.size - 1]) }
 }

@@ -10,8 +10,8 @@ import ./lemmas
 import ./refusals { Refusal }
 import ./restrictions
 import ./rules {
-  all_possible, covers, has_had_birds, has_reached, has_unique_ids, head_count, is_first_conflict,
-  is_justified, is_timeline_of, lasts_through, up_to,
+  all_possible, covers, has_had_birds, has_reached, has_unique_ids, head_count, ids_fit, corrected,
+  is_first_conflict, is_justified, is_timeline_of, lasts_through, up_to,
 }
 
 pub type Restriction = restrictions.Restriction
@@ -48,7 +48,17 @@ pub fn History.new(take recorded: List<Event>) -> History fails Refusal {
 // Makes all of the changes or none. Only the history that they end with has to be possible. Each
 // call checks the whole history, so to add many events, pass them together.
 pub fn History.correct(edit self, changes: [Change]) fails Refusal {
-  claim if fails { identical(self, old self) }
+  spec wanted = corrected(old @events, changes)
+
+  claim if succeeds { @events == wanted } else { identical(self, old self) }
+  claim if succeeds { ids_fit(old @events, changes) }
+
+  // Apart from a wrong id, the only reason to refuse is a conflict, and the first one is named.
+  claim if fails Refusal(refusal) and ids_fit(old @events, changes) {
+    refusal is :conflict(event, _) and any timeline: [Event] {
+      is_timeline_of(timeline, wanted) and is_first_conflict(timeline, event)
+    }
+  }
 
   self = History.new(corrections.with_changes(@events, changes))
 }

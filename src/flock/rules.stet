@@ -1,5 +1,6 @@
 // What the claims mean, in the spec's terms. None of this runs, or calls the code that it judges.
 import time { Date }
+import ./corrections { Change }
 import ./events { Action, Event, Name }
 import ./restrictions { Restriction }
 
@@ -129,4 +130,35 @@ pub spec fn is_justified(timeline: [Event], cohort: Name, restriction: Restricti
 // Whether `restriction` lasts at least as long as the withdrawal period of `dose`.
 pub spec fn covers(restriction: Restriction?, dose: Event) -> Bool {
   restriction is some(held) and not lasts_through(dose, held.last_day.day_number() + 1)
+}
+
+pub spec fn has_id(events: [Event], id: Name) -> Bool {
+  any event in events { event.id == id }
+}
+
+pub spec fn changed(events: [Event], change: Change) -> [Event] {
+  match change {
+    :add(added) => events + [added]
+    :replace(replacement) =>
+      events.map(event => if event.id == replacement.id { replacement } else { event })
+    :remove(id) => events.filter(event => event.id != id)
+  }
+}
+
+pub spec fn can_change(events: [Event], change: Change) -> Bool {
+  match change {
+    :add(added) => not has_id(events, added.id)
+    :replace(replacement) => has_id(events, replacement.id)
+    :remove(id) => has_id(events, id)
+  }
+}
+
+pub spec fn corrected(events: [Event], changes: [Change]) -> [Event] {
+  last = changes.last() else return events
+  changed(corrected(events, changes[..changes.size - 1]), last)
+}
+
+// Each change finds the id that it needs, or finds its new id free, when its turn comes.
+pub spec fn ids_fit(events: [Event], changes: [Change]) -> Bool {
+  every at in 0..changes.size { can_change(corrected(events, changes[..at]), changes[at]) }
 }
