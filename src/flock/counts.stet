@@ -3,7 +3,8 @@
 import ./events { Action, Birds, Event, Name }
 import ./refusals { Problem, Refusal }
 import ./rules {
-  all_possible, gain, has_arrival, has_had_birds, head_count, is_first_conflict, is_possible,
+  all_possible, gain, has_arrival, has_counts_in_range, has_had_birds, head_count,
+  is_first_conflict, is_possible,
 }
 
 // A cohort is listed from the first event that puts birds in it, even after it's been emptied.
@@ -39,6 +40,9 @@ pub fn check_timeline(timeline: [Event]) fails Refusal {
 
 // The timeline has to be one that `check_timeline` accepts, or the start of one.
 pub fn counts_after(timeline: [Event]) -> Counts {
+  proved require every at in 0..timeline.size { has_counts_in_range(timeline[..at + 1]) }
+
+  claim never panics
   claim every cohort: Name { birds_in(result, cohort) == head_count(timeline, cohort) }
   claim every cohort: Name { result.has(cohort) == has_had_birds(timeline, cohort) }
 

@@ -22,8 +22,8 @@ pub data Status { birds: Int, restriction: Restriction? }
 // No count or restriction is stored. Each answer is worked out from the events, so none can be left
 // over from before a correction.
 pub type History {
-  pub readonly events: List<Event>,  // In the order that they were recorded.
-  timeline: List<Event>,             // The same events, in the order that they take effect.
+  pub readonly events: List<Event>,    // In the order that they were recorded.
+  pub readonly timeline: List<Event>,  // The same events, in the order that they take effect.
 }
   claim has_unique_ids(@events)
   claim is_timeline_of(@timeline, @events)
@@ -65,6 +65,7 @@ pub fn History.correct(edit self, changes: [Change]) fails Refusal {
 
 // Returns the status at the end of `date` of each cohort that has had birds by then.
 pub fn History.on(self, date: Date) -> Map<Name, Status> {
+  claim never panics
   claim every cohort: Name {
     result.has(cohort) == has_had_birds(up_to(@events, date), cohort)
   }
@@ -91,6 +92,10 @@ pub fn History.on(self, date: Date) -> Map<Name, Status> {
   past = @timeline_through(date)
   proof lemmas.order_does_not_affect_counts(@timeline, @events, date)
   proof lemmas.never_negative(@timeline, past.size)
+  prove every at in 0..past.size { rules.has_counts_in_range(past[..at + 1]) } by {
+    prove rules.is_possible(@timeline, at)
+  }
+
   prove every dose: Event, cohort: Name {
     if has_reached(past, dose, cohort) { has_had_birds(past, cohort) }
   } by {

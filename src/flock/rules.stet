@@ -63,12 +63,14 @@ pub spec fn has_arrival(timeline: [Event], cohort: Name, day: Int) -> Bool {
   }
 }
 
+pub spec fn has_counts_in_range(timeline: [Event]) -> Bool {
+  every cohort: Name { 0 <= head_count(timeline, cohort) <= Int.max_value() }
+}
+
 // The event at `at` leaves every count in range, and if it's a treatment, it has birds to treat.
 pub spec fn is_possible(timeline: [Event], at: Int) -> Bool {
   0 <= at < timeline.size
-    and (every cohort: Name {
-      0 <= head_count(timeline[..at + 1], cohort) <= Int.max_value()
-    })
+    and has_counts_in_range(timeline[..at + 1])
     and (if timeline[at].action is :treatment(given) {
       head_count(timeline[..at], given.cohort) > 0
         or has_arrival(timeline, given.cohort, timeline[at].date.day_number())
