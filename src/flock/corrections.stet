@@ -42,9 +42,6 @@ internal fn with_changes(recorded: [Event], changes: [Change]) -> List<Event> fa
 
   for at, change in changes {
     invariant filled(draft.slots) == corrected(recorded, changes[..at])
-    invariant every earlier in 0..at {
-      can_change(corrected(recorded, changes[..earlier]), changes[earlier])
-    }
 
     draft.apply(change)
   }

@@ -10,7 +10,7 @@ import ./lemmas
 import ./refusals { Refusal }
 import ./restrictions
 import ./rules {
-  all_possible, covers, has_had_birds, has_reached, has_unique_ids, head_count, ids_fit, corrected,
+  all_possible, corrected, covers, has_had_birds, has_reached, has_unique_ids, head_count, ids_fit,
   is_first_conflict, is_justified, is_timeline_of, lasts_through, up_to,
 }
 
@@ -92,10 +92,8 @@ pub fn History.on(self, date: Date) -> Map<Name, Status> {
   past = @timeline_through(date)
   proof lemmas.order_does_not_affect_counts(@timeline, @events, date)
   proof lemmas.never_negative(@timeline, past.size)
-  prove every at in 0..past.size { rules.has_counts_in_range(past[..at + 1]) } by {
-    prove rules.is_possible(@timeline, at)
-  }
 
+  // Only cohorts that have had birds are listed, and that leaves out none that's restricted.
   prove every dose: Event, cohort: Name {
     if has_reached(past, dose, cohort) { has_had_birds(past, cohort) }
   } by {
@@ -143,8 +141,6 @@ fn repeated_id(recorded: [Event]) -> Name? {
     invariant every id: Name {
       seen.has(id) == any i in 0..at { recorded[i].id == id }
     }
-
-    invariant has_unique_ids(recorded[..at])
 
     if seen.has(event.id) { return event.id }
     seen.add(event.id)

@@ -23,12 +23,6 @@ pub proof fn never_negative(timeline: [Event], size: Int) {
   require all_possible(timeline), 0 <= size <= timeline.size
 
   claim every cohort: Name { head_count(timeline[..size], cohort) >= 0 }
-
-  prove size == 0 or is_possible(timeline, size - 1)
-}
-
-proof fn birds_came_from_somewhere(timeline: [Event], cohort: Name) {
-  claim head_count(timeline, cohort) <= 0 or has_had_birds(timeline, cohort)
 }
 
 // This is why a restriction can't be on a cohort that the day's statuses leave out.
@@ -44,6 +38,5 @@ pub proof fn treated_cohort_has_had_birds(timeline: [Event], date: Date, size: I
   if timeline[..size].find_where(event => treats(event, cohort)) is some(at) {
     prove is_possible(timeline, at)
     prove timeline[at].date.day_number() <= date.day_number()
-    birds_came_from_somewhere(timeline[..at], cohort)
   }
 }

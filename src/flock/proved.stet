@@ -57,7 +57,6 @@ pub proof fn birds_moved_out_are_never_clear(
 
   spec past = up_to(history.timeline, date)
   prove past.has(dose) and past.has(move)
-  prove past.sorted(rules.comes_before)
   dose_goes_with_transfer(past, dose, move)
 }
 
