@@ -24,3 +24,18 @@ the market.
 5. After a correction, every answer is what it would have been if the records had always been right.
 6. A correction is taken whole or not at all. A refusal names the conflicting event, and leaves the
    history and its file untouched.
+
+## Other rules
+- Ids and names are compared exactly, so `North` isn't `north`. They can't be empty or hold control
+  characters, and spaces around a cell are dropped.
+- An event has at least one bird, and a transfer goes to a different cohort.
+- A withdrawal period has to end by 9999-12-31, and a count has to fit in a signed 64-bit number.
+- A treatment covers its whole cohort, and chicks that hatch into a restricted cohort are restricted.
+- If two treatments end on the same day, a cohort names the one that reached it first.
+- An emptied cohort stays in the report with 0 birds. The report is sorted by the names' bytes.
+- Blank rows are skipped, and a row can leave off its last cells if they're empty. A value in a
+  column that doesn't apply is refused, since saving would lose it.
+- Both commands refuse an event file that's impossible at any date. That can only come from editing
+  it by hand, and has to be mended the same way.
+- `correct` needs the event file to exist, if only as a header. It prints nothing when it succeeds,
+  rewrites the file as plain CSV with LF line ends, and keeps no copy of what it replaced.

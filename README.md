@@ -1,3 +1,112 @@
 # flock
 
-Tracks poultry cohorts through hatches, moves, losses and treatments.
+A library and a small command that keep a dated history of poultry cohorts. For any date they give
+each cohort's count, whether its meat and eggs are restricted, and which treatment is responsible.
+Restrictions follow birds through transfers, and a late correction is checked against the whole
+history before it's taken.
+
+## The command
+
+Build it with `stet build`, which writes tmp/main. Then, in this folder:
+
+    $ cp tmp/main tmp/flock; cp examples/*.csv tmp; cd tmp
+    $ ./flock show farm.csv 2027-03-12
+    cohort  birds  status      through     treatment
+    east       50  restricted  2027-03-15  t1: tylosin given to north on 2027-03-05
+    north     400  restricted  2027-03-15  t1: tylosin given to north on 2027-03-05
+    range     346  restricted  2027-03-15  t1: tylosin given to north on 2027-03-05
+    $ ./flock correct farm.csv never-moved.csv
+    flock: correction refused: event m2 on 2027-03-09 takes 350 birds from east, which would have 300
+    $ ./flock correct farm.csv moved-earlier.csv
+    $ ./flock show farm.csv 2027-03-12
+    cohort  birds  status      through     treatment
+    east       50  clear
+    north     400  restricted  2027-03-15  t1: tylosin given to north on 2027-03-05
+    range     346  clear
+
+`show` gives the end of that day. `through` is the last restricted day, which is the treatment's
+date plus its withdrawal days. The exit code is 1 if a history or a correction is refused, and 2 for
+a wrong command line or a file that can't be read or written.
+
+## The files
+
+An **event file** is UTF-8 CSV with exactly this header, and its rows can be in any order of dates.
+Each row has an id of your choice, and leaves empty the columns that it doesn't use. A cohort begins
+with the first hatch or transfer into it.
+
+    id,date,event,cohort,birds,to,medicine,withdrawal_days
+    h1,2027-03-01,hatch,north,500,,,
+    t1,2027-03-05,treatment,north,,,tylosin,10
+    m1,2027-03-07,transfer,north,100,east,,
+    d1,2027-03-11,death,east,4,,,
+    c1,2027-03-11,cull,north,2,,,
+
+A **correction file** has a `change` column in front. `add` puts a new event at the end, whether
+it's late or not, and `replace` and `remove` find an event by its id. The changes are made in order,
+and only the history that they end with has to be possible.
+
+    change,id,date,event,cohort,birds,to,medicine,withdrawal_days
+    add,d2,2027-03-08,death,north,1,,,
+    replace,m1,2027-03-04,transfer,north,120,east,,
+    remove,c1
+
+**Events on the same day** take effect in this order: hatches, treatments, transfers, and then
+deaths and culls. So birds that move on the day of a treatment always carry it. Within each of those
+groups the file's order counts, so list a day's transfers as they happened. To add a forgotten one
+ahead of another, follow its `add` with a `remove` and an `add` of the other.
+
+A history is refused if a count would go below zero, or if a treatment is for a cohort that has no
+birds that day.
+
+## The library
+
+It's in src/flock, and uses no files or clock. Add it to a project with
+`stet add path/to/src/flock farm/flock`.
+
+```stet
+import time { Date }
+import farm/flock { History }
+import farm/flock/events { Event, Treatment }
+
+fn main() {
+  day = Date.of(2027, 3, 1) else panic("that's a date")
+  var history = History.new([Event { id: "h1", date: day, action: :hatch("north", 500) }])
+
+  dose = Treatment { cohort: "north", medicine: "tylosin", withdrawal_days: 10 }
+  history.correct([:add(Event { id: "t1", date: day, action: :treatment(dose) })])
+
+  for cohort, status in history.on(day) {
+    Console.print("{cohort} has {status.birds} birds")
+    if status.restriction is some(held) { Console.print("no sales through {held.last_day}") }
+  }
+
+  history.correct([:remove("h1")]) catch refusal { Console.print("refused: {refusal}") }
+}
+```
+
+`farm/flock/corrections` has the type `Change`, `farm/flock/refusals` has `Refusal`, and
+`farm/flock/event_file` reads and writes the CSV. Each call of `on` or `correct` replays the events,
+and the command takes about 2 seconds and 1.2 GB for two million of them in a million cohorts.
+
+## What's proved and what's tested
+
+These are proved of the library's `History`, for all inputs, in the terms of src/flock/rules.stet:
+- Events take effect in the order above, and no count is below zero after any of them.
+- A cohort's count on a date is what hatched or moved in by then, less what moved out, died or was
+  culled. Every cohort that has had birds is listed.
+- A cohort that a treatment has reached, through any chain of transfers, is restricted until at
+  least the end of that treatment's period. Wherever a treated bird goes, it's never shown as clear
+  before then.
+- A restriction names a treatment that reached the cohort, and ends when that one's period does.
+- An accepted correction makes exactly its changes, and all of the above holds afterward.
+- A refused correction leaves the history as it was. If its ids are right, it's only refused for a
+  conflict, and the first conflicting event is named.
+
+These are only tested: reading and writing CSV, the printed table, the exit codes, what a refusal
+says beyond its event, and which treatment is named when two end on the same day. So is saving: a
+refused correction leaves the file's bytes alone, two runs at once take turns, and a crash or a
+failing disk leaves the old file or the new one. The library is also compared with a slow model,
+through random corrections.
+
+The forms of names, bird numbers and end dates are checked when an event is made. The CSV reader
+reports a bad one with its line, and a caller's code that builds one panics.
