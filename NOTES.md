@@ -31,7 +31,8 @@ the market.
 - An event has at least one bird, and a transfer goes to a different cohort.
 - A withdrawal period has to end by 9999-12-31, and a count has to fit in a signed 64-bit number.
 - A treatment covers its whole cohort, and chicks that hatch into a restricted cohort are restricted.
-- If two treatments end on the same day, a cohort names the one that reached it first.
+- If two treatments end on the same day, a cohort names the one that reached it first. If one
+  transfer brings both, it names the one that the birds' last cohort did.
 - An emptied cohort stays in the report with 0 birds. The report is sorted by the names' bytes.
 - Blank rows are skipped, and a row can leave off its last cells if they're empty. A value in a
   column that doesn't apply is refused, since saving would lose it.

@@ -1,9 +1,10 @@
 // Compares a history with a slow model that's written from the spec and shares none of its code.
-// The model walks the calendar, and remembers every treatment that has reached each cohort.
+// The model walks the calendar, and remembers every treatment that has reached each cohort, in the
+// order that they came.
 import random
 import ./corrections { Change }
-import ./events { Event, Name }
-import ./flock { History }
+import ./events { Event, Name, Treatment }
+import ./flock { History, Restriction, Status }
 import ./samples { cull, death, hatch, march, transfer, treatment }
 
 // There are few of each, so that events often share a cohort, a day or an end date.
@@ -11,9 +12,31 @@ const cohort_names: List<Name> = ["A", "B", "C", "D"]
 const last_event_day = 6
 const last_checked_day = 13
 
-data Dose { id: Text, last_day: Int }
+data Dose { id: Name, day: Int, last_day: Int, given: Treatment }
 data Pen { birds: Int = 0, doses: List<Dose> = [] }
 data Impossible { id: Text }
+
+fn statuses_on(records: [Event], day: Int) -> Map<Name, Status> fails Impossible {
+  var statuses = Map<Name, Status>()
+  for cohort, pen in pens_on(records, day) {
+    statuses[cohort] = Status { birds: pen.birds, restriction: restriction_on(pen, day) }
+  }
+
+  statuses
+}
+
+// Of the treatments that end last, the one that reached the cohort first is named.
+fn restriction_on(pen: Pen, day: Int) -> Restriction? {
+  dose = try pen.doses.first_where(one => pen.doses.all(other => other.last_day <= one.last_day))
+  if dose.last_day < day { return none }
+
+  Restriction {
+    last_day: march(dose.last_day),
+    event_id: dose.id,
+    treated_on: march(dose.day),
+    treatment: dose.given,
+  }
+}
 
 fn pens_on(records: [Event], last_day: Int) -> Map<Text, Pen> fails Impossible {
   var pens = Map<Text, Pen>()
@@ -34,7 +57,8 @@ fn run_day(edit pens: Map<Text, Pen>, today: [Event]) fails Impossible {
     edit pen = pens.get_or_insert(given.cohort, Pen {})
     is_expecting = today.any(other => other.action is :transfer(move) and move.to == given.cohort)
     if pen.birds == 0 and not is_expecting { fail Impossible { id: event.id } }
-    pen.doses.push(Dose { id: event.id, last_day: event.date.day + given.withdrawal_days })
+    day = event.date.day
+    pen.doses.push(Dose { id: event.id, day, last_day: day + given.withdrawal_days, given })
   }
 
   for event in today {
@@ -123,23 +147,6 @@ fn refused_id(edit history: History, changes: [Change]) -> Text? {
   none
 }
 
-fn expect_same_answers(history: History, records: [Event]) {
-  for day in 1..=last_checked_day {
-    statuses = history.on(march(day))
-    pens = pens_on(records, day)
-    expect statuses.size == pens.size
-    for cohort, pen in pens {
-      status = statuses[cohort]
-      running = pen.doses.filter(dose => dose.last_day >= day)
-      expect status.birds == pen.birds
-      expect status.restriction?.last_day.day == running.map(dose => dose.last_day).max()
-      if status.restriction is some(held) {
-        expect running.has(Dose { id: held.event_id, last_day: held.last_day.day })
-      }
-    }
-  }
-}
-
 test "a history agrees with the model through a run of corrections" (seed: u64) {
   var rng = random.new(seed), history = History.new([]), records = List<Event>()
   for round in 1..=120 {
@@ -154,6 +161,8 @@ test "a history agrees with the model through a run of corrections" (seed: u64) 
 
     expect refused_id(edit history, changes) == expected_id
     expect history.events == records
-    if round % 20 == 0 { expect_same_answers(history, records) }
+    if round % 20 == 0 {
+      for day in 1..=last_checked_day { expect history.on(march(day)) == statuses_on(records, day) }
+    }
   }
 }

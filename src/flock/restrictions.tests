@@ -46,6 +46,31 @@ test "in a tie, the restriction that came first stays responsible" {
   expect summary(timeline) == "A 10 a, B 10 b"
 }
 
+test "in a tie, the order of arrival counts, and not the treatments' dates or ids" {
+  timeline = [
+    treatment("b", 1, "B", 9),
+    treatment("c", 2, "C", 8),
+    treatment("a", 3, "A", 7),
+    transfer("m1", 4, "C", "D", 1),
+    transfer("m2", 4, "B", "D", 1),
+    transfer("m3", 4, "A", "D", 1),
+    treatment("d", 5, "D", 5),
+  ]
+
+  expect summary(timeline) == "B 10 b, C 10 c, A 10 a, D 10 c"
+}
+
+test "if tied treatments arrive together, the one that their last cohort named stays responsible" {
+  timeline = [
+    treatment("a", 1, "A", 9),
+    treatment("b", 2, "B", 8),
+    transfer("m1", 3, "A", "B", 1),
+    transfer("m2", 4, "B", "C", 1),
+  ]
+
+  expect summary(timeline) == "A 10 a, B 10 b, C 10 b"
+}
+
 test "emptying a cohort doesn't lift its restriction" {
   timeline = [
     hatch("h1", 1, "A", 5),
