@@ -57,11 +57,72 @@ test "show gives each cohort's count, restriction and treatment" with scenarios 
   })
 }
 
-test "show refuses an impossible history, even for a date before the conflict" with scenarios {
+test "show restricts for a period of 0 days, and lists emptied cohorts" with scenarios {
+  rows = """
+    h1,2027-03-01,hatch,north,5
+    h2,2027-03-01,hatch,south,7
+    t1,2027-03-02,treatment,north,,,iodine,0
+    m1,2027-03-02,transfer,north,5,east
+    c1,2027-03-02,cull,south,7
+    """
+
+  that_day = """
+    cohort  birds  status      through     treatment
+    east        5  restricted  2027-03-02  t1: iodine given to north on 2027-03-02
+    north       0  restricted  2027-03-02  t1: iodine given to north on 2027-03-02
+    south       0  clear
+
+    """
+
+  next_day = """
+    cohort  birds  status  through  treatment
+    east        5  clear
+    north       0  clear
+    south       0  clear
+
+    """
+
   with_farm(() => {
-    write_file("bad.csv", farm + "c1,2027-04-01,cull,east,51\n")
+    write_file("farm.csv", header + rows)
+    expect run_command("show farm.csv 2027-03-02") == CommandResult { stdout: that_day }
+    expect run_command("show farm.csv 2027-03-03") == CommandResult { stdout: next_day }
+  })
+}
+
+test "show sorts the cohorts by their names' bytes" with scenarios {
+  rows = ["é", "b2", "b10", "a", "Z"].map(name => "{name},2027-03-01,hatch,{name},1\n")
+  with_farm(() => {
+    write_file("farm.csv", header + rows.join(""))
+    lines = run_command("show farm.csv 2027-03-01").stdout.lines()
+    expect lines.map(line => line.cut(' ').0).join(" ") == "cohort Z a b10 b2 é"
+  })
+}
+
+test "a period runs over the end of a month or a year, and counts a leap day" with scenarios {
+  (given, days, last_day, next_day) = each(
+    ("2027-02-27", 2, "2027-03-01", "2027-03-02"),
+    ("2028-02-27", 2, "2028-02-29", "2028-03-01"),
+    ("2027-12-30", 367, "2028-12-31", "2029-01-01"),
+    ("9999-12-01", 29, "9999-12-30", "9999-12-31"),
+  )
+
+  with_farm(() => {
+    write_file("farm.csv", "{header}h,2027-01-31,hatch,A,1\nt,{given},treatment,A,,,iodine,{days}")
+    expect run_command("show farm.csv {last_day}").stdout.lines()[1]
+      == "A           1  restricted  {last_day}  t: iodine given to A on {given}"
+    expect run_command("show farm.csv {next_day}").stdout.lines()[1] == "A           1  clear"
+  })
+}
+
+test "both commands refuse a file that's impossible, however late the conflict" with scenarios {
+  arguments = each("show bad.csv 2027-03-01", "correct bad.csv fix.csv")
+  with_farm(() => {
+    impossible = farm + "c1,2027-04-01,cull,east,51\n"
+    write_file("bad.csv", impossible)
+    write_file("fix.csv", "change,{header}remove,c1\n")
     reason = "event c1 on 2027-04-01 takes 51 birds from east, which would have 50"
-    expect run_command("show bad.csv 2027-03-01") == complaint(1, "bad.csv: {reason}")
+    expect run_command(arguments) == complaint(1, "bad.csv: {reason}")
+    expect read_file("bad.csv") == impossible
   })
 }
 
@@ -83,6 +144,37 @@ test "correct saves the corrected events" with scenarios {
   })
 }
 
+test "correct keeps the rows in the user's order, and saves them as plain CSV" with scenarios {
+  rows = [
+    "d1, 2027-03-09, death, north, 1",
+    "m1, 2027-03-05, transfer, north, 2, east",
+    "",
+    "c1, 2027-03-07, cull, north, 1",
+    "h1, 2027-03-01, hatch, north, 9",
+  ]
+
+  changes = """
+    add,h0,2027-02-01,hatch,east,3
+    replace,d1,2027-03-02,death,north,4
+    remove,c1
+    """
+
+  saved = """
+    d1,2027-03-02,death,north,4,,,
+    m1,2027-03-05,transfer,north,2,east,,
+    h1,2027-03-01,hatch,north,9,,,
+    h0,2027-02-01,hatch,east,3,,,
+
+    """
+
+  with_farm(() => {
+    write_file("farm.csv", header + rows.join("\r\n"))
+    write_file("fix.csv", "change,{header}{changes}")
+    expect run_command("correct farm.csv fix.csv") == CommandResult {}
+    expect read_file("farm.csv") == header + saved
+  })
+}
+
 test "a refused correction names the event, and leaves the file's bytes alone" with scenarios {
   (rows, reason) = each(
     (
@@ -92,6 +184,10 @@ test "a refused correction names the event, and leaves the file's bytes alone" w
     (
       "add,t2,2027-03-06,treatment,North,,,tylosin,10",
       "event t2 on 2027-03-06 treats North, which would have no birds that day",
+    ),
+    (
+      "add,h3,2027-03-02,hatch,east,{Int.max_value()}",
+      "event h3 on 2027-03-02 gives east more birds than can be counted",
     ),
     ("remove,t1\nremove,t2", "no event has the id t2"),
     ("add,h1,2027-03-01,hatch,east,1", "two events have the id h1"),
