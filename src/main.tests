@@ -1,7 +1,12 @@
 // These tests run the real main on a simulated machine.
+import random
 import server/scenarios {
   CommandResult, check_all_or_nothing, check_concurrent, read_file, run_command, write_file,
 }
+import ./flock/corrections { Change }
+import ./flock/events { Event }
+import ./flock/model
+import ./flock/samples { march }
 
 const header = "id,date,event,cohort,birds,to,medicine,withdrawal_days\n"
 
@@ -215,6 +220,70 @@ test "correct reports a bad file, and writes nothing" with scenarios {
     write_file("latin1.csv", concat([header, "h,2027-03-01,hatch,", [0xe9], ",5\n"]))
     expect run_command("correct latin1.csv cull.csv")
       == complaint(2, "latin1.csv: it isn't UTF-8 text")
+  })
+}
+
+// These helpers follow README.md, and share no code with the command's CSV or its table.
+fn event_row(event: Event) -> Text {
+  action = match event.action {
+    :hatch(cohort, birds) => "hatch,{cohort},{birds},,,"
+    :transfer(moved) => "transfer,{moved.from},{moved.birds},{moved.to},,"
+    :death(cohort, birds) => "death,{cohort},{birds},,,"
+    :cull(cohort, birds) => "cull,{cohort},{birds},,,"
+    :treatment(given) => "treatment,{given.cohort},,,{given.medicine},{given.withdrawal_days}"
+  }
+
+  "{event.id},{event.date},{action}\n"
+}
+
+fn change_row(change: Change) -> Text {
+  match change {
+    :add(event) => "add,{event_row(event)}"
+    :replace(event) => "replace,{event_row(event)}"
+    :remove(id) => "remove,{id}\n"
+  }
+}
+
+// Returns the lines that `show` should print, without the spaces that line up the columns.
+fn expected_lines(records: [Event], day: Int) -> List<Text> {
+  lines: List<Text> = model.statuses_on(records, day).map((cohort, status) => {
+    held = status.restriction else return "{cohort} {status.birds} clear"
+    cause = "{held.treatment.medicine} given to {held.treatment.cohort} on {held.treated_on}"
+    "{cohort} {status.birds} restricted {held.last_day} {held.event_id}: {cause}"
+  })
+
+  if lines.is_empty() { return ["no cohort has had birds by {march(day)}"] }
+  ["cohort birds status through treatment"] + lines.sorted()
+}
+
+// Runs `correct`, and returns the records that the file should then hold.
+fn expect_correction(records: [Event], changes: [Change]) -> List<Event> {
+  write_file("fix.csv", "change,{header}" + changes.map(change_row).join(""))
+  outcome = run_command("correct farm.csv fix.csv")
+  wanted = model.corrected(records, changes) catch impossible {
+    expect outcome.exit_code == 1 and outcome.stdout == ""
+    expect outcome.stderr.words().has(impossible.id)
+    return copy records
+  }
+
+  expect outcome == CommandResult {}
+  wanted
+}
+
+test "the file and the table agree with the model through corrections" (seed: u64) with scenarios {
+  scenarios.run(main, autostart: false, files: [("farm.csv", header)], () => {
+    var rng = random.new(seed), records = List<Event>()
+    for _ in 0..60 {
+      records = expect_correction(records, model.random_correction(edit rng))
+      expect read_file("farm.csv") == header + records.map(event_row).join("")
+    }
+
+    for day in 1..=model.last_checked_day {
+      shown = run_command("show farm.csv {march(day)}")
+      expect shown.exit_code == 0 and shown.stderr == ""
+      expect shown.stdout.lines().map(line => line.words().list().join(" "))
+        == expected_lines(records, day)
+    }
   })
 }
 

@@ -10,13 +10,13 @@ import ./samples { cull, death, hatch, march, transfer, treatment }
 // There are few of each, so that events often share a cohort, a day or an end date.
 const cohort_names: List<Name> = ["A", "B", "C", "D"]
 const last_event_day = 6
-const last_checked_day = 13
+pub const last_checked_day = 13
 
 data Dose { id: Name, day: Int, last_day: Int, given: Treatment }
 data Pen { birds: Int = 0, doses: List<Dose> = [] }
-data Impossible { id: Text }
+pub data Impossible { id: Text }
 
-fn statuses_on(records: [Event], day: Int) -> Map<Name, Status> fails Impossible {
+pub fn statuses_on(records: [Event], day: Int) -> Map<Name, Status> fails Impossible {
   var statuses = Map<Name, Status>()
   for cohort, pen in pens_on(records, day) {
     statuses[cohort] = Status { birds: pen.birds, restriction: restriction_on(pen, day) }
@@ -84,7 +84,7 @@ fn take_out(edit pens: Map<Text, Pen>, cohort: Str, birds: Int, id: Str) fails I
 }
 
 // Returns the corrected records, or fails with the id that a refusal should name.
-fn corrected(records: [Event], changes: [Change]) -> List<Event> fails Impossible {
+pub fn corrected(records: [Event], changes: [Change]) -> List<Event> fails Impossible {
   var edited = copy records
   for change in changes {
     match change {
@@ -109,6 +109,12 @@ fn corrected(records: [Event], changes: [Change]) -> List<Event> fails Impossibl
 
 fn place_of(records: [Event], id: Str) -> Int fails Impossible {
   records.find_where(event => event.id == id) else fail Impossible { id }
+}
+
+pub fn random_correction(edit rng: random.Rng) -> List<Change> {
+  var changes = List<Change>()
+  for _ in 0..=rng.below(2) { changes.push(random_change(edit rng)) }
+  changes
 }
 
 fn random_change(edit rng: random.Rng) -> Change {
@@ -150,9 +156,7 @@ fn refused_id(edit history: History, changes: [Change]) -> Text? {
 test "a history agrees with the model through a run of corrections" (seed: u64) {
   var rng = random.new(seed), history = History.new([]), records = List<Event>()
   for round in 1..=120 {
-    var changes = List<Change>()
-    for _ in 0..=rng.below(2) { changes.push(random_change(edit rng)) }
-
+    changes = random_correction(edit rng)
     var expected_id: Text? = none
     records = corrected(records, changes) catch impossible {
       expected_id = impossible.id
