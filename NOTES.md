@@ -12,6 +12,9 @@ the market.
   as a reason to refuse. Such a record is usually a wrong name or date, and accepting it would leave
   the birds that were really treated looking fit to sell.
 - **Do meat and eggs have separate periods?** Taken as no. If a label gives two, enter the longer.
+- **May a name hold an invisible character?** Taken as no, since a clear cohort could then print the
+  same as a restricted one. That also refuses the joiners that some Persian and Indic words and some
+  emoji use, so such a name has to be typed without them.
 
 ## Rules that must always hold
 1. No cohort ever has fewer than zero birds, even partway through a day.
@@ -26,8 +29,10 @@ the market.
    history and its file untouched.
 
 ## Other rules
-- Ids and names are compared exactly, so `North` isn't `north`. They can't be empty or hold control
-  characters, and spaces around a cell are dropped.
+- Ids and names are compared exactly, so `North` isn't `north`, and a Cyrillic `А` isn't a Latin
+  `A`. They can't be empty, or hold control, invisible, private or unassigned characters.
+- An id or a name is read, shown and saved in one spelling: with its accents composed (NFC), and one
+  plain space between its words. Spaces around any cell are dropped.
 - An event has at least one bird, and a transfer goes to a different cohort.
 - A withdrawal period has to end by 9999-12-31, and a count has to fit in a signed 64-bit number.
 - A treatment covers its whole cohort, and chicks that hatch into a restricted cohort are restricted.

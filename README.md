@@ -85,8 +85,11 @@ fn main() {
 ```
 
 `farm/flock/corrections` has the type `Change`, `farm/flock/refusals` has `Refusal`, and
-`farm/flock/event_file` reads and writes the CSV. Each call of `on` or `correct` replays the events,
-and the command takes about 2 seconds and 1.2 GB for two million of them in a million cohorts.
+`farm/flock/event_file` reads and writes the CSV. Pass a name or an id that a person typed through
+`parse` in `farm/flock/names`, which gives its one spelling or says what's wrong with it.
+
+Each call of `on` or `correct` replays the events, and the command takes about 2 seconds and 1.2 GB
+for two million of them in a million cohorts.
 
 ## What's proved and what's tested
 

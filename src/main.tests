@@ -103,6 +103,31 @@ test "show sorts the cohorts by their names' bytes" with scenarios {
   })
 }
 
+test "a name is one cohort or one id, however its accents and spaces are typed" with scenarios {
+  (plain, other) = each(("pr\u{e9}", "pre\u{301}"), ("a b", "a\u{a0}b"), ("a b", "a  b"))
+  rows = """
+    h1,2027-03-01,hatch,{plain},5
+    h2,2027-03-01,hatch,{other},7
+    {plain},2027-03-02,treatment,{other},,,iodine,3
+    """
+
+  shown = """
+    cohort  birds  status      through     treatment
+    {plain}        12  restricted  2027-03-05  {plain}: iodine given to {plain} on 2027-03-02
+
+    """
+
+  with_farm(() => {
+    write_file("farm.csv", header + rows)
+    expect run_command("show farm.csv 2027-03-02") == CommandResult { stdout: shown }
+
+    write_file("fix.csv", "change,{header}remove,{other}")
+    expect run_command("correct farm.csv fix.csv") == CommandResult {}
+    expect read_file("farm.csv")
+      == "{header}h1,2027-03-01,hatch,{plain},5,,,\nh2,2027-03-01,hatch,{plain},7,,,\n"
+  })
+}
+
 test "a period runs over the end of a month or a year, and counts a leap day" with scenarios {
   (given, days, last_day, next_day) = each(
     ("2027-02-27", 2, "2027-03-01", "2027-03-02"),

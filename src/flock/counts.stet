@@ -54,6 +54,11 @@ pub fn counts_after(timeline: [Event]) -> Counts {
 
     invariant every cohort: Name { counts.has(cohort) == has_had_birds(timeline[..at], cohort) }
 
+    prove has_counts_in_range(timeline[..at + 1])
+    prove every cohort: Name {
+      0 <= birds_in(counts, cohort) + gain(event.action, cohort) <= Int.max_value()
+    }
+
     apply(edit counts, event.action) catch _ { panic("the timeline has been checked") }
   }
 

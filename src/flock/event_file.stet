@@ -7,6 +7,7 @@ import time { Date }
 import unicode
 import ./corrections { Change }
 import ./events { Action, Birds, Days, Event, Name, Transfer, Treatment }
+import ./names
 
 pub data BadLine { line: Int, reason: Text }
 
@@ -139,7 +140,8 @@ fn Row.take_action(edit self) -> Action fails BadLine {
 }
 
 fn Row.take_name(edit self, column: Column) -> Name fails BadLine {
-  Name.of(@take_cell(column)) else fail @error("{column.name} has a control character")
+  cell = @take_cell(column)
+  names.parse(cell) catch bad { fail @error("{column.name} {bad}") }
 }
 
 fn Row.take_birds(edit self) -> Birds fails BadLine { @take_number(:birds, 1) }

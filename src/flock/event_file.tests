@@ -47,6 +47,11 @@ test "a bad row is refused with its line and the reason" {
     ("x,2027-02-29,hatch,A,5", "date has to be a real date, as YYYY-MM-DD"),
     ("x,2027-03-01,sale,A,5", "event has to be hatch, transfer, death, cull or treatment"),
     ("x,2027-03-01,hatch,A\u{1b}B,5", "cohort has a control character"),
+    ("x,2027-03-01,hatch,A\u{200b},5", "cohort has the invisible character U+200B"),
+    ("x\u{feff},2027-03-01,hatch,A,5", "id has the invisible character U+FEFF"),
+    ("x,2027-03-01,transfer,A,5,B\u{ad}", "to has the invisible character U+00AD"),
+    ("x,2027-03-01,treatment,A,,,\u{3164},7", "medicine has the invisible character U+3164"),
+    ("x,2027-03-01,transfer,\u{e9},5,e\u{301}", "a transfer has to go to another cohort"),
     ("x,2027-03-01,cull,A,0", "birds has to be a whole number from 1 to {Int.max_value()}"),
     ("x,2027-03-01,cull,A,1.5", "birds has to be a whole number from 1 to {Int.max_value()}"),
     ("x,2027-03-01,transfer,A,5", "to is missing"),

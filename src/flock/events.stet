@@ -3,11 +3,10 @@
 pub module
 
 import time { Date }
-import unicode
+import ./names
 import ./rules
 
-// Names are compared exactly, so one can't have the differences that a reader wouldn't see.
-pub type Name = Text where is_name(it)
+pub type Name = names.Name
 pub type Birds = Int where it >= 1
 pub type Days = Int where it >= 0
 
@@ -23,12 +22,6 @@ pub type Action =
 
 // Corrections and refusals refer to an event by its id, which the caller chooses.
 pub data Event { id: Name, date: Date, action: Action } where fits_calendar(date, action)
-
-fn is_name(text: Str) -> Bool {
-  not text.is_empty()
-    and unicode.trim(text).size == text.size
-    and not text.chars.any(char => char.is_unsafe_to_print())
-}
 
 // A withdrawal period has to end on a date that exists, which is by the end of the year 9999.
 pub fn fits_calendar(date: Date, action: Action) -> Bool {

@@ -15,9 +15,6 @@ test "events take effect by date, then by stage, then in the order given" {
     == "hatch, treatment, z move, a move, cull, death, next day"
 }
 
-expect is_name(each("A", "House 2, east", "Poulaillé"))
-expect not is_name(each("", " A", "A\u{a0}", "A\nB", "A\u{1b}[2J"))
-
 test "a withdrawal period has to end within the calendar" {
   last_date = Date.of(9999, 12, 31) else panic("that's a date")
   expect fits_calendar(last_date, treatment("t", 1, "A", 0).action)

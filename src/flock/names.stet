@@ -1,0 +1,70 @@
+// The names of cohorts and medicines, and the ids of events.
+
+pub module
+
+import unicode
+
+// Names are compared exactly, so each has one spelling: nothing in it is invisible, its words have
+// one plain space between them, and its accents are in the normal form NFC. Otherwise a cohort
+// could be shown as clear beside a restricted one that prints the same. Different letters that look
+// alike, such as a Latin and a Cyrillic A, still make different names.
+pub type Name = Text where is_name(it)
+
+pub type BadName = blank | control_character | invisible(Char)
+
+BadName is Shown {
+  fn text(self) -> Text {
+    match self {
+      :blank => "is missing"
+      :control_character => "has a control character"
+      :invisible(char) => "has the invisible character U+{Int(char).hex(4).upper_ascii()}"
+    }
+  }
+}
+
+// Returns the name that a person typed, in its one spelling. An invisible character is refused and
+// not dropped, since some of them change how their neighbors are drawn.
+pub fn parse(typed: Str) -> Name fails BadName {
+  if Name.of(typed) is some(name) { return name }
+  if bad_character(typed) is some(bad) { fail bad }
+  Name.of(respelled(typed)) else fail :blank
+}
+
+fn is_name(text: Str) -> Bool { is_plain_latin(text) or is_well_spelled(text) }
+
+// Most names are like this, and can be accepted without Unicode's tables.
+fn is_plain_latin(text: Str) -> Bool {
+  var is_in_word = false
+  for char in text.chars {
+    match char {
+      '!'..='~' | 'À'..='ɏ' => is_in_word = true
+      ' ' if is_in_word => is_in_word = false
+      else => return false
+    }
+  }
+
+  is_in_word
+}
+
+fn is_well_spelled(text: Str) -> Bool {
+  not text.is_empty() and bad_character(text) is none and respelled(text) == text
+}
+
+fn respelled(text: Str) -> Text { unicode.nfc(unicode.words(text).join(" ")) }
+
+fn bad_character(text: Str) -> BadName? {
+  for char in text.chars {
+    if char.is_unsafe_to_print() { return :control_character }
+    if is_invisible(char) { return :invisible(char) }
+  }
+
+  none
+}
+
+// This includes unassigned and private characters, which are drawn as nothing or as the same box.
+fn is_invisible(char: Char) -> Bool {
+  // Unicode counts these as symbols: the blank Braille cell, the placeholder for an embedded
+  // object, and the null notehead.
+  if char is '\u{2800}' | '\u{fffc}' | '\u{1d159}' { return true }
+  unicode.is_default_ignorable(char) or not (unicode.is_printable(char) or char.is_space())
+}
