@@ -100,13 +100,14 @@ These are proved of the library's `History`, for all inputs, in the terms of src
 - A cohort that a treatment has reached, through any chain of transfers, is restricted until at
   least the end of that treatment's period. Wherever a treated bird goes, it's never shown as clear
   before then.
-- A restriction names a treatment that reached the cohort, and ends when that one's period does.
+- A restriction names a treatment that reached the cohort, and ends when that one's period does. If
+  several end on that day, none of the others reached the cohort before it.
 - An accepted correction makes exactly its changes, and all of the above holds afterward.
 - A refused correction leaves the history as it was. If its ids are right, it's only refused for a
   conflict, and the first conflicting event is named.
 
 These are only tested: reading and writing CSV, the printed table, the exit codes, what a refusal
-says beyond its event, and which treatment is named when two end on the same day. So is saving: a
+says beyond its event, and which of two tied treatments is named if one transfer brings both. So is saving: a
 refused correction leaves the file's bytes alone, two runs at once take turns, and a crash or a
 failing disk leaves the old file or the new one. The library is also compared with a slow model,
 through random corrections.

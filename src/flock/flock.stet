@@ -10,8 +10,8 @@ import ./lemmas
 import ./refusals { Refusal }
 import ./restrictions
 import ./rules {
-  all_possible, corrected, covers, has_had_birds, has_reached, has_unique_ids, head_count, ids_fit,
-  is_first_conflict, is_justified, is_timeline_of, lasts_through, up_to,
+  all_possible, came_first, corrected, covers, has_had_birds, has_reached, has_unique_ids,
+  head_count, ids_fit, is_first_conflict, is_justified, is_timeline_of, lasts_through, up_to,
 }
 
 pub type Restriction = restrictions.Restriction
@@ -87,6 +87,11 @@ pub fn History.on(self, date: Date) -> Map<Name, Status> {
       is_justified(up_to(@timeline, date), cohort, held)
         and date.day_number() <= held.last_day.day_number()
     }
+  }
+
+  // Of treatments that end on the same day, none reached the cohort before the one that's named.
+  claim every cohort, status in result {
+    if status.restriction is some(held) { came_first(up_to(@timeline, date), cohort, held) }
   }
 
   past = @timeline_through(date)

@@ -2,7 +2,7 @@
 
 import time { Date }
 import ./events { Event, Name, Treatment }
-import ./rules { covers, describes, has_reached, is_justified }
+import ./lemmas
 
 // The birds' meat and eggs can't be sold up to and including `last_day`, because of the treatment
 // that's recorded as `event_id`. That may have been given to another cohort.
@@ -10,24 +10,13 @@ pub data Restriction { last_day: Date, event_id: Name, treated_on: Date, treatme
 
 // Returns the latest-ending restriction that has reached each cohort. It may have ended already.
 pub fn restrictions_after(timeline: [Event]) -> Map<Name, Restriction> {
-  claim every dose: Event, cohort: Name {
-    if has_reached(timeline, dose, cohort) { covers(result.get(cohort), dose) }
-  }
-
-  claim every cohort: Name {
-    if result.get(cohort) is some(held) { is_justified(timeline, cohort, held) }
-  }
+  claim lemmas.are_restrictions_of(result, timeline)
 
   var restrictions = Map<Name, Restriction>()
   for at, event in timeline {
-    invariant every dose: Event, cohort: Name {
-      if has_reached(timeline[..at], dose, cohort) { covers(restrictions.get(cohort), dose) }
-    }
+    invariant lemmas.are_restrictions_of(restrictions, timeline[..at])
 
-    invariant every cohort: Name {
-      if restrictions.get(cohort) is some(held) { is_justified(timeline[..at], cohort, held) }
-    }
-
+    spec before = restrictions
     match event.action {
       :treatment(treatment) => {
         last_day =
@@ -40,6 +29,8 @@ pub fn restrictions_after(timeline: [Event]) -> Map<Name, Restriction> {
       }
       :hatch(_, _) | :death(_, _) | :cull(_, _) => {}
     }
+
+    proof lemmas.restrictions_keep_up(timeline, at, before, restrictions)
   }
 
   restrictions

@@ -129,6 +129,19 @@ pub spec fn is_justified(timeline: [Event], cohort: Name, restriction: Restricti
   }
 }
 
+// Whether the cause of `restriction` reached the cohort no later than any other treatment whose
+// period lasts as long.
+pub spec fn came_first(timeline: [Event], cohort: Name, restriction: Restriction) -> Bool {
+  opaque
+
+  every size in 0..=timeline.size, dose: Event {
+    if has_reached(timeline[..size], dose, cohort)
+        and lasts_through(dose, restriction.last_day.day_number()) {
+      is_justified(timeline[..size], cohort, restriction)
+    }
+  }
+}
+
 // Whether `restriction` lasts at least as long as the withdrawal period of `dose`.
 pub spec fn covers(restriction: Restriction?, dose: Event) -> Bool {
   restriction is some(held) and not lasts_through(dose, held.last_day.day_number() + 1)
