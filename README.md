@@ -96,13 +96,15 @@ for two million of them in a million cohorts.
 These are proved of the library's `History`, for all inputs, in the terms of src/flock/rules.stet:
 - Events take effect in the order above, and no count is below zero after any of them.
 - A cohort's count on a date is what hatched or moved in by then, less what moved out, died or was
-  culled. Every cohort that has had birds is listed.
+  culled. Every cohort that has had birds is listed, and the counts add up to all that hatched less
+  all that died or were culled.
 - A cohort that a treatment has reached, through any chain of transfers, is restricted until at
   least the end of that treatment's period. Wherever a treated bird goes, it's never shown as clear
   before then.
 - A restriction names a treatment that reached the cohort, and ends when that one's period does. If
   several end on that day, none of the others reached the cohort before it.
-- An accepted correction makes exactly its changes, and all of the above holds afterward.
+- An accepted correction makes exactly its changes, and leaves the very history that the corrected
+  records would have made from the start.
 - A refused correction leaves the history as it was. If its ids are right, it's only refused for a
   conflict, and the first conflicting event is named.
 

@@ -3,7 +3,7 @@
 import ./events { Action, Birds, Event, Name }
 import ./refusals { Problem, Refusal }
 import ./rules {
-  all_possible, gain, has_arrival, has_counts_in_range, has_had_birds, head_count,
+  all_possible, farm_total, gain, has_arrival, has_counts_in_range, has_had_birds, head_count,
   is_first_conflict, is_possible,
 }
 
@@ -31,10 +31,15 @@ pub fn check_timeline(timeline: [Event]) fails Refusal {
     if event.action is :treatment(treatment)
         and birds_in(counts, treatment.cohort) == 0
         and not arrivals.has((treatment.cohort, event.date.day_number())) {
+      prove not is_possible(timeline, at)
       fail :conflict(event, :no_birds_to_treat(treatment.cohort))
     }
 
-    apply(edit counts, event.action) catch problem { fail :conflict(event, problem) }
+    apply(edit counts, event.action) catch problem {
+      // Naming the event's position keeps the proof of the first conflict quick.
+      prove not is_possible(timeline, at)
+      fail :conflict(event, problem)
+    }
   }
 }
 
@@ -45,6 +50,7 @@ pub fn counts_after(timeline: [Event]) -> Counts {
   claim never panics
   claim every cohort: Name { birds_in(result, cohort) == head_count(timeline, cohort) }
   claim every cohort: Name { result.has(cohort) == has_had_birds(timeline, cohort) }
+  claim result.values().sum() == farm_total(timeline)
 
   var counts = Counts()
   for at, event in timeline {
@@ -53,6 +59,7 @@ pub fn counts_after(timeline: [Event]) -> Counts {
     }
 
     invariant every cohort: Name { counts.has(cohort) == has_had_birds(timeline[..at], cohort) }
+    invariant counts.values().sum() == farm_total(timeline[..at])
 
     prove has_counts_in_range(timeline[..at + 1])
     prove every cohort: Name {

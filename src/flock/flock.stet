@@ -10,8 +10,9 @@ import ./lemmas
 import ./refusals { Refusal }
 import ./restrictions
 import ./rules {
-  all_possible, came_first, corrected, covers, has_had_birds, has_reached, has_unique_ids,
-  head_count, ids_fit, is_first_conflict, is_justified, is_timeline_of, lasts_through, up_to,
+  all_possible, came_first, corrected, covers, farm_total, has_had_birds, has_reached,
+  has_unique_ids, head_count, ids_fit, is_first_conflict, is_justified, is_timeline_of,
+  lasts_through, up_to,
 }
 
 pub type Restriction = restrictions.Restriction
@@ -53,6 +54,9 @@ pub fn History.correct(edit self, changes: [Change]) fails Refusal {
   claim if succeeds { @events == wanted } else { identical(self, old self) }
   claim if succeeds { ids_fit(old @events, changes) }
 
+  // Nothing is left over, so every answer is what it would be if the records had always been right.
+  claim if succeeds { identical(self, History.new(@events)) }
+
   // Apart from a wrong id, the only reason to refuse is a conflict, and the first one is named.
   claim if fails Refusal(refusal) and ids_fit(old @events, changes) {
     refusal is :conflict(event, _) and any timeline: [Event] {
@@ -72,6 +76,9 @@ pub fn History.on(self, date: Date) -> Map<Name, Status> {
 
   claim every cohort, status in result { status.birds == head_count(up_to(@events, date), cohort) }
   claim every _, status in result { status.birds >= 0 }
+
+  // No transfer makes or loses a bird.
+  claim result.values().sum(status => status.birds) == farm_total(up_to(@events, date))
 
   // No withdrawal period that has reached a cohort is missed or cut short.
   claim every dose: Event, cohort: Name {
@@ -117,6 +124,8 @@ fn statuses(
   claim every cohort, status in result {
     counted.get(cohort) == status.birds and status.restriction == in_force(latest.get(cohort), date)
   }
+
+  claim result.values().sum(status => status.birds) == counted.values().sum()
 
   var by_cohort = Map<Name, Status>()
   for cohort, birds in counted {

@@ -3,8 +3,8 @@ import time { Date }
 import ./events { Event, Name }
 import ./restrictions { Restriction }
 import ./rules {
-  all_possible, came_first, covers, describes, is_justified, lasts_through, gain, has_had_birds,
-  has_reached, head_count, is_possible, treats, up_to,
+  all_possible, came_first, covers, describes, is_justified, lasts_through, farm_total, gain,
+  has_had_birds, has_reached, head_count, is_possible, treats, up_to,
 }
 
 pub proof fn order_does_not_affect_counts(a: [Event], b: [Event], date: Date) {
@@ -17,6 +17,8 @@ pub proof fn order_does_not_affect_counts(a: [Event], b: [Event], date: Date) {
   claim every cohort: Name {
     has_had_birds(up_to(a, date), cohort) == has_had_birds(up_to(b, date), cohort)
   }
+
+  claim farm_total(up_to(a, date)) == farm_total(up_to(b, date))
 
   prove is_permutation(up_to(a, date), up_to(b, date))
 }

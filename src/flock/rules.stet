@@ -53,6 +53,15 @@ pub spec fn head_count(timeline: [Event], cohort: Name) -> Int {
   timeline.sum(event => gain(event.action, cohort))
 }
 
+// How many birds the whole farm has. Transfers play no part in it.
+pub spec fn farm_total(timeline: [Event]) -> Int {
+  timeline.sum(event => match event.action {
+    :hatch(_, birds) => birds
+    :death(_, birds) | :cull(_, birds) => -birds
+    :transfer(_) | :treatment(_) => 0
+  })
+}
+
 pub spec fn has_had_birds(timeline: [Event], cohort: Name) -> Bool {
   any event in timeline { gain(event.action, cohort) > 0 }
 }
