@@ -108,7 +108,12 @@ These are proved of the library's `History`, for all inputs, in the terms of src
 - A refused correction leaves the history as it was. If its ids are right, it's only refused for a
   conflict, and the first conflicting event is named.
 
-These are only tested: reading and writing CSV, the printed table, the exit codes, what a refusal
+These are proved of the command:
+- `show` changes no file, and prints the library's answer for the events that it read and the date
+  that it was given. The table has one row for each cohort, in order, with its count and its
+  restriction, and says `clear` only if there's none.
+
+These are only tested: reading and writing CSV, lining up the table's columns, the exit codes, what a refusal
 says beyond its event, and which of two tied treatments is named if one transfer brings both. So is saving: a
 refused correction leaves the file's bytes alone, two runs at once take turns, and a crash or a
 failing disk leaves the old file or the new one. The library is also compared with a slow model,

@@ -39,6 +39,18 @@ fn run(command: Command) {
 }
 
 fn show(path: Path, date: Date) {
+  claim never uses files except [files.read]
+
+  // It prints the library's answer for that file and that date, and nothing else.
+  claim if succeeds {
+    any io.read_text(from, _) returned text {
+      from == path
+        and event_file.read_events(text) returns recorded
+        and History.new(recorded) returns history
+        and io.printed() == report.status_table(history.on(date), date).bytes
+    }
+  }
+
   history = read_history(path, io.read_text(path))
   io.with_stdout(print => print(report.status_table(history.on(date), date)))
 }

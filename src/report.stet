@@ -2,22 +2,46 @@
 import time { Date }
 import unicode
 import ./flock/events { Name }
-import ./flock/flock { Restriction, Status }
+import ./flock/flock { Status }
 
 pub fn status_table(statuses: Map<Name, Status>, date: Date) -> Text {
+  claim statuses.is_empty() or result == unicode.format_table(table_rows(statuses), [:left, :right])
+
   if statuses.is_empty() { return "no cohort has had birds by {date}\n" }
-
-  var rows: List<List<Text>> = [["cohort", "birds", "status", "through", "treatment"]]
-  for cohort in statuses.keys().sorted() {
-    status = statuses[cohort]
-    rows.push([cohort, "{status.birds}"] + restriction_cells(status.restriction))
-  }
-
-  unicode.format_table(rows, [:left, :right])
+  unicode.format_table(table_rows(statuses), [:left, :right])
 }
 
-fn restriction_cells(restriction: Restriction?) -> List<Text> {
-  held = restriction else return ["clear"]
+pub fn table_rows(statuses: Map<Name, Status>) -> List<List<Text>> {
+  // Below the headings there's one row for each cohort, in the order of their names.
+  claim result.size == 1 + statuses.size
+  claim every cohort, status in statuses {
+    any row in result[1..] { shows(row, cohort, status) }
+  }
+
+  claim every at, cohort in statuses.keys().sorted() {
+    shows(result[1 + at], cohort, statuses[cohort])
+  }
+
+  headings: List<List<Text>> = [["cohort", "birds", "status", "through", "treatment"]]
+  headings + statuses.keys().sorted().map(cohort => status_row(cohort, statuses[cohort]))
+}
+
+fn status_row(cohort: Name, status: Status) -> List<Text> {
+  claim shows(result, cohort, status)
+
+  held = status.restriction else return [cohort, "{status.birds}", "clear"]
   cause = "{held.treatment.medicine} given to {held.treatment.cohort} on {held.treated_on}"
-  ["restricted", "{held.last_day}", "{held.event_id}: {cause}"]
+  [cohort, "{status.birds}", "restricted", "{held.last_day}", "{held.event_id}: {cause}"]
+}
+
+// Whether a row gives a cohort's name and count, and then its restriction, or "clear" if it has
+// none.
+pub spec fn shows(row: [Text], cohort: Name, status: Status) -> Bool {
+  if row.size < 3 or row[0] != cohort or row[1] != "{status.birds}" { return false }
+  held = status.restriction else return row.size == 3 and row[2] == "clear"
+  given = held.treatment
+  row.size == 5
+    and row[2] == "restricted"
+    and row[3] == "{held.last_day}"
+    and row[4] == "{held.event_id}: {given.medicine} given to {given.cohort} on {held.treated_on}"
 }
