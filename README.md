@@ -112,6 +112,9 @@ These are proved of the command:
 - `show` changes no file, and prints the library's answer for the events that it read and the date
   that it was given. The table has one row for each cohort, in order, with its count and its
   restriction, and says `clear` only if there's none.
+- `correct` writes only the event file, and replaces it at most once. What it saves is the events
+  that it read, in their order, with exactly the correction's changes, and they make a possible
+  history. So a correction with a conflict or a wrong id is never saved.
 
 These are only tested: reading and writing CSV, lining up the table's columns, the exit codes, what a refusal
 says beyond its event, and which of two tied treatments is named if one transfer brings both. So is saving: a

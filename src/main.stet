@@ -3,9 +3,16 @@ import cli
 import io
 import system
 import time { Date }
+import ./flock/corrections { Change }
 import ./flock/event_file
+import ./flock/events { Event }
 import ./flock/flock { History }
+import ./flock/rules
 import ./report
+
+// A file is only ever replaced whole, and only by `correct`.
+claim never uses files except [files.read, io.update]
+claim never uses io.update except [correct]
 
 // Tracks poultry cohorts and their withdrawal periods.
 type Command =
@@ -56,19 +63,51 @@ fn show(path: Path, date: Date) {
 }
 
 fn correct(path: Path, correction_path: Path) {
+  // It saves once, to the event file, and with the changes that the correction file holds.
+  claim io.update.calls.size <= 1
+  claim before io.update(target, _, _, _) { target == path }
+  claim if succeeds { io.update returned _ }
+  claim before corrected_file(_, _, changes) {
+    any io.read_text(from, _) returned text {
+      from == correction_path and event_file.read_correction(text) returns read and read == changes
+    }
+  }
+
   correction = io.read_text(correction_path)
   changes = event_file.read_correction(correction) catch e { fail bad_file(correction_path, "{e}") }
 
   // Runs take turns here, so each correction is checked against the history that it's saved into.
   io.update(path, contents => {
-    saved = contents else fail io.error(path, :missing)
-    var history = read_history(path, saved.utf8() else fail io.error(path, :not_utf8))
-    history.correct(changes) catch refusal {
-      fail Failure { exit_code: exit_refused, message: "correction refused: {refusal}" }
+    claim if succeeds {
+      contents is some(bytes)
+        and bytes.utf8() is some(text)
+        and corrected_file(path, text, changes) returns wanted
+        and result == wanted.bytes
     }
 
-    event_file.write_events(history.events).into_bytes()
+    saved = contents else fail io.error(path, :missing)
+    corrected_file(path, saved.utf8() else fail io.error(path, :not_utf8), changes).into_bytes()
   })
+}
+
+// Returns what an event file should hold after a correction.
+fn corrected_file(path: Path, text: Str, changes: [Change]) -> Text fails Failure {
+  // It has the file's events in their order, with just those changes, and they make a history.
+  claim if succeeds {
+    event_file.read_events(text) returns recorded and any kept: List<Event> {
+      rules.ids_fit(recorded, changes)
+        and kept == rules.corrected(recorded, changes)
+        and History.new(kept) returns _
+        and result == event_file.write_events(kept)
+    }
+  }
+
+  var history = read_history(path, text)
+  history.correct(changes) catch refusal {
+    fail Failure { exit_code: exit_refused, message: "correction refused: {refusal}" }
+  }
+
+  event_file.write_events(history.events)
 }
 
 fn read_history(path: Path, text: Str) -> History fails Failure {

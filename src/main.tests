@@ -3,8 +3,6 @@ import random
 import server/scenarios {
   CommandResult, check_all_or_nothing, check_concurrent, read_file, run_command, write_file,
 }
-import ./flock/corrections { Change }
-import ./flock/events { Event }
 import ./flock/model
 import ./flock/samples { march }
 

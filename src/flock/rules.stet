@@ -1,8 +1,11 @@
 // What the claims mean, in the spec's terms. None of this runs, or calls the code that it judges.
+
+pub module
+
 import time { Date }
 import ./corrections { Change }
 import ./events { Action, Event, Name }
-import ./restrictions { Restriction }
+import ./flock { Restriction }
 
 // Within a day, hatches come first, then treatments, then transfers, then losses.
 pub spec fn comes_before(a: Event, b: Event) -> Bool {
