@@ -79,11 +79,7 @@ fn arrivals_in(timeline: [Event]) -> Set<(Name, Int)> {
   }
 
   var arrivals = Set<(Name, Int)>()
-  for at, event in timeline {
-    invariant every cohort: Name, day: Int {
-      arrivals.has((cohort, day)) == has_arrival(timeline[..at], cohort, day)
-    }
-
+  for event in timeline {
     if event.action is :transfer(transfer) { arrivals.add((transfer.to, event.date.day_number())) }
   }
 

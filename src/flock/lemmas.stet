@@ -101,6 +101,8 @@ pub proof fn restrictions_keep_up(
   claim are_restrictions_of(after, timeline[..at + 1])
 
   prove timeline[..at + 1][..at] == timeline[..at] and timeline[..at + 1].last() == timeline[at]
+
+  // A dose either had reached the cohort already, or comes with this event.
   prove every dose: Event, cohort: Name {
     if has_reached(timeline[..at + 1], dose, cohort) { covers(after.get(cohort), dose) }
   } by {
@@ -128,10 +130,6 @@ proof fn first_to_arrive(timeline: [Event], at: Int, cohort: Name, held: Restric
   }
 
   claim came_first(timeline[..at + 1], cohort, held)
-
-  prove every size in 0..=at {
-    timeline[..at + 1][..size] == timeline[..size] and timeline[..at][..size] == timeline[..size]
-  }
 
   prove every size in 0..=at, dose: Event {
     if has_reached(timeline[..size], dose, cohort) { has_reached(timeline[..at], dose, cohort) }
