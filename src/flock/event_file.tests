@@ -29,6 +29,12 @@ test "any events read back as they were written" (recorded: List<Event>) {
   expect read_events(write_events(recorded)) == recorded
 }
 
+test "a name reads back as it was written, even if it means something in CSV" {
+  name = each("\"", "the \"old\" house", ",", "a,\"b\",c", "=1+1", "'A", "007", "鶏舎 1", "id")
+  recorded = [hatch(name, 1, name, 5), transfer("m", 2, "A", name, 1), treatment("t", 3, name, 0)]
+  expect read_events(write_events(recorded)) == recorded
+}
+
 test "a spreadsheet's habits and short rows are accepted" {
   text = "\u{feff}{header},\r\n\r\n,,,,,,,\r\n h , 2027-03-01 ,hatch, A\u{a0},5"
   expect read_events(text) == [hatch("h", 1, "A", 5)]
