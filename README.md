@@ -116,11 +116,18 @@ These are proved of the command:
   that it read, in their order, with exactly the correction's changes, and they make a possible
   history. So a correction with a conflict or a wrong id is never saved.
 
-These are only tested: reading and writing CSV, lining up the table's columns, the exit codes, what a refusal
-says beyond its event, and which of two tied treatments is named if one transfer brings both. So is saving: a
-refused correction leaves the file's bytes alone, two runs at once take turns, and a crash or a
-failing disk leaves the old file or the new one. The library is also compared with a slow model,
-through random corrections.
+The proofs of the command take the CSV reader and writer as they are, and stop at the table's cells
+and at the bytes that are handed over to be saved. These are only tested:
+- Reading and writing CSV, and which spellings make the same name.
+- The command line, the exit codes, and the table's headings and alignment.
+- That the command takes every file and correction that the library would.
+- What a refusal says beyond its event, and which of two tied treatments is named if one transfer
+  brings both.
+- Saving: a refused correction leaves the file's bytes alone, two runs at once take turns, and a
+  crash or a failing disk leaves the old file or the new one.
 
-The forms of names, bird numbers and end dates are checked when an event is made. The CSV reader
-reports a bad one with its line, and a caller's code that builds one panics.
+The library and the command are also compared with a slow model, through random corrections. That
+covers every field of every status, the saved file and the printed table.
+
+The forms of names, bird numbers and end dates are checked at run time, when an event is made. The
+CSV reader reports a bad one with its line, and a caller's code that builds one panics.
