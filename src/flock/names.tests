@@ -37,6 +37,9 @@ test "an invisible character is refused, wherever it is" {
     '\u{feff}',
     '\u{fff9}',
     '\u{fffc}',
+    '\u{13441}',
+    '\u{13442}',
+    '\u{16fe4}',
     '\u{1d159}',
     '\u{e0041}',
   )
