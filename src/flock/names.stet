@@ -63,8 +63,17 @@ fn bad_character(text: Str) -> BadName? {
 
 // This includes unassigned and private characters, which are drawn as nothing or as the same box.
 fn is_invisible(char: Char) -> Bool {
-  // Unicode counts these as symbols: the blank Braille cell, the placeholder for an embedded
-  // object, and the null notehead.
-  if char is '\u{2800}' | '\u{fffc}' | '\u{1d159}' { return true }
-  unicode.is_default_ignorable(char) or not (unicode.is_printable(char) or char.is_space())
+  is_drawn_blank(char)
+    or unicode.is_default_ignorable(char)
+    or not (unicode.is_printable(char) or char.is_space())
+}
+
+// Unicode counts these as ordinary symbols, letters and marks, and has no property that finds them.
+table is_drawn_blank(char: Char) -> Bool {
+  '\u{2800}'                 => true  // The blank Braille cell.
+  '\u{fffc}'                 => true  // The placeholder for an embedded object.
+  '\u{13441}' or '\u{13442}' => true  // The hieroglyphic blanks.
+  '\u{16fe4}'                => true  // The Khitan filler.
+  '\u{1d159}'                => true  // The null notehead.
+  else                       => false
 }
