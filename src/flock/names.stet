@@ -27,7 +27,9 @@ BadName is Shown {
 pub fn parse(typed: Str) -> Name fails BadName {
   if Name.of(typed) is some(name) { return name }
   if bad_character(typed) is some(bad) { fail bad }
-  Name.of(respelled(typed)) else fail :blank
+  spelling = respelled(typed)
+  if spelling.is_empty() { fail :blank }
+  Name.of(spelling) else panic("respelling visible text gives a name")
 }
 
 fn is_name(text: Str) -> Bool { is_plain_latin(text) or is_well_spelled(text) }

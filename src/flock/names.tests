@@ -80,6 +80,18 @@ test "any visible text is a name, and the same one if it's decomposed" (pieces: 
   expect parse(unicode.nfd(typed)) == name
 }
 
+test "every character is refused for what it is, or has a spelling" {
+  for code in 0..=0x10ffff {
+    char = Char.of(u32(code)) else continue  // The surrogates aren't characters.
+    name = parse("e{char}\u{301}") catch bad {
+      expect bad == :control_character or bad == :invisible(char)
+      continue
+    }
+
+    expect parse(name) == name
+  }
+}
+
 test "the short way for Latin names accepts nothing that the long way refuses" {
   for code in 0..0x2100 {
     char = Char.of(u32(code)) else panic("that's a character")
