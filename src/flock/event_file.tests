@@ -89,6 +89,20 @@ test "a correction has a change in each row" {
     == [:add(hatch("h", 1, "A", 5)), :replace(cull("c", 2, "A", 1)), :remove("t")]
 }
 
+// An addition or a replacement is an event file's row, after one more cell.
+fn change_row(change: Change) -> Text {
+  match change {
+    :add(event) => "add,{write_events([event]).lines()[1]}\n"
+    :replace(event) => "replace,{write_events([event]).lines()[1]}\n"
+    :remove(id) => "remove,\"{id.replace("\"", "\"\"")}\"\n"
+  }
+}
+
+test "any changes are read in their order, even if they repeat" (changes: List<Change>) {
+  twice = changes + changes
+  expect read_correction("change,{header}\n" + twice.map(change_row).join("")) == twice
+}
+
 test "a bad change is refused with its line and the reason" {
   (row, reason) = each(
     ("delete,t", "change has to be add, replace or remove"),
