@@ -115,11 +115,14 @@ These are proved of the command:
 - `correct` writes only the event file, and replaces it at most once. What it saves is the events
   that it read, in their order, with exactly the correction's changes, and they make a possible
   history. So a correction with a conflict or a wrong id is never saved.
+- Once the command line has been parsed, that command is run, with its files and its date. The exit
+  code is 0 if it succeeds, and never if it fails.
 
 The proofs of the command take the CSV reader and writer as they are, and stop at the table's cells
 and at the bytes that are handed over to be saved. These are only tested:
 - Reading and writing CSV, and which spellings make the same name.
-- The command line, the exit codes, and the table's headings and alignment.
+- Parsing the command line, whether a failure exits with 1 or 2, and the table's headings and
+  alignment.
 - That the command takes every file and correction that the library would.
 - What a refusal says beyond its event, and which of two tied treatments is named if one transfer
   brings both.

@@ -21,12 +21,20 @@ type Command =
 
 Command is cli.Cli
 
-type Failure { exit_code: u8, message: Text }
+type ErrorCode = u8 where it > 0
+type Failure { exit_code: ErrorCode, message: Text }
 
-const exit_refused: u8 = 1
-const exit_bad_file: u8 = 2
+const exit_refused: ErrorCode = 1
+const exit_bad_file: ErrorCode = 2
 
 fn main() -> u8 {
+  // The command that was typed is run once, and the exit code is 0 just if it succeeds.
+  claim cli.read<Command> called and run.calls.size <= 1
+  claim after cli.read<Command> returned typed { run(typed) called }
+  claim never uses files except [run]
+  claim if run returned _ { result == 0 }
+  claim if run failed { result != 0 }
+
   command = cli.read<Command>("flock") catch e { return cli.report(e) }
   run(command) catch e {
     return match e {
@@ -39,6 +47,16 @@ fn main() -> u8 {
 }
 
 fn run(command: Command) {
+  // `show` never saves, nothing saves twice, and a command only succeeds if its own job did.
+  claim if command is :show(_, _) { io.update never called }
+  claim io.update.calls.size <= 1
+  claim if succeeds {
+    match command {
+      :show(events, date) => show(events.path(), date) returned _
+      :correct(events, correction) => correct(events.path(), correction.path()) returned _
+    }
+  }
+
   match command {
     :show(events, date) => show(events.path(), date)
     :correct(events, correction) => correct(events.path(), correction.path())
@@ -121,6 +139,6 @@ fn bad_file(path: Path, reason: Str) -> Failure {
   Failure { exit_code: exit_bad_file, message: "{path}: {reason}" }
 }
 
-fn complain(exit_code: u8, message: Str) -> u8 {
+fn complain(exit_code: ErrorCode, message: Str) -> u8 {
   io.report(exit_code, "flock: {system.unquoted_line(message)}")
 }
