@@ -107,6 +107,7 @@ These are proved of the library's `History`, for all inputs, in the terms of src
   records would have made from the start.
 - A refused correction leaves the history as it was. If its ids are right, it's only refused for a
   conflict, and the first conflicting event is named.
+- Making a history, correcting it and asking about a date never panic, unless memory runs out.
 
 These are proved of the command:
 - `show` changes no file, and prints the library's answer for the events that it read and the date

@@ -34,6 +34,7 @@ pub type History {
 pub fn History.new(take recorded: List<Event>) -> History fails Refusal {
   spec ordered = events.in_time_order(old recorded)
 
+  claim never panics
   claim succeeds == (has_unique_ids(old recorded) and all_possible(ordered))
   claim if succeeds { result.events == old recorded }
   claim if fails Refusal(refusal) and has_unique_ids(old recorded) {
@@ -51,6 +52,7 @@ pub fn History.new(take recorded: List<Event>) -> History fails Refusal {
 pub fn History.correct(edit self, changes: [Change]) fails Refusal {
   spec wanted = corrected(old @events, changes)
 
+  claim never panics
   claim if succeeds { @events == wanted } else { identical(self, old self) }
   claim if succeeds { ids_fit(old @events, changes) }
 
