@@ -32,7 +32,8 @@ the market.
 - Ids and names are compared exactly, so `North` isn't `north`, and a Cyrillic `А` isn't a Latin
   `A`. They can't be empty, or hold control, invisible, private or unassigned characters.
 - An id or a name is read, shown and saved in one spelling: with its accents composed (NFC), and one
-  plain space between its words. Spaces around any cell are dropped.
+  plain space between its words.
+- Spaces around a cell's text are dropped. But a cell in quotes can't have any outside of them.
 - An event has at least one bird, and a transfer goes to a different cohort.
 - A withdrawal period has to end by 9999-12-31, and a count has to fit in a signed 64-bit number.
 - A treatment covers its whole cohort, and chicks that hatch into a restricted cohort are restricted.

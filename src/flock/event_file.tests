@@ -71,6 +71,8 @@ test "a bad row is refused with its line and the reason" {
     ("x,2027-03-01,treatment,A,5,,tylosin,7", "birds has to be empty in this kind of row"),
     ("x,2027-03-01,hatch,A,5,,,,note", "there are more cells than columns"),
     ("x,2027-03-01,hatch,\"A,5", "a quote isn't closed"),
+    ("x,2027-03-01,hatch, \"A\",5", "an unquoted cell contains a quote"),
+    ("x,2027-03-01,hatch,\"A\" ,5", "there's text after a cell's closing quote"),
   )
 
   expect read_events("{header}\n\n{row}\n") fails BadLine { line: 3, reason }
