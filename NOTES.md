@@ -1,8 +1,19 @@
 # Notes
 
 ## Open questions
-Where the spec is silent on a restriction, the program takes the answer that keeps treated food off
-the market.
+With these two answers, a slip in the records can leave treated birds shown as clear, with no
+warning.
+- **Does the file's order settle which of a day's transfers came first?** Taken as yes. Say that
+  treated birds go from A to B, and birds then go from B to C on the same day. If the rows are the
+  other way round, C is shown as clear, and that's where a correction's `add` puts a forgotten
+  transfer. The alternative is to pass restrictions along a day's transfers in any order, which
+  would also hold back birds that really left first.
+- **Are names that look alike different cohorts?** Taken as yes, whether they differ in case, in
+  alphabet or by a mark that's hard to see. So treated birds that are moved to `East` start a new
+  cohort, and `east` stays clear. The alternative is to refuse a name that differs from another only
+  in case, or to have each cohort declared before it's used.
+
+On these, the program takes the answer that keeps treated food off the market.
 - **Is the last day of a withdrawal period restricted?** Taken as yes, since records have no time of
   day. A treatment on 1 March with 7 days restricts through 8 March, and one with 0 days restricts
   on 1 March itself.
@@ -15,6 +26,13 @@ the market.
 - **May a name hold an invisible character?** Taken as no, since a clear cohort could then print the
   same as a restricted one. That also refuses the joiners that some Persian and Indic words and some
   emoji use, so such a name has to be typed without them.
+
+These don't affect a restriction.
+- **May a correction mend an event file that's already impossible?** Taken as no, so it has to be
+  mended by hand. The alternative is to take any correction that ends with a possible history.
+- **Is there a longest name?** Taken as no. But a medicine's name is copied to each cohort that it
+  reaches, and the table is as wide as its longest name, so one name of 100,000 letters among 10,000
+  cohorts takes 1 GB of memory.
 
 ## Rules that must always hold
 1. No cohort ever has fewer than zero birds, even partway through a day.
@@ -42,7 +60,8 @@ the market.
 - An emptied cohort stays in the report with 0 birds. The report is sorted by the names' bytes.
 - Blank rows are skipped, and a row can leave off its last cells if they're empty. A value in a
   column that doesn't apply is refused, since saving would lose it.
-- Both commands refuse an event file that's impossible at any date. That can only come from editing
-  it by hand, and has to be mended the same way.
+- Both commands refuse an event file that's impossible at any date, even a later one than is asked
+  about.
 - `correct` needs the event file to exist, if only as a header. It prints nothing when it succeeds,
-  rewrites the file as plain CSV with LF line ends, and keeps no copy of what it replaced.
+  rewrites the file as plain CSV with LF line ends, and keeps no copy of what it replaced. It
+  follows a symbolic link, but another hard link to the file keeps the old events.

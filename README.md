@@ -86,10 +86,11 @@ fn main() {
 
 `farm/flock/corrections` has the type `Change`, `farm/flock/refusals` has `Refusal`, and
 `farm/flock/event_file` reads and writes the CSV. Pass a name or an id that a person typed through
-`parse` in `farm/flock/names`, which gives its one spelling or says what's wrong with it.
+`parse` in `farm/flock/names`, which gives its one spelling or says what's wrong with it. Do that
+before you look a cohort up in what `on` returns, too, since another spelling finds nothing.
 
-Each call of `on` or `correct` replays the events, and the command takes about 2 seconds and 1.2 GB
-for two million of them in a million cohorts.
+Each call of `on` or `correct` replays the events, and the command takes a few seconds and up to
+1.4 GB for two million of them in a million cohorts.
 
 ## What's proved and what's tested
 
@@ -100,7 +101,7 @@ These are proved of the library's `History`, for all inputs, in the terms of src
   all that died or were culled.
 - A cohort that a treatment has reached, through any chain of transfers, is restricted until at
   least the end of that treatment's period. Wherever a treated bird goes, it's never shown as clear
-  before then.
+  before then. That relies on each day's transfers being listed in the order that they happened.
 - A restriction names a treatment that reached the cohort, and ends when that one's period does. If
   several end on that day, none of the others reached the cohort before it.
 - An accepted correction makes exactly its changes, and leaves the very history that the corrected
