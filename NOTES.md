@@ -5,9 +5,9 @@ With these two answers, a slip in the records can leave treated birds shown as c
 warning.
 - **Does the file's order settle which of a day's transfers came first?** Taken as yes. Say that
   treated birds go from A to B, and birds then go from B to C on the same day. If the rows are the
-  other way round, C is shown as clear, and that's where a correction's `add` puts a forgotten
-  transfer. The alternative is to pass restrictions along a day's transfers in any order, which
-  would also hold back birds that really left first.
+  other way round and B had birds of its own, C is shown as clear. A forgotten move from A to B gets
+  that order from a correction's `add`. The alternative is to pass restrictions along a day's
+  transfers in any order, which would also hold back birds that really left first.
 - **Are names that look alike different cohorts?** Taken as yes, whether they differ in case, in
   alphabet or by a mark that's hard to see. So treated birds that are moved to `East` start a new
   cohort, and `east` stays clear. The alternative is to refuse a name that differs from another only
