@@ -43,7 +43,8 @@ with the first hatch or transfer into it.
 
 A **correction file** has a `change` column in front. `add` puts a new event at the end, whether
 it's late or not, and `replace` and `remove` find an event by its id. The changes are made in order,
-and only the history that they end with has to be possible.
+and only the history that they end with has to be possible. So a correction can mend an event file
+that `show` refuses for a conflict.
 
     change,id,date,event,cohort,birds,to,medicine,withdrawal_days
     add,d2,2027-03-08,death,north,1,,,
@@ -84,6 +85,7 @@ fn main() {
 }
 ```
 
+`History.new_corrected(events, changes)` mends records that `History.new` refuses for a conflict.
 `farm/flock/corrections` has the type `Change`, `farm/flock/refusals` has `Refusal`, and
 `farm/flock/event_file` reads and writes the CSV. Pass a name or an id that a person typed through
 `parse` in `farm/flock/names`, which gives its one spelling or says what's wrong with it. Do that

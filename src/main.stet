@@ -7,6 +7,7 @@ import ./flock/corrections { Change }
 import ./flock/event_file
 import ./flock/events { Event }
 import ./flock/flock { History }
+import ./flock/refusals { Refusal }
 import ./flock/rules
 import ./report
 
@@ -76,7 +77,8 @@ fn show(path: Path, date: Date) {
     }
   }
 
-  history = read_history(path, io.read_text(path))
+  recorded = read_events(path, io.read_text(path))
+  history = History.new(recorded) catch refusal { fail refused_file(path, refusal) }
   io.with_stdout(print => print(report.status_table(history.on(date), date)))
 }
 
@@ -120,19 +122,21 @@ fn corrected_file(path: Path, text: Str, changes: [Change]) -> Text fails Failur
     }
   }
 
-  var history = read_history(path, text)
-  history.correct(changes) catch refusal {
+  recorded = read_events(path, text)
+  history = History.new_corrected(recorded, changes) catch refusal {
+    if flock.repeated_id(recorded) is some(id) { fail refused_file(path, :duplicate_id(id)) }
     fail Failure { exit_code: exit_refused, message: "correction refused: {refusal}" }
   }
 
   event_file.write_events(history.events)
 }
 
-fn read_history(path: Path, text: Str) -> History fails Failure {
-  recorded = event_file.read_events(text) catch e { fail bad_file(path, "{e}") }
-  History.new(recorded) catch refusal {
-    fail Failure { exit_code: exit_refused, message: "{path}: {refusal}" }
-  }
+fn read_events(path: Path, text: Str) -> List<Event> fails Failure {
+  event_file.read_events(text) catch e { fail bad_file(path, "{e}") }
+}
+
+fn refused_file(path: Path, refusal: Refusal) -> Failure {
+  Failure { exit_code: exit_refused, message: "{path}: {refusal}" }
 }
 
 fn bad_file(path: Path, reason: Str) -> Failure {

@@ -142,15 +142,40 @@ test "a period runs over the end of a month or a year, and counts a leap day" wi
   })
 }
 
-test "both commands refuse a file that's impossible, however late the conflict" with scenarios {
-  arguments = each("show bad.csv 2027-03-01", "correct bad.csv fix.csv")
+test "show refuses a file that's impossible, however late the conflict" with scenarios {
   with_farm(() => {
     impossible = farm + "c1,2027-04-01,cull,east,51\n"
     write_file("bad.csv", impossible)
-    write_file("fix.csv", "change,{header}remove,c1\n")
     reason = "event c1 on 2027-04-01 takes 51 birds from east, which would have 50"
-    expect run_command(arguments) == complaint(1, "bad.csv: {reason}")
+    expect run_command("show bad.csv 2027-03-01") == complaint(1, "bad.csv: {reason}")
     expect read_file("bad.csv") == impossible
+  })
+}
+
+test "correct mends an impossible file, but only if no conflict is left" with scenarios {
+  impossible = farm.replace("range,4,", "range,400,") + "c1,2027-04-01,cull,east,51\n"
+  fewer_deaths = "change,{header}replace,d1,2027-03-11,death,range,4\n"
+  with_farm(() => {
+    write_file("farm.csv", impossible)
+    write_file("fix.csv", fewer_deaths)
+    reason = "event c1 on 2027-04-01 takes 51 birds from east, which would have 50"
+    expect run_command("correct farm.csv fix.csv") == complaint(1, "correction refused: {reason}")
+    expect read_file("farm.csv") == impossible
+
+    write_file("fix.csv", fewer_deaths + "remove,c1\n")
+    expect run_command("correct farm.csv fix.csv") == CommandResult {}
+    expect read_file("farm.csv") == farm
+  })
+}
+
+test "both commands refuse a file that uses an id twice" with scenarios {
+  arguments = each("show bad.csv 2027-03-01", "correct bad.csv fix.csv")
+  with_farm(() => {
+    doubled = farm + "d1,2027-04-01,cull,east,1\n"
+    write_file("bad.csv", doubled)
+    write_file("fix.csv", "change,{header}remove,d1\n")
+    expect run_command(arguments) == complaint(1, "bad.csv: two events have the id d1")
+    expect read_file("bad.csv") == doubled
   })
 }
 
@@ -306,6 +331,22 @@ test "the file and the table agree with the model through corrections" (seed: u6
       expect shown.exit_code == 0 and shown.stderr == ""
       expect shown.stdout.lines().map(line => line.words().list().join(" "))
         == expected_lines(records, day)
+    }
+  })
+}
+
+test "correct agrees with the model on a file that may be impossible" (seed: u64) with scenarios {
+  scenarios.run(main, autostart: false, () => {
+    var rng = random.new(seed), records = List<Event>()
+    for _ in 0..30 {
+      slip = model.random_event(edit rng, "slip")
+      damaged = records + [slip]
+      write_file("farm.csv", header + damaged.map(event_row).join(""))
+
+      mend: Change = :replace(model.random_event(edit rng, "slip"))
+      saved = expect_correction(damaged, [mend] + model.random_correction(edit rng))
+      expect read_file("farm.csv") == header + saved.map(event_row).join("")
+      records = saved.filter(event => event.id != "slip")
     }
   })
 }

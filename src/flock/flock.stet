@@ -47,6 +47,27 @@ pub fn History.new(take recorded: List<Event>) -> History fails Refusal {
   History { events: recorded, timeline }
 }
 
+// Makes a history of the recorded events as the changes leave them. The events needn't be possible
+// beforehand, so this can mend records that `new` refuses, unless they use an id twice.
+pub fn History.new_corrected(recorded: [Event], changes: [Change]) -> History fails Refusal {
+  spec wanted = corrected(recorded, changes)
+  spec has_right_ids = has_unique_ids(recorded) and ids_fit(recorded, changes)
+
+  claim never panics
+  claim if succeeds { has_right_ids and result.events == wanted }
+  claim if succeeds { identical(result, History.new(result.events)) }
+
+  // Apart from a wrong id, the only reason to refuse is a conflict that's left after the changes.
+  claim if fails Refusal(refusal) and has_right_ids {
+    refusal is :conflict(event, _) and any timeline: [Event] {
+      is_timeline_of(timeline, wanted) and is_first_conflict(timeline, event)
+    }
+  }
+
+  if repeated_id(recorded) is some(id) { fail :duplicate_id(id) }
+  History.new(corrections.with_changes(recorded, changes))
+}
+
 // Makes all of the changes or none. Only the history that they end with has to be possible. Each
 // call checks the whole history, so to add many events, pass them together.
 pub fn History.correct(edit self, changes: [Change]) fails Refusal {
@@ -149,7 +170,8 @@ fn in_force(latest: Restriction?, date: Date) -> Restriction? {
   if restriction.has_ended_before(date) { none } else { restriction }
 }
 
-fn repeated_id(recorded: [Event]) -> Name? {
+// Returns the first id that's used for a second time.
+pub fn repeated_id(recorded: [Event]) -> Name? {
   claim (result is none) == has_unique_ids(recorded)
 
   var seen = Set<Name>()

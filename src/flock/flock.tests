@@ -47,6 +47,18 @@ test "an impossible history is refused" {
   expect History.new([start, start]) fails :duplicate_id("h")
 }
 
+test "changes can mend records that are impossible, but not ones that use an id twice" {
+  start = hatch("h", 1, "A", 10)
+  slip = death("d", 2, "A", 400)
+  right = death("d", 2, "A", 4)
+  expect History.new_corrected([start, slip], [:replace(right)]) == History.new([start, right])
+  expect History.new_corrected([start, slip], []) fails :conflict(
+    slip,
+    :too_few_birds("A", 10, 400),
+  )
+  expect History.new_corrected([start, slip, right], [:remove("d")]) fails :duplicate_id("d")
+}
+
 test "a corrected count reaches everything downstream" {
   var history = farm()
   history.correct([:replace(transfer("m1", 7, "A", "B", 30))])

@@ -118,12 +118,20 @@ pub fn random_correction(edit rng: random.Rng) -> List<Change> {
 }
 
 fn random_change(edit rng: random.Rng) -> Change {
-  id: Name = "e{rng.below(30)}"
+  event = random_event(edit rng, "e{rng.below(30)}")
+  match rng.below(6) {
+    0 => :remove(event.id)
+    1 | 2 => :replace(event)
+    else => :add(event)
+  }
+}
+
+pub fn random_event(edit rng: random.Rng, id: Name) -> Event {
   day = 1 + rng.below(last_event_day)
   from = rng.below(4)
   cohort = cohort_names[from]
   birds = 1 + rng.below(4)
-  event = match rng.below(8) {
+  match rng.below(8) {
     0 | 1 => hatch(id, day, cohort, 2 * birds)
     2 | 3 => treatment(id, day, cohort, rng.below(7))
     4 => if rng.below(2) == 0 {
@@ -132,12 +140,6 @@ fn random_change(edit rng: random.Rng) -> Change {
       cull(id, day, cohort, birds)
     }
     else => transfer(id, day, cohort, cohort_names[(from + 1 + rng.below(3)) % 4], birds)
-  }
-
-  match rng.below(6) {
-    0 => :remove(id)
-    1 | 2 => :replace(event)
-    else => :add(event)
   }
 }
 
