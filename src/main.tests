@@ -92,6 +92,67 @@ test "show restricts for a period of 0 days, and lists emptied cohorts" with sce
   })
 }
 
+test "a forgotten move passes its restriction on through that day's other moves" with scenarios {
+  rows = """
+    h1,2027-03-01,hatch,A,100
+    h2,2027-03-01,hatch,B,100
+    t1,2027-03-05,treatment,A,,,tylosin,10
+    m0,2027-03-06,transfer,B,10,D
+    m2,2027-03-07,transfer,B,50,C
+    """
+
+  shown = """
+    cohort  birds  status      through     treatment
+    A          60  restricted  2027-03-15  t1: tylosin given to A on 2027-03-05
+    B          80  restricted  2027-03-15  t1: tylosin given to A on 2027-03-05
+    C          50  restricted  2027-03-15  t1: tylosin given to A on 2027-03-05
+    D          10  clear
+
+    """
+
+  with_farm(() => {
+    write_file("farm.csv", header + rows)
+    write_file("fix.csv", "change,{header}add,m1,2027-03-07,transfer,A,40,B")
+    expect run_command("correct farm.csv fix.csv") == CommandResult {}
+    expect run_command("show farm.csv 2027-03-07") == CommandResult { stdout: shown }
+  })
+}
+
+test "a restriction goes round a day's ring of moves, and only the way birds go" with scenarios {
+  hatches = ["A", "B", "C", "D", "F", "G", "K"].map(name => "h{name},2027-03-01,hatch,{name},100\n")
+  rows = """
+    t1,2027-03-05,treatment,A,,,tylosin,10
+    t2,2027-03-06,treatment,D,,,amoxicillin,3
+    t3,2027-03-06,treatment,K,,,amprolium,9
+    m1,2027-03-07,transfer,D,5,E
+    m2,2027-03-07,transfer,C,5,F
+    m3,2027-03-07,transfer,C,10,D
+    m4,2027-03-07,transfer,D,15,B
+    m5,2027-03-07,transfer,B,20,C
+    m6,2027-03-07,transfer,A,30,B
+    m7,2027-03-07,transfer,G,1,B
+    m8,2027-03-07,transfer,K,2,F
+    """
+
+  shown = """
+    cohort  birds  status      through     treatment
+    A          70  restricted  2027-03-15  t1: tylosin given to A on 2027-03-05
+    B         126  restricted  2027-03-15  t1: tylosin given to A on 2027-03-05
+    C         105  restricted  2027-03-15  t1: tylosin given to A on 2027-03-05
+    D          90  restricted  2027-03-15  t1: tylosin given to A on 2027-03-05
+    E           5  restricted  2027-03-15  t1: tylosin given to A on 2027-03-05
+    F         107  restricted  2027-03-15  t3: amprolium given to K on 2027-03-06
+    G          99  clear
+    K          98  restricted  2027-03-15  t3: amprolium given to K on 2027-03-06
+
+    """
+
+  with_farm(() => {
+    write_file("farm.csv", header + hatches.join("") + rows)
+    expect run_command("show farm.csv 2027-03-08") == CommandResult { stdout: shown }
+  })
+}
+
 test "show sorts the cohorts by their names' bytes" with scenarios {
   rows = ["é", "b2", "b10", "a", "Z"].map(name => "{name},2027-03-01,hatch,{name},1\n")
   with_farm(() => {
