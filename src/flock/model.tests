@@ -172,3 +172,41 @@ test "a history agrees with the model through a run of corrections" (seed: u64) 
     }
   }
 }
+
+// Every cohort has birds to spare, so these records are possible in any order. Most are transfers,
+// which make chains and rings within a day.
+fn busy_days(edit rng: random.Rng) -> List<Event> {
+  cohorts = 3 + rng.below(8)
+  var records = List.filled_by(cohorts, at => hatch("h{at}", 1, "c{at}", 100))
+  for at in 0..rng.below(40) {
+    day = 1 + rng.below(3)
+    from = rng.below(cohorts)
+    to = (from + 1 + rng.below(cohorts - 1)) % cohorts
+    records.push(
+      if rng.below(4) == 0 {
+        treatment("t{at}", day, "c{from}", rng.below(4))
+      } else {
+        transfer("m{at}", day, "c{from}", "c{to}", 1)
+      }
+    )
+  }
+
+  records
+}
+
+fn last_days_on(records: [Event], day: Int) -> Map<Name, Int?> {
+  statuses = History.new(records).on(march(day))
+  Map.of_pairs(statuses.map((cohort, status) => (cohort, status.restriction?.last_day.day)))
+}
+
+test "the order of the records never changes who's restricted, or through what date" (seed: u64) {
+  var rng = random.new(seed)
+  for _ in 0..10 {
+    records = busy_days(edit rng)
+    var shuffled = copy records
+    rng.shuffle(edit shuffled)
+    for day in 1..=last_checked_day {
+      expect last_days_on(shuffled, day) == last_days_on(records, day)
+    }
+  }
+}

@@ -22,6 +22,12 @@ spec fn is_restricted(statuses: Map<Name, Status>, cohort: Name) -> Bool {
   statuses.get(cohort) is some(status) and status.restriction is not none
 }
 
+spec fn last_restricted_day(statuses: Map<Name, Status>, cohort: Name) -> Int? {
+  status = try statuses.get(cohort)
+  held = try status.restriction
+  held.last_day.day_number()
+}
+
 // Whichever way a treated bird goes, its cohort is restricted until its withdrawal period is over.
 pub proof fn treated_bird_is_never_clear(
   history: History,
@@ -58,6 +64,14 @@ pub proof fn birds_moved_out_are_never_clear(
   spec past = up_to(history.timeline, date)
   prove past.has(dose) and past.has(move)
   dose_goes_with_transfer(past, dose, move)
+}
+
+// The order in which events were recorded, a day's transfers included, never decides whether a
+// cohort is restricted, or through what date.
+pub proof fn order_never_changes_a_restriction(a: History, b: History, date: Date, cohort: Name) {
+  require is_permutation(a.events, b.events)
+
+  claim last_restricted_day(a.on(date), cohort) == last_restricted_day(b.on(date), cohort)
 }
 
 proof fn dose_follows_bird(timeline: [Event], at: Int, treated: Name, rides: [Event]) {
