@@ -1,13 +1,7 @@
 # Notes
 
 ## Open questions
-With these two answers, a slip in the records can leave treated birds shown as clear, with no
-warning.
-- **Does the file's order settle which of a day's transfers came first?** Taken as yes. Say that
-  treated birds go from A to B, and birds then go from B to C on the same day. If the rows are the
-  other way round and B had birds of its own, C is shown as clear. A forgotten move from A to B gets
-  that order from a correction's `add`. The alternative is to pass restrictions along a day's
-  transfers in any order, which would also hold back birds that really left first.
+With this answer, a slip in the records can leave treated birds shown as clear, with no warning.
 - **Are names that look alike different cohorts?** Taken as yes, whether they differ in case, in
   alphabet or by a mark that's hard to see. So treated birds that are moved to `East` start a new
   cohort, and `east` stays clear. The alternative is to refuse a name that differs from another only
@@ -25,6 +19,8 @@ warning.
 6. A correction is taken whole or not at all. A refusal names the conflicting event, and leaves the
    history and its file untouched.
 7. Only a possible history is ever saved.
+8. Reordering a day's transfers, in a history that stays possible, never changes whether a cohort is
+   restricted, or through what date.
 
 ## Other rules
 - Ids and names are compared exactly, so `North` isn't `north`, and a Cyrillic `А` isn't a Latin
@@ -42,6 +38,9 @@ warning.
 - A treatment covers its whole cohort, and chicks that hatch into a restricted cohort are restricted.
 - If two treatments end on the same day, a cohort names the one that reached it first. If one
   transfer brings both, it names the one that the birds' last cohort did.
+- For such a tie, a day's transfers count in the file's order. A treatment that only gets to a cohort
+  against that order arrives after that day's others. If several transfers bring such treatments, the
+  cohort names the one whose id sorts first by its bytes.
 - An emptied cohort stays in the report with 0 birds. The report is sorted by the names' bytes.
 - Blank rows are skipped, and a row can leave off its last cells if they're empty. A value in a
   column that doesn't apply is refused, since saving would lose it.

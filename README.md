@@ -53,8 +53,14 @@ that `show` refuses for a conflict.
 
 **Events on the same day** take effect in this order: hatches, treatments, transfers, and then
 deaths and culls. So birds that move on the day of a treatment always carry it. Within each of those
-groups the file's order counts, so list a day's transfers as they happened. To add a forgotten one
-ahead of another, follow its `add` with a `remove` and an `add` of the other.
+groups, counts go by the file's order, so list a transfer after any that brings the birds it needs.
+To add a forgotten one ahead of another, follow its `add` with a `remove` and an `add` of the other.
+
+**A restriction passes along a day's transfers whatever their order,** through chains and rings of
+any length, since records have no time of day. Each transfer carries the latest end date that
+reaches its source that day. It passes only the way that the birds go, and never to birds that left
+on an earlier day. So birds that really left before the treated ones came that day are held too,
+unless the newcomers go into a cohort with a new name.
 
 A history is refused if a count would go below zero, or if a treatment is for a cohort that has no
 birds that day.

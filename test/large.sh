@@ -43,3 +43,21 @@ expect_same "$code" 1
 expect_same "$(cat error)" \
   'flock: correction refused: event d1 on 2027-03-03 takes 1 bird from c1, which would have 0'
 cmp farm.csv before.csv
+
+# One day's chain is listed backwards. Every cohort on it also gets birds from a treated one, whose
+# period is the longer the nearer it is to the start, so each end date could run down the whole rest.
+chain=$((2 * cohorts))
+awk -v n="$chain" -v columns="$columns" 'BEGIN {
+  print columns
+  for (i = n; i >= 0; i--) {
+    print "h" i ",2027-03-01,hatch,c" i ",10"
+    if (i < n) print "m" i ",2027-03-02,transfer,c" i ",5,c" (i + 1)
+  }
+  for (i = n; i >= 0; i--) {
+    print "g" i ",2027-03-01,hatch,s" i ",1"
+    print "t" i ",2027-03-01,treatment,s" i ",,,tylosin," (n - i + 1)
+    print "j" i ",2027-03-02,transfer,s" i ",1,c" i
+  }
+}' > farm.csv
+"$PROGRAM" show farm.csv 2027-03-02 > shown
+expect_same "$(grep -c '^c.* restricted .* t0: ' shown)" "$((chain + 1))"

@@ -104,10 +104,22 @@ test "a change has to name an event that exists, and an addition one that doesn'
 
 test "removing a transfer and adding it again puts it last in its day" {
   var history = farm()
-  onward = transfer("m2", 9, "B", "C", 60)
-  history.correct([:add(treatment("long", 8, "A", 20)), :add(transfer("m3", 9, "A", "B", 1))])
-  expect history.summary(20) == "A 79 long, B 11 long, C 5 clear"
+  onward = transfer("m2", 9, "B", "C", 71)
+  supply: Change = :add(transfer("m3", 9, "A", "B", 1))
+  expect history.correct([supply, :replace(onward)]) fails :conflict(
+    onward,
+    :too_few_birds("B", 70, 71),
+  )
 
-  history.correct([:remove("m2"), :add(onward)])
+  history.correct([supply, :remove("m2"), :add(onward)])
+  expect history.summary(9) == "A 79 t, B 0 t, C 71 t"
+}
+
+test "a restriction reaches all of a day's transfers, whichever is listed first" {
+  var history = farm()
+  history.correct([:add(treatment("long", 8, "A", 20)), :add(transfer("m3", 9, "A", "B", 1))])
+  expect history.summary(20) == "A 79 long, B 11 long, C 5 long"
+
+  history.correct([:remove("m2"), :add(transfer("m2", 9, "B", "C", 60))])
   expect history.summary(20) == "A 79 long, B 11 long, C 5 long"
 }

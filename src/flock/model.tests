@@ -26,8 +26,12 @@ pub fn statuses_on(records: [Event], day: Int) -> Map<Name, Status> fails Imposs
 }
 
 // Of the treatments that end last, the one that reached the cohort first is named.
+fn responsible(doses: [Dose]) -> Dose? {
+  doses.first_where(one => doses.all(other => other.last_day <= one.last_day))
+}
+
 fn restriction_on(pen: Pen, day: Int) -> Restriction? {
-  dose = try pen.doses.first_where(one => pen.doses.all(other => other.last_day <= one.last_day))
+  dose = try responsible(pen.doses)
   if dose.last_day < day { return none }
 
   Restriction {
@@ -70,9 +74,30 @@ fn run_day(edit pens: Map<Text, Pen>, today: [Event]) fails Impossible {
     for dose in carried { pen.doses.push_unique(dose) }
   }
 
+  pass_on_in_any_order(edit pens, today)
+
   for event in today {
     if event.action is :death(cohort, birds) | :cull(cohort, birds) {
       take_out(edit pens, cohort, birds, event.id)
+    }
+  }
+}
+
+// Each transfer brings what its source names, over and over, until nothing is new. Those treatments
+// count as arriving after the day's others, in the order of their ids.
+fn pass_on_in_any_order(edit pens: Map<Text, Pen>, today: [Event]) {
+  on_time = Map.of_pairs(pens.map((cohort, pen) => (copy cohort, pen.doses.size)))
+  var has_changed = true
+  while has_changed {
+    has_changed = false
+    for event in today {
+      :transfer(move) = event.action else continue
+      dose = responsible(pens[move.from].doses) else continue
+      edit doses = pens[move.to].doses
+      if doses.has(dose) { continue }
+      doses.push(dose)
+      doses[on_time[move.to]..].sort_by(late => late.id[..])
+      has_changed = true
     }
   }
 }
@@ -208,5 +233,14 @@ test "the order of the records never changes who's restricted, or through what d
     for day in 1..=last_checked_day {
       expect last_days_on(shuffled, day) == last_days_on(records, day)
     }
+  }
+}
+
+test "a history agrees with the model on days of chains, rings and ties" (seed: u64) {
+  var rng = random.new(seed)
+  for _ in 0..10 {
+    records = busy_days(edit rng)
+    history = History.new(records)
+    for day in 1..=last_checked_day { expect history.on(march(day)) == statuses_on(records, day) }
   }
 }

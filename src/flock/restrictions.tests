@@ -71,6 +71,46 @@ test "if tied treatments arrive together, the one that their last cohort named s
   expect summary(timeline) == "A 10 a, B 10 b, C 10 b"
 }
 
+test "a tied treatment that comes against the file's order arrives after that day's others" {
+  timeline = [
+    treatment("a", 1, "A", 9),
+    treatment("k", 1, "K", 9),
+    treatment("z", 1, "Z", 9),
+    transfer("m1", 2, "B", "C", 1),
+    transfer("m2", 2, "A", "B", 1),
+    transfer("m3", 2, "K", "C", 1),
+    transfer("m4", 3, "Z", "B", 1),
+  ]
+
+  expect summary(timeline) == "A 10 a, K 10 k, Z 10 z, B 10 a, C 10 k"
+}
+
+test "against the file's order too, a transfer carries the tied treatment that its source names" {
+  timeline = [
+    treatment("a", 1, "A", 9),
+    treatment("k", 1, "K", 9),
+    transfer("m1", 2, "B", "C", 1),
+    transfer("m2", 2, "K", "B", 1),
+    transfer("m3", 2, "A", "B", 1),
+  ]
+
+  expect summary(timeline) == "A 10 a, K 10 k, B 10 k, C 10 k"
+}
+
+test "if two transfers bring tied treatments against the file's order, the first id is named" {
+  (from_a, from_k) = each(("t1", "t2"), ("t2", "t1"))
+  timeline = [
+    treatment(from_a, 1, "A", 9),
+    treatment(from_k, 1, "K", 9),
+    transfer("m1", 2, "B", "C", 1),
+    transfer("m2", 2, "L", "C", 1),
+    transfer("m3", 2, "A", "B", 1),
+    transfer("m4", 2, "K", "L", 1),
+  ]
+
+  expect restrictions_after(timeline)["C"].event_id == "t1"
+}
+
 test "emptying a cohort doesn't lift its restriction" {
   timeline = [
     hatch("h1", 1, "A", 5),
