@@ -109,9 +109,13 @@ These are proved of the library's `History`, for all inputs, in the terms of src
   all that died or were culled.
 - A cohort that a treatment has reached, through any chain of transfers, is restricted until at
   least the end of that treatment's period. Wherever a treated bird goes, it's never shown as clear
-  before then. That relies on each day's transfers being listed in the order that they happened.
-- A restriction names a treatment that reached the cohort, and ends when that one's period does. If
-  several end on that day, none of the others reached the cohort before it.
+  before then, in whatever order a day's transfers happened or are listed.
+- Two possible histories with the same events, in any order, restrict the same cohorts through the
+  same dates.
+- A restriction names a treatment that reached the cohort, by transfers whose dates never go back,
+  and ends when that one's period does. If several end on that day, none of the others reached the
+  cohort before it. For that, a day's transfers count in the file's order, and a treatment that only
+  comes against that order arrives after the day's others.
 - An accepted correction makes exactly its changes, and leaves the very history that the corrected
   records would have made from the start.
 - A refused correction leaves the history as it was. If its ids are right, it's only refused for a
@@ -135,7 +139,8 @@ and at the bytes that are handed over to be saved. These are only tested:
   alignment.
 - That the command takes every file and correction that the library would.
 - What a refusal says beyond its event, and which of two tied treatments is named if one transfer
-  brings both.
+  brings both, or both come against the file's order.
+- That following a day's transfers comes to an end, and is quick for a chain of 100,000.
 - Saving: a refused correction leaves the file's bytes alone, two runs at once take turns, and a
   crash or a failing disk leaves the old file or the new one.
 

@@ -9,6 +9,7 @@ import ./events { Event, Name }
 import ./lemmas
 import ./refusals { Refusal }
 import ./restrictions
+import ./routes
 import ./rules {
   all_possible, came_first, corrected, covers, farm_total, has_had_birds, has_reached,
   has_unique_ids, head_count, ids_fit, is_first_conflict, is_justified, is_timeline_of,
@@ -105,7 +106,7 @@ pub fn History.on(self, date: Date) -> Map<Name, Status> {
 
   // No withdrawal period that has reached a cohort is missed or cut short.
   claim every dose: Event, cohort: Name {
-    if has_reached(up_to(@timeline, date), dose, cohort)
+    if has_reached(@events, dose, cohort, date.day_number())
         and lasts_through(dose, date.day_number()) {
       result.get(cohort) is some(status) and covers(status.restriction, dose)
     }
@@ -114,7 +115,7 @@ pub fn History.on(self, date: Date) -> Map<Name, Status> {
   // No cohort is held back without a cause, or after it has ended.
   claim every cohort, status in result {
     if status.restriction is some(held) {
-      is_justified(up_to(@timeline, date), cohort, held)
+      is_justified(@events, cohort, held, date.day_number())
         and date.day_number() <= held.last_day.day_number()
     }
   }
@@ -127,11 +128,15 @@ pub fn History.on(self, date: Date) -> Map<Name, Status> {
   past = @timeline_through(date)
   proof lemmas.order_does_not_affect_counts(@timeline, @events, date)
   proof lemmas.never_negative(@timeline, past.size)
+  proof routes.also_reaches(@events, date.day_number(), past, date.day_number())
+  proof routes.also_reaches(past, date.day_number(), @events, date.day_number())
+  prove lemmas.ends_day(past, past.size, date.day_number())
 
   // Only cohorts that have had birds are listed, and that leaves out none that's restricted.
   prove every dose: Event, cohort: Name {
-    if has_reached(past, dose, cohort) { has_had_birds(past, cohort) }
+    if has_reached(past, dose, cohort, date.day_number()) { has_had_birds(past, cohort) }
   } by {
+    lemmas.reached_cohort_is_known(past, dose, cohort, date.day_number())
     lemmas.treated_cohort_has_had_birds(@timeline, date, past.size, cohort)
   }
 

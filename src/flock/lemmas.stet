@@ -1,10 +1,12 @@
 // Facts about timelines that the proofs of `History` rely on.
 import time { Date }
-import ./events { Event, Name }
+import ./events { Event, Name, Transfer }
 import ./restrictions { Restriction }
+import ./routes
 import ./rules {
-  all_possible, came_first, covers, describes, is_justified, lasts_through, farm_total, gain,
-  has_had_birds, has_reached, head_count, is_possible, treats, up_to,
+  Route, all_possible, came_first, cause_has_arrived, covers, describes, farm_total, gain,
+  has_arrived, has_had_birds, has_reached, head_count, is_justified, is_possible, is_route,
+  lasts_through, treats, up_to,
 }
 
 pub proof fn order_does_not_affect_counts(a: [Event], b: [Event], date: Date) {
@@ -45,16 +47,76 @@ pub proof fn treated_cohort_has_had_birds(timeline: [Event], date: Date, size: I
   }
 }
 
-// Each cohort holds the latest-ending restriction that has reached it, and in a tie, the first.
-pub spec fn are_restrictions_of(latest: Map<Name, Restriction>, timeline: [Event]) -> Bool {
+// A dose only reaches a cohort that's treated, or that birds have gone into.
+pub proof fn reached_cohort_is_known(events: [Event], dose: Event, cohort: Name, day: Int) {
+  require has_reached(events, dose, cohort, day)
+
+  claim has_had_birds(events, cohort) or events.any(event => treats(event, cohort))
+}
+
+pub spec fn is_in_date_order(timeline: [Event]) -> Bool {
+  every i in 0..timeline.size, j in 0..i {
+    timeline[j].date.day_number() <= timeline[i].date.day_number()
+  }
+}
+
+// Whether the first `size` events are just those that have happened by the end of `day`.
+pub spec fn ends_day(timeline: [Event], size: Int, day: Int) -> Bool {
+  every at in 0..timeline.size { (at < size) == (timeline[at].date.day_number() <= day) }
+}
+
+pub spec fn are_justified(latest: Map<Name, Restriction>, timeline: [Event], day: Int) -> Bool {
+  every cohort: Name {
+    if latest.get(cohort) is some(held) { is_justified(timeline, cohort, held, day) }
+  }
+}
+
+pub spec fn all_came_first(latest: Map<Name, Restriction>, timeline: [Event]) -> Bool {
+  every cohort: Name {
+    if latest.get(cohort) is some(held) { came_first(timeline, cohort, held) }
+  }
+}
+
+// Each cohort holds the latest-ending restriction that has reached it by the end of `day`.
+pub spec fn are_restrictions_on(
+  latest: Map<Name, Restriction>,
+  timeline: [Event],
+  day: Int,
+) -> Bool {
+  are_justified(latest, timeline, day) and every dose: Event, cohort: Name {
+    if has_reached(timeline, dose, cohort, day) { covers(latest.get(cohort), dose) }
+  }
+}
+
+// The same partway through `day`, when the first `size` events have been applied in their order.
+pub spec fn are_restrictions_so_far(
+  latest: Map<Name, Restriction>,
+  timeline: [Event],
+  day: Int,
+  size: Int,
+) -> Bool {
   (every dose: Event, cohort: Name {
-    if has_reached(timeline, dose, cohort) { covers(latest.get(cohort), dose) }
+    if has_arrived(timeline, dose, cohort, day, size) { covers(latest.get(cohort), dose) }
   })
     and every cohort: Name {
-      if latest.get(cohort) is some(held) {
-        is_justified(timeline, cohort, held) and came_first(timeline, cohort, held)
-      }
+      if latest.get(cohort) is some(held) { cause_has_arrived(timeline, cohort, held, day, size) }
     }
+}
+
+// A cohort only changes its restriction for one that ends later.
+pub spec fn only_extends(before: Map<Name, Restriction>, after: Map<Name, Restriction>) -> Bool {
+  every cohort: Name {
+    if before.get(cohort) is some(was) {
+      after.get(cohort) is some(held)
+        and (held == was or was.last_day.day_number() < held.last_day.day_number())
+    }
+  }
+}
+
+// Whether the transfer's destination is restricted for at least as long as its source.
+pub spec fn is_passed_on(latest: Map<Name, Restriction>, moved: Transfer) -> Bool {
+  carried = latest.get(moved.from) else return true
+  latest.get(moved.to) is some(held) and carried.last_day.day_number() <= held.last_day.day_number()
 }
 
 // Whether `event` brings this restriction to the cohort.
@@ -70,80 +132,261 @@ spec fn brings(
       and before.get(moved.from) == incoming
 }
 
+// A cohort only takes on what the event brings, and never ends up with less.
+pub spec fn is_applied(
+  event: Event,
+  before: Map<Name, Restriction>,
+  after: Map<Name, Restriction>,
+) -> Bool {
+  only_extends(before, after)
+    and (every cohort: Name {
+      if after.get(cohort) is some(held) {
+        before.get(cohort) == held or brings(event, before, cohort, held)
+      }
+    })
+    and (if event.action is :treatment(given) { covers(after.get(given.cohort), event) })
+    and (if event.action is :transfer(moved) and before.get(moved.from) is some(carried) {
+      after.get(moved.to) is some(held)
+        and carried.last_day.day_number() <= held.last_day.day_number()
+    })
+}
+
+pub proof fn nothing_is_restricted_at_first(timeline: [Event], day: Int) {
+  require ends_day(timeline, 0, day)
+
+  claim every dose: Event, cohort: Name { not has_reached(timeline, dose, cohort, day) }
+}
+
+pub proof fn day_begins(latest: Map<Name, Restriction>, timeline: [Event], day: Int, start: Int) {
+  require 0 <= start <= timeline.size, ends_day(timeline, start, day - 1)
+  require are_restrictions_on(latest, timeline, day - 1)
+
+  claim are_restrictions_so_far(latest, timeline, day, start)
+
+  prove every dose: Event, cohort: Name {
+    has_arrived(timeline, dose, cohort, day, start) == has_reached(timeline, dose, cohort, day - 1)
+  } by {
+    routes.stays_arrived(timeline, dose, cohort, day, 0, start)
+  }
+}
+
 pub proof fn restrictions_keep_up(
   timeline: [Event],
+  day: Int,
   at: Int,
   before: Map<Name, Restriction>,
   after: Map<Name, Restriction>,
 ) {
-  require 0 <= at < timeline.size, are_restrictions_of(before, timeline[..at])
+  require 0 <= at < timeline.size, timeline[at].date.day_number() == day
+  require are_restrictions_so_far(before, timeline, day, at), all_came_first(before, timeline)
+  require is_applied(timeline[at], before, after)
 
-  // A cohort only changes its restriction for one that the event brings, and that ends later.
-  require every cohort: Name {
-    after.get(cohort) == before.get(cohort)
-      or after.get(cohort) is some(held)
-        and brings(timeline[at], before, cohort, held)
-        and (if before.get(cohort) is some(was) {
-          was.last_day.day_number() < held.last_day.day_number()
-        })
-  }
+  claim are_restrictions_so_far(after, timeline, day, at + 1)
+  claim all_came_first(after, timeline)
 
-  // It never ends up with less than the event brings.
-  require if timeline[at].action is :treatment(given) {
-    covers(after.get(given.cohort), timeline[at])
-  }
-
-  require if timeline[at].action is :transfer(moved) and before.get(moved.from) is some(carried) {
-    after.get(moved.to) is some(held)
-      and carried.last_day.day_number() <= held.last_day.day_number()
-  }
-
-  claim are_restrictions_of(after, timeline[..at + 1])
-
-  prove timeline[..at + 1][..at] == timeline[..at] and timeline[..at + 1].last() == timeline[at]
-
-  // A dose either had reached the cohort already, or comes with this event.
+  // A dose either had arrived in the cohort already, or comes with this event.
   prove every dose: Event, cohort: Name {
-    if has_reached(timeline[..at + 1], dose, cohort) { covers(after.get(cohort), dose) }
+    if has_arrived(timeline, dose, cohort, day, at + 1) { covers(after.get(cohort), dose) }
   } by {
-    cases has_reached(timeline[..at], dose, cohort)
+    cases has_arrived(timeline, dose, cohort, day, at)
   }
 
   prove every cohort: Name {
-    if after.get(cohort) is some(held) { is_justified(timeline[..at + 1], cohort, held) }
+    if after.get(cohort) is some(held) { cause_has_arrived(timeline, cohort, held, day, at + 1) }
   }
 
   prove every cohort: Name {
-    if after.get(cohort) is some(held) { came_first(timeline[..at + 1], cohort, held) }
+    if after.get(cohort) is some(held) { came_first(timeline, cohort, held) }
   } by {
-    if after.get(cohort) is some(held) { first_to_arrive(timeline, at, cohort, held) }
+    if after.get(cohort) is some(held) and before.get(cohort) != held {
+      first_to_arrive(timeline, cohort, held, day, at)
+    }
   }
 }
 
-// A restriction came first if it already had before the last event, or if nothing that lasts as
-// long had reached the cohort by then.
-proof fn first_to_arrive(timeline: [Event], at: Int, cohort: Name, held: Restriction) {
-  require 0 <= at < timeline.size, is_justified(timeline[..at + 1], cohort, held)
-  require came_first(timeline[..at], cohort, held) or every dose: Event {
-    not (has_reached(timeline[..at], dose, cohort)
+pub proof fn arrivals_are_justified(
+  latest: Map<Name, Restriction>,
+  timeline: [Event],
+  day: Int,
+  size: Int,
+) {
+  require 0 <= size <= timeline.size, are_restrictions_so_far(latest, timeline, day, size)
+
+  claim are_justified(latest, timeline, day)
+
+  prove every dose: Event, cohort: Name {
+    if has_arrived(timeline, dose, cohort, day, size) { has_reached(timeline, dose, cohort, day) }
+  } by {
+    routes.arrives_that_day(timeline, dose, cohort, day, size)
+  }
+}
+
+pub proof fn carried_is_justified(
+  timeline: [Event],
+  day: Int,
+  moved: Transfer,
+  carried: Restriction,
+) {
+  require is_justified(timeline, moved.from, carried, day)
+  require any move in timeline {
+    move.action == :transfer(moved) and move.date.day_number() == day
+  }
+
+  claim is_justified(timeline, moved.to, carried, day)
+
+  if timeline.first_where(move => move.action == :transfer(moved) and move.date.day_number() == day)
+      is some(move) {
+    prove every dose: Event {
+      if has_reached(timeline, dose, moved.from, day) { has_reached(timeline, dose, moved.to, day) }
+    } by {
+      routes.goes_with_transfer(timeline, dose, move, day)
+    }
+  }
+}
+
+// Once no transfer of the day has a later end date left to bring, every route has been followed.
+pub proof fn day_ends(
+  timeline: [Event],
+  day: Int,
+  end: Int,
+  before: Map<Name, Restriction>,
+  after: Map<Name, Restriction>,
+) {
+  require 0 <= end <= timeline.size, ends_day(timeline, end, day)
+  require are_restrictions_so_far(before, timeline, day, end), all_came_first(before, timeline)
+  require only_extends(before, after), are_justified(after, timeline, day)
+  require all_passed_on(after, timeline, day)
+
+  claim are_restrictions_on(after, timeline, day)
+  claim all_came_first(after, timeline)
+
+  prove every dose: Event, cohort: Name {
+    if has_arrived(timeline, dose, cohort, day, end) { covers(after.get(cohort), dose) }
+  }
+
+  prove every dose: Event, cohort: Name, route: Route {
+    if is_route(timeline, dose, route.transfers, cohort, day) { covers(after.get(cohort), dose) }
+  } by {
+    route_is_covered(after, timeline, day, end, dose, route.transfers, cohort)
+  }
+
+  prove every cohort: Name {
+    if after.get(cohort) is some(held) { came_first(timeline, cohort, held) }
+  } by {
+    if after.get(cohort) is some(held) and before.get(cohort) != held {
+      first_to_arrive(timeline, cohort, held, day, end)
+    }
+  }
+}
+
+pub spec fn all_passed_on(latest: Map<Name, Restriction>, timeline: [Event], day: Int) -> Bool {
+  every move in timeline {
+    if move.action is :transfer(moved) and move.date.day_number() == day {
+      is_passed_on(latest, moved)
+    }
+  }
+}
+
+proof fn route_is_covered(
+  latest: Map<Name, Restriction>,
+  timeline: [Event],
+  day: Int,
+  end: Int,
+  dose: Event,
+  route: [Event],
+  cohort: Name,
+) {
+  require 0 <= end <= timeline.size, ends_day(timeline, end, day)
+  require all_passed_on(latest, timeline, day), is_route(timeline, dose, route, cohort, day)
+  require every other: Name {
+    if has_arrived(timeline, dose, other, day, end) { covers(latest.get(other), dose) }
+  }
+
+  claim covers(latest.get(cohort), dose)
+  decreases route.size
+
+  if is_route(timeline, dose, route, cohort, day - 1) {
+    routes.route_reaches(timeline, dose, route, cohort, day - 1)
+    routes.arrives_that_day(timeline, dose, cohort, day, end)
+  } else if route.last() is some(last) and last.action is :transfer(moved) {
+    route_is_covered(latest, timeline, day, end, dose, route[..route.size - 1], moved.from)
+  } else if timeline.find(dose) is some(at) {
+    routes.stays_arrived(timeline, dose, cohort, day, at + 1, end)
+  }
+}
+
+// Nothing changes on the days that have no events.
+pub proof fn quiet_days_pass(
+  latest: Map<Name, Restriction>,
+  timeline: [Event],
+  size: Int,
+  day: Int,
+) {
+  require ends_day(timeline, size, day), are_restrictions_on(latest, timeline, day)
+
+  claim every other: Int {
+    if ends_day(timeline, size, other) { are_restrictions_on(latest, timeline, other) }
+  } by {
+    routes.also_reaches(timeline, day, timeline, other)
+    routes.also_reaches(timeline, other, timeline, day)
+  }
+}
+
+// A restriction came first if nothing that lasts as long had arrived before it. It comes with the
+// next event, or at the end of the day.
+proof fn first_to_arrive(timeline: [Event], cohort: Name, held: Restriction, day: Int, at: Int) {
+  require 0 <= at <= timeline.size
+  require at < timeline.size and cause_has_arrived(timeline, cohort, held, day, at + 1)
+    or ends_day(timeline, at, day) and is_justified(timeline, cohort, held, day)
+  require every dose: Event {
+    not (has_arrived(timeline, dose, cohort, day, at)
       and lasts_through(dose, held.last_day.day_number()))
   }
 
-  claim came_first(timeline[..at + 1], cohort, held)
+  claim came_first(timeline, cohort, held)
 
-  prove every size in 0..=at, dose: Event {
-    if has_reached(timeline[..size], dose, cohort) { has_reached(timeline[..at], dose, cohort) }
+  prove is_justified(timeline, cohort, held, day) by {
+    if at < timeline.size {
+      prove every cause: Event {
+        if has_arrived(timeline, cause, cohort, day, at + 1) {
+          has_reached(timeline, cause, cohort, day)
+        }
+      } by {
+        routes.arrives_that_day(timeline, cause, cohort, day, at + 1)
+      }
+    }
+  }
+
+  prove every size in 0..=timeline.size, other: Int, dose: Event {
+    if has_arrived(timeline, dose, cohort, other, size)
+        and lasts_through(dose, held.last_day.day_number()) {
+      cause_has_arrived(timeline, cohort, held, other, size)
+    }
   } by {
-    stays_reached(timeline, size, at, dose, cohort)
+    if other < day {
+      routes.arrives_that_day(timeline, dose, cohort, other, size)
+      routes.stays_reached(timeline, dose, cohort, other, day - 1)
+      routes.arrives_that_day(timeline, dose, cohort, day, at)
+    } else if other > day {
+      prove every cause: Event {
+        if has_reached(timeline, cause, cohort, day) {
+          has_arrived(timeline, cause, cohort, other, size)
+        }
+      } by {
+        routes.stays_reached(timeline, cause, cohort, day, other - 1)
+        routes.arrives_that_day(timeline, cause, cohort, other, size)
+      }
+    } else if size <= at {
+      routes.stays_arrived(timeline, dose, cohort, day, size, at)
+    } else {
+      routes.stays_arrived(timeline, dose, cohort, day, at, size)
+      prove every cause: Event {
+        if has_arrived(timeline, cause, cohort, day, at + 1) {
+          has_arrived(timeline, cause, cohort, day, size)
+        }
+      } by {
+        routes.stays_arrived(timeline, cause, cohort, day, at + 1, size)
+      }
+    }
   }
-}
-
-proof fn stays_reached(timeline: [Event], size: Int, later: Int, dose: Event, cohort: Name) {
-  require 0 <= size <= later <= timeline.size
-
-  claim if has_reached(timeline[..size], dose, cohort) {
-    has_reached(timeline[..later], dose, cohort)
-  }
-
-  if size < later { stays_reached(timeline, size, later - 1, dose, cohort) }
 }

@@ -3,19 +3,24 @@
 import time { Date }
 import ./events { Event, Name }
 import ./flock { History, Status }
-import ./rules { has_reached, lasts_through, treats, up_to }
+import ./routes
+import ./rules { has_reached, lasts_through, treats }
 
-// Where a bird ends up if it's in `start` when `timeline[from]` happens, and then goes along with
-// those of its cohort's transfers that are in `rides`.
-spec fn whereabouts(timeline: [Event], from: Int, start: Name, rides: [Event]) -> Name {
-  last = timeline.last() else return start
-  if timeline.size <= from + 1 { return start }
-  was = whereabouts(timeline[..timeline.size - 1], from, start, rides)
-  if last.action is :transfer(moved) and moved.from == was and rides.has(last) {
-    moved.to
-  } else {
-    was
-  }
+// Where a bird ends up if it starts in `start`, and goes along with each of `rides` that leaves the
+// cohort that it's in.
+spec fn whereabouts(start: Name, rides: [Event]) -> Name {
+  last = rides.last() else return start
+  was = whereabouts(start, rides[..rides.size - 1])
+  if last.action is :transfer(moved) and moved.from == was { moved.to } else { was }
+}
+
+// Whether these could have happened in this order, from the day of `dose` to the end of `day`.
+// Records have no time of day, so a day's can come in any order.
+spec fn could_follow(events: [Event], dose: Event, rides: [Event], day: Int) -> Bool {
+  last = rides.last() else return dose.date.day_number() <= day
+  events.has(last)
+    and last.date.day_number() <= day
+    and could_follow(events, dose, rides[..rides.size - 1], last.date.day_number())
 }
 
 spec fn is_restricted(statuses: Map<Name, Status>, cohort: Name) -> Bool {
@@ -32,17 +37,16 @@ spec fn last_restricted_day(statuses: Map<Name, Status>, cohort: Name) -> Int? {
 pub proof fn treated_bird_is_never_clear(
   history: History,
   date: Date,
-  at: Int,
+  dose: Event,
   treated: Name,
   rides: [Event],
 ) {
-  spec past = up_to(history.timeline, date)
+  require history.events.has(dose), treats(dose, treated), lasts_through(dose, date.day_number())
+  require could_follow(history.events, dose, rides, date.day_number())
 
-  require 0 <= at < past.size, treats(past[at], treated), lasts_through(past[at], date.day_number())
+  claim is_restricted(history.on(date), whereabouts(treated, rides))
 
-  claim is_restricted(history.on(date), whereabouts(past, at, treated, rides))
-
-  dose_follows_bird(past, at, treated, rides)
+  dose_follows_bird(history.events, dose, treated, rides, date.day_number())
 }
 
 // Birds that leave on the day of a treatment, or later, are restricted, whichever was recorded
@@ -61,9 +65,10 @@ pub proof fn birds_moved_out_are_never_clear(
     is_restricted(history.on(date), moved.to)
   }
 
-  spec past = up_to(history.timeline, date)
-  prove past.has(dose) and past.has(move)
-  dose_goes_with_transfer(past, dose, move)
+  if move.action is :transfer(moved) and treats(dose, moved.from) {
+    routes.reaches_treated_cohort(history.events, dose, moved.from, move.date.day_number())
+    routes.goes_with_transfer(history.events, dose, move, date.day_number())
+  }
 }
 
 // The order in which events were recorded, a day's transfers included, never decides whether a
@@ -72,27 +77,36 @@ pub proof fn order_never_changes_a_restriction(a: History, b: History, date: Dat
   require is_permutation(a.events, b.events)
 
   claim last_restricted_day(a.on(date), cohort) == last_restricted_day(b.on(date), cohort)
+
+  is_restricted_as_long(a, b, date, cohort)
+  is_restricted_as_long(b, a, date, cohort)
 }
 
-proof fn dose_follows_bird(timeline: [Event], at: Int, treated: Name, rides: [Event]) {
-  require 0 <= at < timeline.size, treats(timeline[at], treated)
+proof fn is_restricted_as_long(a: History, b: History, date: Date, cohort: Name) {
+  require every event in a.events { b.events.has(event) }
 
-  claim has_reached(timeline, timeline[at], whereabouts(timeline, at, treated, rides))
+  claim if last_restricted_day(a.on(date), cohort) is some(day) {
+    last_restricted_day(b.on(date), cohort) is some(other) and day <= other
+  }
 
-  if at < timeline.size - 1 {
-    dose_follows_bird(timeline[..timeline.size - 1], at, treated, rides)
+  routes.also_reaches(a.events, date.day_number(), b.events, date.day_number())
+  if a.on(date).get(cohort) is some(status) and status.restriction is some(held) {
+    prove rules.is_justified(b.events, cohort, held, date.day_number())
   }
 }
 
-proof fn dose_goes_with_transfer(timeline: [Event], dose: Event, move: Event) {
-  require timeline.sorted(rules.comes_before), dose.date.day_number() <= move.date.day_number()
+proof fn dose_follows_bird(events: [Event], dose: Event, treated: Name, rides: [Event], day: Int) {
+  require events.has(dose), treats(dose, treated), could_follow(events, dose, rides, day)
 
-  claim if move.action is :transfer(moved) and treats(dose, moved.from) and timeline.has(dose) {
-    has_reached(timeline, dose, moved.from)
-      and (not timeline.has(move) or has_reached(timeline, dose, moved.to))
-  }
+  claim has_reached(events, dose, whereabouts(treated, rides), day)
+  decreases rides.size
 
-  if timeline.size > 0 {
-    dose_goes_with_transfer(timeline[..timeline.size - 1], dose, move)
+  if rides.last() is some(last) {
+    spec earlier = rides[..rides.size - 1]
+    dose_follows_bird(events, dose, treated, earlier, last.date.day_number())
+    routes.stays_reached(events, dose, whereabouts(treated, earlier), last.date.day_number(), day)
+    routes.goes_with_transfer(events, dose, last, day)
+  } else {
+    routes.reaches_treated_cohort(events, dose, treated, day)
   }
 }

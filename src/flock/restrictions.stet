@@ -10,13 +10,37 @@ pub data Restriction { last_day: Date, event_id: Name, treated_on: Date, treatme
 
 // Returns the latest-ending restriction that has reached each cohort. It may have ended already.
 pub fn restrictions_after(timeline: [Event]) -> Map<Name, Restriction> {
-  claim lemmas.are_restrictions_of(result, timeline)
+  proved require lemmas.is_in_date_order(timeline)
+
+  claim never panics
+  claim lemmas.all_came_first(result, timeline)
+  claim every day: Int {
+    if lemmas.ends_day(timeline, timeline.size, day) {
+      lemmas.are_restrictions_on(result, timeline, day)
+    }
+  }
 
   var restrictions = Map<Name, Restriction>(), start = 0
+  prove every day: Int {
+    if lemmas.ends_day(timeline, 0, day) { lemmas.are_restrictions_on(restrictions, timeline, day) }
+  } by {
+    lemmas.nothing_is_restricted_at_first(timeline, day)
+  }
+
   while start < timeline.size {
+    invariant 0 <= start <= timeline.size
+    invariant start == timeline.size
+      or lemmas.ends_day(timeline, start, timeline[start].date.day_number() - 1)
+    invariant lemmas.all_came_first(restrictions, timeline)
+    invariant every day: Int {
+      if lemmas.ends_day(timeline, start, day) {
+        lemmas.are_restrictions_on(restrictions, timeline, day)
+      }
+    }
+
     end = end_of_day(timeline, start)
-    for at in start..end { apply(edit restrictions, timeline[at]) }
-    spread(edit restrictions, timeline[start..end])
+    run_day(edit restrictions, timeline, start, end)
+    proof lemmas.quiet_days_pass(restrictions, timeline, end, timeline[start].date.day_number())
     start = end
   }
 
@@ -28,13 +52,56 @@ pub fn Restriction.has_ended_before(self, date: Date) -> Bool {
 }
 
 fn end_of_day(timeline: [Event], start: Int) -> Int {
+  proved require 0 <= start < timeline.size, lemmas.is_in_date_order(timeline)
+
+  claim start < result <= timeline.size
+  claim lemmas.ends_day(timeline, result, timeline[start].date.day_number())
+  claim result == timeline.size
+    or lemmas.ends_day(timeline, result, timeline[result].date.day_number() - 1)
+
   day = timeline[start].date.day_number()
   var end = start + 1
   while end < timeline.size and timeline[end].date.day_number() == day { end += 1 }
   end
 }
 
+// Applies the events from `start` to `end`, which are those of one day.
+fn run_day(edit restrictions: Map<Name, Restriction>, timeline: [Event], start: Int, end: Int) {
+  proved require 0 <= start < end <= timeline.size
+  spec day = timeline[start].date.day_number()
+
+  proved require lemmas.ends_day(timeline, start, day - 1), lemmas.ends_day(timeline, end, day)
+  proved require lemmas.are_restrictions_on(restrictions, timeline, day - 1)
+  proved require lemmas.all_came_first(restrictions, timeline)
+
+  claim never panics
+  claim lemmas.are_restrictions_on(restrictions, timeline, day)
+  claim lemmas.all_came_first(restrictions, timeline)
+
+  proof lemmas.day_begins(restrictions, timeline, day, start)
+  for at in start..end {
+    invariant lemmas.are_restrictions_so_far(restrictions, timeline, day, at)
+    invariant lemmas.all_came_first(restrictions, timeline)
+
+    spec before = restrictions
+    apply(edit restrictions, timeline[at])
+    proof lemmas.restrictions_keep_up(timeline, day, at, before, restrictions)
+  }
+
+  spec in_order = restrictions
+  proof lemmas.arrivals_are_justified(in_order, timeline, day, end)
+  spread(
+    edit restrictions,
+    transfers_in(timeline[start..end]),
+    proof_only(timeline),
+    proof_only(day),
+  )
+  proof lemmas.day_ends(timeline, day, end, in_order, restrictions)
+}
+
 fn apply(edit restrictions: Map<Name, Restriction>, event: Event) {
+  claim lemmas.is_applied(event, old restrictions, restrictions)
+
   match event.action {
     :treatment(treatment) => {
       last_day =
@@ -53,8 +120,24 @@ fn apply(edit restrictions: Map<Name, Restriction>, event: Event) {
 
 // A day's transfers may have happened in any order. So once they've been applied in the file's,
 // this passes restrictions along them until none has a later end date left to bring.
-fn spread(edit restrictions: Map<Name, Restriction>, today: [Event]) {
-  transfers = transfers_in(today)
+fn spread(
+  edit restrictions: Map<Name, Restriction>,
+  transfers: [read Transfer],
+  timeline: ProofOnly<List<Event>>,
+  day: ProofOnly<Int>,
+) {
+  proved require lemmas.are_justified(restrictions, timeline, day)
+  proved require every moved in transfers {
+    any move in timeline {
+      move.action == :transfer(moved) and move.date.day_number() == day
+    }
+  }
+
+  claim never panics
+  claim lemmas.only_extends(old restrictions, restrictions)
+  claim lemmas.are_justified(restrictions, timeline, day)
+  claim every moved in transfers { lemmas.is_passed_on(restrictions, moved) }
+
   places = List.filled_by(transfers.size, at => at)
   var waiting = places.filter(at => extension(restrictions, transfers[at]) is not none)
   if waiting.is_empty() { return }
@@ -65,8 +148,16 @@ fn spread(edit restrictions: Map<Name, Restriction>, today: [Event]) {
   waiting.reverse()
   leaving = places.group_by(at => transfers[at].from[..])
   while waiting.pop() is some(at) {
+    invariant lemmas.only_extends(old restrictions, restrictions)
+    invariant lemmas.are_justified(restrictions, timeline, day)
+    invariant every place in waiting { 0 <= place < transfers.size }
+    invariant every place in 0..transfers.size {
+      waiting.has(place) or lemmas.is_passed_on(restrictions, transfers[place])
+    }
+
     transfer = transfers[at]
     carried = extension(restrictions, transfer) else continue
+    proof lemmas.carried_is_justified(timeline, day, transfer, carried)
     restrictions[transfer.to] = carried
     if leaving.get(transfer.to) is some(onward) { waiting.extend(onward) }
   }
@@ -78,6 +169,14 @@ fn precedence(restriction: Restriction) -> (Int, Str) {
 }
 
 fn transfers_in(today: [Event]) -> List<read Transfer> {
+  claim every moved in result {
+    any event in today { event.action == :transfer(moved) }
+  }
+
+  claim every event in today {
+    if event.action is :transfer(moved) { result.has(moved) }
+  }
+
   var transfers = List<read Transfer>()
   for event in today {
     if event.action is :transfer(transfer) { transfers.push(transfer) }

@@ -105,19 +105,38 @@ pub spec fn treats(event: Event, cohort: Name) -> Bool {
   event.action is :treatment(given) and given.cohort == cohort
 }
 
-// Whether a cohort was given `dose`, or has received birds from one that it had reached by then.
-pub spec fn has_reached(timeline: [Event], dose: Event, cohort: Name) -> Bool {
-  claim if result {
-    has_had_birds(timeline, cohort) or any event in timeline { treats(event, cohort) }
-  }
+// Whether birds that were given `dose` could be in the cohort by the end of `day`, if they went by
+// the transfers in `route`. Only dates count, and not the order of `events`.
+pub spec fn is_route(events: [Event], dose: Event, route: [Event], cohort: Name, day: Int) -> Bool {
+  last = route.last()
+    else return events.has(dose) and treats(dose, cohort) and dose.date.day_number() <= day
 
-  last = timeline.last() else return false
-  earlier = timeline[..timeline.size - 1]
-  has_reached(earlier, dose, cohort) or match last.action {
-    :treatment(given) => last == dose and given.cohort == cohort
-    :transfer(moved) => moved.to == cohort and has_reached(earlier, dose, moved.from)
-    :hatch(_, _) | :death(_, _) | :cull(_, _) => false
-  }
+  last.action is :transfer(moved)
+    and events.has(last)
+    and moved.to == cohort
+    and last.date.day_number() <= day
+    and is_route(events, dose, route[..route.size - 1], moved.from, last.date.day_number())
+}
+
+pub spec data Route { transfers: List<Event> }
+
+// Whether a cohort was given `dose` by the end of `day`, or some chain of transfers has brought it.
+pub spec fn has_reached(events: [Event], dose: Event, cohort: Name, day: Int) -> Bool {
+  any route: Route { is_route(events, dose, route.transfers, cohort, day) }
+}
+
+// The order of arrival, which only settles ties. This is whether `dose` reached the cohort before
+// `day`, or is brought by that day's events among the first `size`, taken in their order.
+pub spec fn has_arrived(timeline: [Event], dose: Event, cohort: Name, day: Int, size: Int) -> Bool {
+  if size <= 0 or size > timeline.size { return has_reached(timeline, dose, cohort, day - 1) }
+  last = timeline[size - 1]
+  has_arrived(timeline, dose, cohort, day, size - 1)
+    or last.date.day_number() == day and match last.action {
+      :treatment(given) => last == dose and given.cohort == cohort
+      :transfer(moved) =>
+        moved.to == cohort and has_arrived(timeline, dose, moved.from, day, size - 1)
+      :hatch(_, _) | :death(_, _) | :cull(_, _) => false
+    }
 }
 
 // Whether `dose` is a treatment whose withdrawal period lasts through the day with this number.
@@ -134,22 +153,39 @@ pub spec fn describes(restriction: Restriction, dose: Event) -> Bool {
     and restriction.last_day.day_number() == dose.date.day_number() + given.withdrawal_days
 }
 
-// Whether a treatment that has reached the cohort is the cause of `restriction`.
-pub spec fn is_justified(timeline: [Event], cohort: Name, restriction: Restriction) -> Bool {
+// Whether a treatment that has reached the cohort by `day` is the cause of `restriction`.
+pub spec fn is_justified(
+  events: [Event],
+  cohort: Name,
+  restriction: Restriction,
+  day: Int,
+) -> Bool {
   any dose: Event {
-    has_reached(timeline, dose, cohort) and describes(restriction, dose)
+    has_reached(events, dose, cohort, day) and describes(restriction, dose)
   }
 }
 
-// Whether the cause of `restriction` reached the cohort no later than any other treatment whose
+pub spec fn cause_has_arrived(
+  timeline: [Event],
+  cohort: Name,
+  restriction: Restriction,
+  day: Int,
+  size: Int,
+) -> Bool {
+  any dose: Event {
+    has_arrived(timeline, dose, cohort, day, size) and describes(restriction, dose)
+  }
+}
+
+// Whether the cause of `restriction` arrived in the cohort no later than any other treatment whose
 // period lasts as long.
 pub spec fn came_first(timeline: [Event], cohort: Name, restriction: Restriction) -> Bool {
   opaque
 
-  every size in 0..=timeline.size, dose: Event {
-    if has_reached(timeline[..size], dose, cohort)
+  every size in 0..=timeline.size, day: Int, dose: Event {
+    if has_arrived(timeline, dose, cohort, day, size)
         and lasts_through(dose, restriction.last_day.day_number()) {
-      is_justified(timeline[..size], cohort, restriction)
+      cause_has_arrived(timeline, cohort, restriction, day, size)
     }
   }
 }
