@@ -229,6 +229,50 @@ test "correct mends an impossible file, but only if no conflict is left" with sc
   })
 }
 
+test "a cohort's name in another case is refused, until a correction mends it" with scenarios {
+  rows = """
+    m1,2027-03-07,transfer,north,40,East
+    h1,2027-03-01,hatch,north,100
+    h2,2027-03-01,hatch,east,100
+    t1,2027-03-05,treatment,north,,,tylosin,10
+    d1,2027-03-09,death,north,400
+    """
+
+  shown = """
+    cohort  birds  status      through     treatment
+    east      140  restricted  2027-03-15  t1: tylosin given to north on 2027-03-05
+    north      56  restricted  2027-03-15  t1: tylosin given to north on 2027-03-05
+
+    """
+
+  respell = "change,{header}replace,m1,2027-03-07,transfer,north,40,east\n"
+  with_farm(() => {
+    write_file("farm.csv", header + rows)
+    reason = "event m1 on 2027-03-07 names East, which differs from east only in case"
+    expect run_command("show farm.csv 2027-03-02") == complaint(1, "farm.csv: {reason}")
+
+    write_file("fix.csv", respell)
+    left = "event d1 on 2027-03-09 takes 400 birds from north, which would have 60"
+    expect run_command("correct farm.csv fix.csv") == complaint(1, "correction refused: {left}")
+    expect read_file("farm.csv") == header + rows
+
+    write_file("fix.csv", respell + "replace,d1,2027-03-09,death,north,4\n")
+    expect run_command("correct farm.csv fix.csv") == CommandResult {}
+    expect run_command("show farm.csv 2027-03-09") == CommandResult { stdout: shown }
+  })
+}
+
+test "a correction can't reuse an emptied cohort's name in another case" with scenarios {
+  emptied = "{header}h1,2027-03-01,hatch,étable,10\nc1,2027-03-02,cull,étable,10\n"
+  with_farm(() => {
+    write_file("farm.csv", emptied)
+    write_file("fix.csv", "change,{header}add,h2,2027-04-01,hatch,Étable,20")
+    reason = "event h2 on 2027-04-01 names Étable, which differs from étable only in case"
+    expect run_command("correct farm.csv fix.csv") == complaint(1, "correction refused: {reason}")
+    expect read_file("farm.csv") == emptied
+  })
+}
+
 test "both commands refuse a file that uses an id twice" with scenarios {
   arguments = each("show bad.csv 2027-03-01", "correct bad.csv fix.csv")
   with_farm(() => {
