@@ -1,3 +1,5 @@
+import unicode
+import ./names
 import ./samples { cull, death, hatch, march, transfer, treatment }
 
 // Lists each cohort with its count, and the id of the treatment that restricts it.
@@ -122,4 +124,17 @@ test "a restriction reaches all of a day's transfers, whichever is listed first"
 
   history.correct([:remove("m2"), :add(transfer("m2", 9, "B", "C", 60))])
   expect history.summary(20) == "A 79 long, B 11 long, C 5 long"
+}
+
+test "no history has a letter of any alphabet in two cases as two cohorts" {
+  for code in 0..=0x10ffff {
+    letter = Char.of(u32(code)) else continue  // The surrogates aren't characters.
+    if unicode.fold_char(letter) == letter { continue }
+    one = names.parse("pen {letter}")
+    other = names.parse("pen {unicode.fold_char(letter)}")
+    if one == other { continue }  // NFC gives the two one spelling.
+
+    second = hatch("h2", 2, other, 1)
+    expect History.new([hatch("h1", 1, one, 1), second]) fails :conflict(second, _)
+  }
 }

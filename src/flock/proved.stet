@@ -1,6 +1,7 @@
 // The harm that must never happen, put in terms of birds and dates, and not of how a restriction is
 // passed from one cohort to another.
 import time { Date }
+import unicode
 import ./events { Event, Name }
 import ./flock { History, Status }
 import ./routes
@@ -80,6 +81,13 @@ pub proof fn order_never_changes_a_restriction(a: History, b: History, date: Dat
 
   is_restricted_as_long(a, b, date, cohort)
   is_restricted_as_long(b, a, date, cohort)
+}
+
+// One group of birds can't be listed twice, restricted under one spelling and clear under another.
+pub proof fn no_two_cohorts_differ_only_in_case(history: History, date: Date, a: Name, b: Name) {
+  require history.on(date).has(a), history.on(date).has(b)
+
+  claim if unicode.fold_simple(a) == unicode.fold_simple(b) { a == b }
 }
 
 proof fn is_restricted_as_long(a: History, b: History, date: Date, cohort: Name) {
