@@ -1,11 +1,9 @@
 # Notes
 
 ## Open questions
-With this answer, a slip in the records can leave treated birds shown as clear, with no warning.
-- **Are names that look alike different cohorts?** Taken as yes, whether they differ in case, in
-  alphabet or by a mark that's hard to see. So treated birds that are moved to `East` start a new
-  cohort, and `east` stays clear. The alternative is to refuse a name that differs from another only
-  in case, or to have each cohort declared before it's used.
+- **Do names differ only in case if just one of them has a composed form?** Taken as yes, so the pair
+  is refused. Greek `ΐ` is one character, but its capital can only be written as a letter and an
+  accent, and simple case folding alone would let the two start different cohorts.
 
 ## Rules that must always hold
 1. No cohort ever has fewer than zero birds, even partway through a day.
@@ -21,10 +19,12 @@ With this answer, a slip in the records can leave treated birds shown as clear, 
 7. Only a possible history is ever saved.
 8. Reordering a day's transfers, in a history that stays possible, never changes whether a cohort is
    restricted, or through what date.
+9. No accepted history has two cohorts whose names differ only in case.
 
 ## Other rules
-- Ids and names are compared exactly, so `North` isn't `north`, and a Cyrillic `А` isn't a Latin
-  `A`. They can't be empty, or hold control, invisible, private or unassigned characters. That
+- Ids and medicines are compared exactly, so the id `T1` isn't `t1`.
+- If an event has a second spelling and another conflict too, the refusal gives the spellings.
+- An id or a name can't be empty, or hold control, invisible, private or unassigned characters. That
   includes the joiners that some Persian and Indic words and some emoji use.
 - A name has no longest length. A medicine's is copied to each cohort that it reaches, and the table
   is as wide as its longest name, so one of 100,000 letters among 10,000 cohorts takes 1 GB.

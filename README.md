@@ -62,8 +62,15 @@ reaches its source that day. It passes only the way that the birds go, and never
 on an earlier day. So birds that really left before the treated ones came that day are held too,
 unless the newcomers go into a cohort with a new name.
 
-A history is refused if a count would go below zero, or if a treatment is for a cohort that has no
-birds that day.
+A history is refused if a count would go below zero, if a treatment is for a cohort that has no
+birds that day, or if two cohorts' names differ only in case, as `east` and `East` do. That goes for
+any alphabet, by Unicode's simple case folding, and for emptied cohorts too. The refusal names the
+first event to take effect with a second spelling. To respell a name, replace every event that uses
+it in one correction.
+
+**Any other misspelling still starts a new cohort,** with no warning. Treated birds that are moved
+to `eats` leave `east` clear. The same goes for a missing accent, a Cyrillic `А` for a Latin `A`,
+`ss` for `ß`, and the Turkish `İ` for `i` or `I` for `ı`.
 
 ## The library
 

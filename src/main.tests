@@ -340,8 +340,12 @@ test "a refused correction names the event, and leaves the file's bytes alone" w
       "event m2 on 2027-03-09 takes 350 birds from east, which would have 349",
     ),
     (
+      "add,t2,2027-03-06,treatment,nroth,,,tylosin,10",
+      "event t2 on 2027-03-06 treats nroth, which would have no birds that day",
+    ),
+    (
       "add,t2,2027-03-06,treatment,North,,,tylosin,10",
-      "event t2 on 2027-03-06 treats North, which would have no birds that day",
+      "event t2 on 2027-03-06 names North, which differs from north only in case",
     ),
     (
       "add,h3,2027-03-02,hatch,east,{Int.max_value()}",

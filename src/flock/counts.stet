@@ -6,6 +6,7 @@ import ./rules {
   all_possible, farm_total, gain, has_arrival, has_counts_in_range, has_had_birds, head_count,
   is_first_conflict, is_possible,
 }
+import ./spellings { Spellings }
 
 // A cohort is listed from the first event that puts birds in it, even after it's been emptied.
 pub type Counts = Map<Name, Int>
@@ -18,7 +19,7 @@ pub fn check_timeline(timeline: [Event]) fails Refusal {
   }
 
   arrivals = arrivals_in(timeline)
-  var counts = Counts()
+  var counts = Counts(), spelled = Spellings()
   for at, event in timeline {
     invariant every cohort: Name {
       birds_in(counts, cohort) == head_count(timeline[..at], cohort)
@@ -26,6 +27,11 @@ pub fn check_timeline(timeline: [Event]) fails Refusal {
 
     invariant every cohort: Name { birds_in(counts, cohort) >= 0 }
     invariant every earlier in 0..at { is_possible(timeline, earlier) }
+
+    // This comes first, since a misspelled cohort is often short of birds too.
+    spellings.add_cohorts(edit spelled, event.action) catch problem {
+      fail :conflict(event, problem)
+    }
 
     // Treatments run before the day's transfers, but may be for birds that those bring.
     if event.action is :treatment(treatment)

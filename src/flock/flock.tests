@@ -138,3 +138,70 @@ test "no history has a letter of any alphabet in two cases as two cohorts" {
     expect History.new([hatch("h1", 1, one, 1), second]) fails :conflict(second, _)
   }
 }
+
+test "any kind of event can bring a second spelling, and that's named ahead of a shortfall" {
+  event = each(
+    hatch("x", 3, "a", 1),
+    transfer("x", 3, "a", "B", 1),
+    transfer("x", 3, "B", "a", 1),
+    transfer("x", 3, "A", "a", 1),
+    death("x", 3, "a", 1),
+    cull("x", 3, "a", 1),
+    treatment("x", 3, "a", 1),
+  )
+
+  var history = farm()
+  expect history.correct([:add(event)]) fails :conflict(event, :second_spelling("A", "a"))
+  expect history == farm()
+}
+
+test "the second spelling is the later one to take effect, wherever it's recorded" {
+  move = transfer("m", 1, "A", "East", 1)
+  records = [move, hatch("h1", 1, "A", 1), hatch("h2", 1, "east", 1)]
+  expect History.new(records) fails :conflict(move, :second_spelling("east", "East"))
+
+  early = death("d", 1, "B", 1)
+  expect History.new([early, hatch("h1", 2, "A", 1), hatch("h2", 2, "a", 1)]) fails :conflict(
+    early, _,
+  )
+}
+
+test "case is as Unicode's simple folding has it" {
+  (one, other, is_refused) = each(
+    ("οδός", "ΟΔΌΣ", true),
+    ("straße", "STRAẞE", true),
+    ("\u{390}", "\u{3aa}\u{301}", true),
+    ("\u{1f0}", "J\u{30c}", true),
+    ("straße", "strasse", false),
+    ("ılık", "ILIK", false),
+    ("İ", "i", false),
+    ("İ", "i\u{307}", false),
+    ("étable", "Etable", false),
+    ("A", "\u{410}", false),
+  )
+
+  second = hatch("h2", 1, other, 1)
+  records = [hatch("h1", 1, one, 1), second]
+  if is_refused {
+    expect History.new(records) fails :conflict(second, :second_spelling(one, other))
+  } else {
+    expect History.new(records).on(march(1)).size == 2
+  }
+}
+
+test "a correction can respell every use of a name" {
+  var history = farm()
+  history.correct([:replace(transfer("m2", 9, "B", "c", 60)), :replace(death("d", 11, "c", 55))])
+  expect history.summary(15) == "A 80 t, B 10 t, c 5 t"
+}
+
+test "ids and medicines may differ only in case, from each other or from a cohort" {
+  dose = events.Treatment { cohort: "tylosin", medicine: "Tylosin", withdrawal_days: 9 }
+  history = History.new([
+    hatch("t", 1, "tylosin", 1),
+    treatment("T", 1, "tylosin", 1),
+    Event { id: "TYLOSIN", date: march(1), action: :treatment(dose) },
+  ])
+
+  expect history.summary(1) == "tylosin 1 TYLOSIN"
+}

@@ -53,11 +53,14 @@ fn pens_on(records: [Event], last_day: Int) -> Map<Text, Pen> fails Impossible {
 
 fn run_day(edit pens: Map<Text, Pen>, today: [Event]) fails Impossible {
   for event in today {
-    if event.action is :hatch(cohort, birds) { pens.get_or_insert(cohort, Pen {}).birds += birds }
+    :hatch(cohort, birds) = event.action else continue
+    check_spelling(pens, cohort, event.id)
+    pens.get_or_insert(cohort, Pen {}).birds += birds
   }
 
   for event in today {
     :treatment(given) = event.action else continue
+    check_spelling(pens, given.cohort, event.id)
     edit pen = pens.get_or_insert(given.cohort, Pen {})
     is_expecting = today.any(other => other.action is :transfer(move) and move.to == given.cohort)
     if pen.birds == 0 and not is_expecting { fail Impossible { id: event.id } }
@@ -68,6 +71,7 @@ fn run_day(edit pens: Map<Text, Pen>, today: [Event]) fails Impossible {
   for event in today {
     :transfer(move) = event.action else continue
     take_out(edit pens, move.from, move.birds, event.id)
+    check_spelling(pens, move.to, event.id)
     carried = copy pens[move.from].doses
     edit pen = pens.get_or_insert(move.to, Pen {})
     pen.birds += move.birds
@@ -103,9 +107,17 @@ fn pass_on_in_any_order(edit pens: Map<Text, Pen>, today: [Event]) {
 }
 
 fn take_out(edit pens: Map<Text, Pen>, cohort: Str, birds: Int, id: Str) fails Impossible {
+  check_spelling(pens, cohort, id)
   edit pen = pens.get_or_insert(cohort, Pen {})
   pen.birds -= birds
   if pen.birds < 0 { fail Impossible { id } }
+}
+
+// The model's names are all ASCII.
+fn check_spelling(pens: Map<Text, Pen>, cohort: Str, id: Str) fails Impossible {
+  if pens.any((other, _) => other != cohort and other.equals_no_case_ascii(cohort)) {
+    fail Impossible { id }
+  }
 }
 
 // Returns the corrected records, or fails with the id that a refusal should name.
@@ -154,7 +166,8 @@ fn random_change(edit rng: random.Rng) -> Change {
 pub fn random_event(edit rng: random.Rng, id: Name) -> Event {
   day = 1 + rng.below(last_event_day)
   from = rng.below(4)
-  cohort = cohort_names[from]
+  cohort = typed_name(edit rng, from)
+  to = (from + 1 + rng.below(3)) % 4
   birds = 1 + rng.below(4)
   match rng.below(8) {
     0 | 1 => hatch(id, day, cohort, 2 * birds)
@@ -164,8 +177,13 @@ pub fn random_event(edit rng: random.Rng, id: Name) -> Event {
     } else {
       cull(id, day, cohort, birds)
     }
-    else => transfer(id, day, cohort, cohort_names[(from + 1 + rng.below(3)) % 4], birds)
+    else => transfer(id, day, cohort, typed_name(edit rng, to), birds)
   }
+}
+
+// Now and then it's in the wrong case.
+fn typed_name(edit rng: random.Rng, at: Int) -> Name {
+  if rng.below(20) == 0 { cohort_names[at].lower_ascii() } else { cohort_names[at] }
 }
 
 // Returns the id that the refusal names, or none if the correction is taken.

@@ -7,7 +7,8 @@ import unicode
 // Names are compared exactly, so each has one spelling: nothing in it is invisible, its words have
 // one plain space between them, and its accents are in the normal form NFC. Otherwise a cohort
 // could be shown as clear beside a restricted one that prints the same. Different letters that look
-// alike, such as a Latin and a Cyrillic A, still make different names.
+// alike, such as a Latin and a Cyrillic A, still make different names. So do `A` and `a`, though
+// a history can't have both as cohorts.
 pub type Name = Text where is_name(it)
 
 pub type BadName = blank | control_character | invisible(Char)
