@@ -111,6 +111,8 @@ Each call of `on` or `correct` replays the events, and the command takes a few s
 
 These are proved of the library's `History`, for all inputs, in the terms of src/flock/rules.stet:
 - Events take effect in the order above, and no count is below zero after any of them.
+- No two cohorts have names that differ only in case. That takes Unicode's folding from Stet's
+  `unicode` library.
 - A cohort's count on a date is what hatched or moved in by then, less what moved out, died or was
   culled. Every cohort that has had birds is listed, and the counts add up to all that hatched less
   all that died or were culled.
@@ -127,6 +129,8 @@ These are proved of the library's `History`, for all inputs, in the terms of src
   records would have made from the start.
 - A refused correction leaves the history as it was. If its ids are right, it's only refused for a
   conflict, and the first conflicting event is named.
+- `History.new_corrected` does the same with records that have conflicts. If the ids are right, it
+  only refuses for one that's left after the changes, and names the first.
 - Making a history, correcting it and asking about a date never panic, unless memory runs out.
 
 These are proved of the command:
@@ -152,7 +156,8 @@ and at the bytes that are handed over to be saved. These are only tested:
   crash or a failing disk leaves the old file or the new one.
 
 The library and the command are also compared with a slow model, through random corrections. That
-covers every field of every status, the saved file and the printed table.
+covers every field of every status, the saved file and the printed table, and includes files that
+are impossible, names in the wrong case, and days of chains, rings and ties.
 
 The forms of names, bird numbers and end dates are checked at run time, when an event is made. The
 CSV reader reports a bad one with its line, and a caller's code that builds one panics.

@@ -26,10 +26,12 @@ pub fn check_timeline(timeline: [Event]) fails Refusal {
     }
 
     invariant every cohort: Name { birds_in(counts, cohort) >= 0 }
+    invariant spellings.are_spellings_of(spelled, timeline[..at])
     invariant every earlier in 0..at { is_possible(timeline, earlier) }
 
     // This comes first, since a misspelled cohort is often short of birds too.
-    spellings.add_cohorts(edit spelled, event.action) catch problem {
+    spellings.add_cohorts(edit spelled, timeline, at) catch problem {
+      prove not is_possible(timeline, at)
       fail :conflict(event, problem)
     }
 

@@ -88,6 +88,10 @@ pub proof fn no_two_cohorts_differ_only_in_case(history: History, date: Date, a:
   require history.on(date).has(a), history.on(date).has(b)
 
   claim if unicode.fold_simple(a) == unicode.fold_simple(b) { a == b }
+
+  prove rules.mentions(history.timeline, a) and rules.mentions(history.timeline, b)
+  prove rules.is_possible(history.timeline, history.timeline.size - 1)
+  prove rules.has_one_spelling_each(history.timeline)
 }
 
 proof fn is_restricted_as_long(a: History, b: History, date: Date, cohort: Name) {

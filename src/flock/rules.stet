@@ -3,6 +3,7 @@
 pub module
 
 import time { Date }
+import unicode
 import ./corrections { Change }
 import ./events { Action, Event, Name }
 import ./flock { Restriction }
@@ -79,10 +80,33 @@ pub spec fn has_counts_in_range(timeline: [Event]) -> Bool {
   every cohort: Name { 0 <= head_count(timeline, cohort) <= Int.max_value() }
 }
 
-// The event at `at` leaves every count in range, and if it's a treatment, it has birds to treat.
+pub spec fn is_about(action: Action, cohort: Name) -> Bool {
+  match action {
+    :hatch(named, _) | :death(named, _) | :cull(named, _) => named == cohort
+    :transfer(moved) => moved.from == cohort or moved.to == cohort
+    :treatment(given) => given.cohort == cohort
+  }
+}
+
+pub spec fn mentions(events: [Event], cohort: Name) -> Bool {
+  any event in events { is_about(event.action, cohort) }
+}
+
+// What's left of a name without its case.
+pub spec fn caseless(cohort: Name) -> Text { unicode.nfc(unicode.fold_simple(cohort)) }
+
+pub spec fn has_one_spelling_each(events: [Event]) -> Bool {
+  every a: Name, b: Name {
+    if mentions(events, a) and mentions(events, b) and caseless(a) == caseless(b) { a == b }
+  }
+}
+
+// The event at `at` leaves every count in range and brings no second spelling of a cohort. If it's
+// a treatment, it has birds to treat.
 pub spec fn is_possible(timeline: [Event], at: Int) -> Bool {
   0 <= at < timeline.size
     and has_counts_in_range(timeline[..at + 1])
+    and has_one_spelling_each(timeline[..at + 1])
     and (if timeline[at].action is :treatment(given) {
       head_count(timeline[..at], given.cohort) > 0
         or has_arrival(timeline, given.cohort, timeline[at].date.day_number())
