@@ -136,7 +136,6 @@ pub fn History.on(self, date: Date) -> Map<Name, Status> {
   prove every dose: Event, cohort: Name {
     if has_reached(past, dose, cohort, date.day_number()) { has_had_birds(past, cohort) }
   } by {
-    lemmas.reached_cohort_is_known(past, dose, cohort, date.day_number())
     lemmas.treated_cohort_has_had_birds(@timeline, date, past.size, cohort)
   }
 

@@ -47,13 +47,6 @@ pub proof fn treated_cohort_has_had_birds(timeline: [Event], date: Date, size: I
   }
 }
 
-// A dose only reaches a cohort that's treated, or that birds have gone into.
-pub proof fn reached_cohort_is_known(events: [Event], dose: Event, cohort: Name, day: Int) {
-  require has_reached(events, dose, cohort, day)
-
-  claim has_had_birds(events, cohort) or events.any(event => treats(event, cohort))
-}
-
 pub spec fn is_in_date_order(timeline: [Event]) -> Bool {
   every i in 0..timeline.size, j in 0..i {
     timeline[j].date.day_number() <= timeline[i].date.day_number()
@@ -149,12 +142,6 @@ pub spec fn is_applied(
       after.get(moved.to) is some(held)
         and carried.last_day.day_number() <= held.last_day.day_number()
     })
-}
-
-pub proof fn nothing_is_restricted_at_first(timeline: [Event], day: Int) {
-  require ends_day(timeline, 0, day)
-
-  claim every dose: Event, cohort: Name { not has_reached(timeline, dose, cohort, day) }
 }
 
 pub proof fn day_begins(latest: Map<Name, Restriction>, timeline: [Event], day: Int, start: Int) {
@@ -260,10 +247,6 @@ pub proof fn day_ends(
   claim are_restrictions_on(after, timeline, day)
   claim all_came_first(after, timeline)
 
-  prove every dose: Event, cohort: Name {
-    if has_arrived(timeline, dose, cohort, day, end) { covers(after.get(cohort), dose) }
-  }
-
   prove every dose: Event, cohort: Name, route: Route {
     if is_route(timeline, dose, route.transfers, cohort, day) { covers(after.get(cohort), dose) }
   } by {
@@ -306,7 +289,6 @@ proof fn route_is_covered(
   decreases route.size
 
   if is_route(timeline, dose, route, cohort, day - 1) {
-    routes.route_reaches(timeline, dose, route, cohort, day - 1)
     routes.arrives_that_day(timeline, dose, cohort, day, end)
   } else if route.last() is some(last) and last.action is :transfer(moved) {
     route_is_covered(latest, timeline, day, end, dose, route[..route.size - 1], moved.from)
@@ -328,7 +310,6 @@ pub proof fn quiet_days_pass(
     if ends_day(timeline, size, other) { are_restrictions_on(latest, timeline, other) }
   } by {
     routes.also_reaches(timeline, day, timeline, other)
-    routes.also_reaches(timeline, other, timeline, day)
   }
 }
 
@@ -365,7 +346,6 @@ proof fn first_to_arrive(timeline: [Event], cohort: Name, held: Restriction, day
   } by {
     if other < day {
       routes.arrives_that_day(timeline, dose, cohort, other, size)
-      routes.stays_reached(timeline, dose, cohort, other, day - 1)
       routes.arrives_that_day(timeline, dose, cohort, day, at)
     } else if other > day {
       prove every cause: Event {
@@ -373,13 +353,11 @@ proof fn first_to_arrive(timeline: [Event], cohort: Name, held: Restriction, day
           has_arrived(timeline, cause, cohort, other, size)
         }
       } by {
-        routes.stays_reached(timeline, cause, cohort, day, other - 1)
         routes.arrives_that_day(timeline, cause, cohort, other, size)
       }
     } else if size <= at {
       routes.stays_arrived(timeline, dose, cohort, day, size, at)
     } else {
-      routes.stays_arrived(timeline, dose, cohort, day, at, size)
       prove every cause: Event {
         if has_arrived(timeline, cause, cohort, day, at + 1) {
           has_arrived(timeline, cause, cohort, day, size)

@@ -91,7 +91,6 @@ pub proof fn no_two_cohorts_differ_only_in_case(history: History, date: Date, a:
 
   prove rules.mentions(history.timeline, a) and rules.mentions(history.timeline, b)
   prove rules.is_possible(history.timeline, history.timeline.size - 1)
-  prove rules.has_one_spelling_each(history.timeline)
 }
 
 proof fn is_restricted_as_long(a: History, b: History, date: Date, cohort: Name) {
@@ -116,7 +115,6 @@ proof fn dose_follows_bird(events: [Event], dose: Event, treated: Name, rides: [
   if rides.last() is some(last) {
     spec earlier = rides[..rides.size - 1]
     dose_follows_bird(events, dose, treated, earlier, last.date.day_number())
-    routes.stays_reached(events, dose, whereabouts(treated, earlier), last.date.day_number(), day)
     routes.goes_with_transfer(events, dose, last, day)
   } else {
     routes.reaches_treated_cohort(events, dose, treated, day)

@@ -21,17 +21,9 @@ pub fn restrictions_after(timeline: [Event]) -> Map<Name, Restriction> {
   }
 
   var restrictions = Map<Name, Restriction>(), start = 0
-  prove every day: Int {
-    if lemmas.ends_day(timeline, 0, day) { lemmas.are_restrictions_on(restrictions, timeline, day) }
-  } by {
-    lemmas.nothing_is_restricted_at_first(timeline, day)
-  }
-
   while start < timeline.size {
-    invariant 0 <= start <= timeline.size
     invariant start == timeline.size
       or lemmas.ends_day(timeline, start, timeline[start].date.day_number() - 1)
-    invariant lemmas.all_came_first(restrictions, timeline)
     invariant every day: Int {
       if lemmas.ends_day(timeline, start, day) {
         lemmas.are_restrictions_on(restrictions, timeline, day)
@@ -80,8 +72,8 @@ fn run_day(edit restrictions: Map<Name, Restriction>, timeline: [Event], start: 
 
   proof lemmas.day_begins(restrictions, timeline, day, start)
   for at in start..end {
+    // So far, each cohort has just what the file's order brings it.
     invariant lemmas.are_restrictions_so_far(restrictions, timeline, day, at)
-    invariant lemmas.all_came_first(restrictions, timeline)
 
     spec before = restrictions
     apply(edit restrictions, timeline[at])

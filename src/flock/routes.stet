@@ -6,9 +6,6 @@ pub proof fn route_reaches(events: [Event], dose: Event, route: [Event], cohort:
   require is_route(events, dose, route, cohort, day)
 
   claim has_reached(events, dose, cohort, day)
-
-  spec witness = Route { transfers: route }
-  prove is_route(events, dose, witness.transfers, cohort, day)
 }
 
 pub proof fn reaches_treated_cohort(events: [Event], dose: Event, cohort: Name, day: Int) {
@@ -33,7 +30,6 @@ pub proof fn goes_with_transfer(events: [Event], dose: Event, move: Event, day: 
         has_reached(events, dose, moved.to, day)
       }
     } by {
-      prove (route.transfers + [move])[..route.transfers.size] == route.transfers
       route_reaches(events, dose, route.transfers + [move], moved.to, day)
     }
   }
@@ -82,14 +78,6 @@ proof fn is_also_route(
   }
 }
 
-pub proof fn stays_reached(events: [Event], dose: Event, cohort: Name, day: Int, later: Int) {
-  require day <= later
-
-  claim if has_reached(events, dose, cohort, day) { has_reached(events, dose, cohort, later) }
-
-  also_reaches(events, day, events, later)
-}
-
 // A dose arrives partway through the day on which it reaches a cohort, if not at the end.
 pub proof fn arrives_that_day(timeline: [Event], dose: Event, cohort: Name, day: Int, size: Int) {
   require 0 <= size <= timeline.size
@@ -104,7 +92,6 @@ pub proof fn arrives_that_day(timeline: [Event], dose: Event, cohort: Name, day:
 
   decreases size
 
-  stays_reached(timeline, dose, cohort, day - 1, day)
   if size > 0 {
     spec last = timeline[size - 1]
     arrives_that_day(timeline, dose, cohort, day, size - 1)
