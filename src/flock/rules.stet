@@ -146,6 +146,10 @@ pub spec data Route { transfers: List<Event> }
 
 // Whether a cohort was given `dose` by the end of `day`, or some chain of transfers has brought it.
 pub spec fn has_reached(events: [Event], dose: Event, cohort: Name, day: Int) -> Bool {
+  claim if result {
+    has_had_birds(events, cohort) or any event in events { treats(event, cohort) }
+  }
+
   any route: Route { is_route(events, dose, route.transfers, cohort, day) }
 }
 
