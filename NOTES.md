@@ -1,9 +1,9 @@
 # Notes
 
 ## Open questions
-- **Do names differ only in case if just one of them has a composed form?** Taken as yes, so the pair
-  is refused. Greek `ΐ` is one character, but its capital can only be written as a letter and an
-  accent, and simple case folding alone would let the two start different cohorts.
+- **Do names differ only in case if just one of them has a composed form?** Taken as yes, so the
+  pair is refused. Greek `ΐ` is one character, but its capital can only be written as a letter and
+  an accent, and simple case folding alone would let the two start different cohorts.
 
 ## Rules that must always hold
 1. No cohort ever has fewer than zero birds, even partway through a day.
@@ -38,9 +38,9 @@
 - A treatment covers its whole cohort, and chicks that hatch into a restricted cohort are restricted.
 - If two treatments end on the same day, a cohort names the one that reached it first. If one
   transfer brings both, it names the one that the birds' last cohort did.
-- For such a tie, a day's transfers count in the file's order. A treatment that only gets to a cohort
-  against that order arrives after that day's others. If several transfers bring such treatments, the
-  cohort names the one whose id sorts first by its bytes.
+- For such a tie, a day's transfers count in the file's order. A treatment that only gets to a
+  cohort against that order arrives after that day's others. If several transfers bring such
+  treatments, the cohort names the one whose id sorts first by its bytes.
 - An emptied cohort stays in the report with 0 birds. The report is sorted by the names' bytes.
 - Blank rows are skipped, and a row can leave off its last cells if they're empty. A value in a
   column that doesn't apply is refused, since saving would lose it.

@@ -129,8 +129,8 @@ These are proved of the library's `History`, for all inputs, in the terms of src
   records would have made from the start.
 - A refused correction leaves the history as it was. If its ids are right, it's only refused for a
   conflict, and the first conflicting event is named.
-- `History.new_corrected` does the same with records that have conflicts. If the ids are right, it
-  only refuses for one that's left after the changes, and names the first.
+- `History.new_corrected` gives the history of the corrected records, whatever conflicts they had.
+  If the ids are right, it only refuses for one that's left, and names the first.
 - Making a history, correcting it and asking about a date never panic, unless memory runs out.
 
 These are proved of the command:

@@ -45,7 +45,7 @@ expect_same "$(cat error)" \
 cmp farm.csv before.csv
 
 # One day's chain is listed backwards. Every cohort on it also gets birds from a treated one, whose
-# period is the longer the nearer it is to the start, so each end date could run down the whole rest.
+# period is the longer the nearer it is to the start, so each end date could run down the rest.
 chain=$((2 * cohorts))
 awk -v n="$chain" -v columns="$columns" 'BEGIN {
   print columns
