@@ -1,18 +1,18 @@
 # Notes
 
 ## Open questions
-- **Do names differ only in case if just one of them has a composed form?** Taken as yes, so the
-  pair is refused. Greek `ΐ` is one character, but its capital can only be written as a letter and
-  an accent, and simple case folding alone would let the two start different cohorts.
+- **What if `correct` is stopped after it has saved, and before it has printed?** It's only to tell
+  once it has saved, so a kill or a power cut in between leaves sales on the list untold. Taken as
+  acceptable, since that run never exits with 0, and `recall` gives the whole list.
 
 ## Rules that must always hold
 1. No cohort ever has fewer than zero birds, even partway through a day.
-2. A cohort's count is what hatched or moved in, less what moved out, died or was culled. A transfer
-   neither makes nor loses a bird.
-3. Treated birds, and all that they've mixed with, are never shown as clear before the withdrawal
-   period ends, wherever they've moved.
-4. A restriction runs to the latest end date that reached the cohort and no further, and names the
-   treatment that set that date.
+2. A cohort's count is what hatched or moved in, less what moved out, died, was culled or was sold
+   for meat. A transfer neither makes nor loses a bird.
+3. Treated birds, and all that they've mixed with, are never shown as clear for a product before its
+   withdrawal period ends, wherever they've moved.
+4. A restriction runs to the latest end date for its product that reached the cohort and no further,
+   and names the treatment that set that date.
 5. After a correction, every answer is what it would have been if the records had always been right.
 6. A correction is taken whole or not at all. A refusal names the conflicting event, and leaves the
    history and its file untouched.
@@ -20,9 +20,15 @@
 8. Reordering a day's transfers, in a history that stays possible, never changes whether a cohort is
    restricted, or through what date.
 9. No accepted history has two cohorts whose names differ only in case.
+10. A sale is listed for recall exactly when its cohort was restricted for that product that day,
+    however late or in whatever order the records came.
+11. No correction puts a sale on the list without telling the user.
+12. Without `--product`, a cohort is shown as clear only if both its meat and its eggs are.
 
 ## Other rules
-- Ids and medicines are compared exactly, so the id `T1` isn't `t1`.
+- Ids, medicines and buyers are compared exactly, so the id `T1` isn't `t1`.
+- Two cohorts' names differ only in case even if just one has a composed form, as with Greek `ΐ` and
+  its capital.
 - If an event has a second spelling and another conflict too, the refusal gives the spellings.
 - An id or a name can't be empty, or hold control, invisible, private or unassigned characters. That
   includes the joiners that some Persian and Indic words and some emoji use.
@@ -31,9 +37,12 @@
 - An id or a name is read, shown and saved in one spelling: with its accents composed (NFC), and one
   plain space between its words.
 - Spaces around a cell's text are dropped. But a cell in quotes can't have any outside of them.
-- An event has at least one bird, and a transfer goes to a different cohort.
-- A withdrawal period has to end by 9999-12-31, and a count has to fit in a signed 64-bit number.
-- Meat and eggs share one withdrawal period. If a label gives two, enter the longer.
+- An event has at least one bird or egg, and a transfer goes to a different cohort.
+- Both of a treatment's periods have to end by 9999-12-31, and a count has to fit in a signed 64-bit
+  number.
+- An `egg_days` is saved as it was given, so one that equals `withdrawal_days` still needs the
+  longer header. `none` is written in lower case.
+- `--product` can only be given once.
 - Emptying a cohort doesn't lift its restriction, so an unrelated group needs a new name.
 - A treatment covers its whole cohort, and chicks that hatch into a restricted cohort are restricted.
 - If two treatments end on the same day, a cohort names the one that reached it first. If one
@@ -49,6 +58,8 @@
 - `correct` takes any correction that ends with a possible history, whatever conflicts the file had.
   If one remains, it names the first conflicting event of the corrected records. A file that can't
   be read, or that uses an id twice, has to be mended by hand.
-- `correct` needs the event file to exist, if only as a header. It prints nothing when it succeeds,
-  rewrites the file as plain CSV with LF line ends, and keeps no copy of what it replaced. It
-  follows a symbolic link, but another hard link to the file keeps the old events.
+- `correct` needs the event file to exist, if only as a header. It rewrites the file as plain CSV
+  with LF line ends, and keeps no copy of what it replaced. It follows a symbolic link, but another
+  hard link to the file keeps the old events.
+- If a correction changes the recall list, and then saving or printing fails, `correct` exits with
+  2, says whether it was or may have been saved, and says to run `recall`.
