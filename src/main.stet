@@ -118,7 +118,7 @@ fn corrected_file(path: Path, text: Str, changes: [Change]) -> Text fails Failur
       rules.ids_fit(recorded, changes)
         and kept == rules.corrected(recorded, changes)
         and History.new(kept) returns _
-        and result == event_file.write_events(kept)
+        and result == event_file.write_events(kept, event_file.has_egg_columns(text))
     }
   }
 
@@ -128,7 +128,7 @@ fn corrected_file(path: Path, text: Str, changes: [Change]) -> Text fails Failur
     fail Failure { exit_code: exit_refused, message: "correction refused: {refusal}" }
   }
 
-  event_file.write_events(history.events)
+  event_file.write_events(history.events, event_file.has_egg_columns(text))
 }
 
 fn read_events(path: Path, text: Str) -> List<Event> fails Failure {

@@ -7,6 +7,7 @@ import ./flock/model
 import ./flock/samples { march }
 
 const header = "id,date,event,cohort,birds,to,medicine,withdrawal_days\n"
+const long_header = "id,date,event,cohort,birds,to,medicine,withdrawal_days,eggs,egg_days\n"
 
 const farm = """
   id,date,event,cohort,birds,to,medicine,withdrawal_days
@@ -330,6 +331,24 @@ test "correct keeps the rows in the user's order, and saves them as plain CSV" w
     write_file("fix.csv", "change,{header}{changes}")
     expect run_command("correct farm.csv fix.csv") == CommandResult {}
     expect read_file("farm.csv") == header + saved
+  })
+}
+
+test "correct keeps the header, and only lengthens it for an event that it saves" with scenarios {
+  dose = "t2,2027-03-12,treatment,east,,,iodine,2,,none\n"
+  lengthened = long_header + farm.lines()[1..].map(row => "{row},,\n").join("")
+  with_farm(() => {
+    write_file("fix.csv", "change,{long_header}add,{dose}remove,t2")
+    expect run_command("correct farm.csv fix.csv") == CommandResult {}
+    expect read_file("farm.csv") == farm
+
+    write_file("fix.csv", "change,{long_header}add,{dose}")
+    expect run_command("correct farm.csv fix.csv") == CommandResult {}
+    expect read_file("farm.csv") == lengthened + dose
+
+    write_file("fix.csv", "change,{header}remove,t2")
+    expect run_command("correct farm.csv fix.csv") == CommandResult {}
+    expect read_file("farm.csv") == lengthened
   })
 }
 

@@ -6,7 +6,7 @@ import csv
 import time { Date }
 import unicode
 import ./corrections { Change }
-import ./events { Action, Birds, Days, Event, Name, Transfer, Treatment }
+import ./events { Action, Birds, Days, EggDays, Event, Name, Transfer, Treatment }
 import ./names
 
 pub data BadLine { line: Int, reason: Text }
@@ -15,10 +15,34 @@ BadLine is Shown {
   fn text(self) -> Text { "line {@line}: {@reason}" }
 }
 
-type Column = change | id | date | event | cohort | birds | to | medicine | withdrawal_days
+type Column =
+  | change
+  | id
+  | date
+  | event
+  | cohort
+  | birds
+  | to
+  | medicine
+  | withdrawal_days
+  | eggs
+  | egg_days
 
-const correction_columns: List<Column> = Column.all
-const event_columns: List<Column> = Column.all.filter(column => column != :change)
+// Either kind of file may end with the egg columns, or leave them both out.
+const egg_columns: List<Column> = [:eggs, :egg_days]
+
+const event_columns: List<Column> = [
+  :id,
+  :date,
+  :event,
+  :cohort,
+  :birds,
+  :to,
+  :medicine,
+  :withdrawal_days,
+]
+
+const correction_columns: List<Column> = [Column.change] + event_columns
 
 // Reading a cell empties it, so whatever is left at the end was in a column that doesn't apply.
 type Row { line: Int, columns: [Column], cells: List<Text> }
@@ -35,15 +59,29 @@ pub fn read_correction(text: Str) -> List<Change> fails BadLine {
   changes
 }
 
-pub fn write_events(recorded: [Event]) -> Text {
+// Whether a file's header has the columns `eggs` and `egg_days`.
+pub fn has_egg_columns(text: Str) -> Bool {
+  var reader = csv.reader(text, ',')
+  header = next_cells(edit reader) catch _ { return false }
+  header is some(cells) and header_of(egg_columns).any(name => cells.has(name))
+}
+
+// The egg columns are left out, unless they're asked for or an event uses them.
+pub fn write_events(recorded: [Event], with_egg_columns: Bool = false) -> Text {
+  is_long = with_egg_columns or recorded.any(event => uses_egg_columns(event.action))
+  header = header_of(if is_long { event_columns + egg_columns } else { event_columns })
   var writer = csv.Writer.for_programs(',', line_ending: :lf)
-  writer.write_row(header_of(event_columns))
+  writer.write_row(header)
   for event in recorded {
-    writer.write_row([event.id, "{event.date}"] + action_cells(event.action))
+    var cells = [event.id, "{event.date}"] + action_cells(event.action)
+    if is_long { cells.extend(egg_cells(event.action)) }
+    writer.write_row(cells)
   }
 
   writer.take_text()
 }
+
+fn uses_egg_columns(action: Action) -> Bool { egg_cells(action).any(cell => not cell.is_empty()) }
 
 fn header_of(columns: [Column]) -> List<Text> { columns.map(column => "{column.name}") }
 
@@ -64,8 +102,19 @@ fn action_cells(action: Action) -> List<Text> {
   }
 }
 
+fn egg_cells(action: Action) -> [Text; 2] {
+  :treatment(given) = action else return ["", ""]
+  match given.egg_days {
+    :as_meat => ["", ""]
+    :days(days) => ["", "{days}"]
+    :unrestricted => ["", "none"]
+  }
+}
+
 // Anything that `read_row` leaves unread is refused, since saving the events would lose it.
-fn each_row(text: Str, columns: [Column], read_row: fn(edit Row) fails BadLine) fails BadLine {
+fn each_row(text: Str, required: [Column], read_row: fn(edit Row) fails BadLine) fails BadLine {
+  var columns = copy required
+  if has_egg_columns(text) { columns.extend(egg_columns) }
   header = header_of(columns)
   var reader = csv.reader(text, ',')
   if next_cells(edit reader) != header {
@@ -133,7 +182,8 @@ fn Row.take_action(edit self) -> Action fails BadLine {
     }
     "treatment" => {
       medicine = @take_name(:medicine)
-      :treatment(Treatment { cohort, medicine, withdrawal_days: @take_days() })
+      withdrawal_days = @take_days()
+      :treatment(Treatment { cohort, medicine, withdrawal_days, egg_days: @take_egg_days() })
     }
     else => fail @error("event has to be hatch, transfer, death, cull or treatment")
   }
@@ -148,14 +198,25 @@ fn Row.take_birds(edit self) -> Birds fails BadLine { @take_number(:birds, 1) }
 
 fn Row.take_days(edit self) -> Days fails BadLine { @take_number(:withdrawal_days, 0) }
 
+fn Row.take_egg_days(edit self) -> EggDays fails BadLine {
+  cell = @take_optional_cell(:egg_days) else return :as_meat
+  if cell == "none" { return :unrestricted }
+  if cell.to_int() is some(days) and days >= 0 { return :days(days) }
+  fail @error("egg_days has to be empty, none, or a whole number from 0 to {Int.max_value()}")
+}
+
 fn Row.take_number(edit self, column: Column, least: Int) -> Int fails BadLine {
   if @take_cell(column).to_int() is some(number) and number >= least { return number }
   fail @error("{column.name} has to be a whole number from {least} to {Int.max_value()}")
 }
 
 fn Row.take_cell(edit self, column: Column) -> Text fails BadLine {
-  at = @columns.find(column) else panic("this kind of file has that column")
+  @take_optional_cell(column) else fail @error("{column.name} is missing")
+}
+
+// Returns none if the cell is empty, or the file hasn't that column.
+fn Row.take_optional_cell(edit self, column: Column) -> Text? {
+  at = try @columns.find(column)
   cell = replace(edit @cells[at], "")
-  if cell.is_empty() { fail @error("{column.name} is missing") }
-  cell
+  if cell.is_empty() { none } else { cell }
 }

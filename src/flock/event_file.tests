@@ -1,6 +1,7 @@
 import ./samples { cull, death, hatch, transfer, treatment }
 
 const header = "id,date,event,cohort,birds,to,medicine,withdrawal_days"
+const long_header = "{header},eggs,egg_days"
 
 const every_kind = """
   id,date,event,cohort,birds,to,medicine,withdrawal_days
@@ -25,8 +26,29 @@ test "each kind of event is read and written" {
   expect write_events(recorded) == every_kind
 }
 
-test "any events read back as they were written" (recorded: List<Event>) {
-  expect read_events(write_events(recorded)) == recorded
+test "an egg period is read and written as it was given" {
+  recorded = [
+    treatment("a", 1, "A", 7),
+    treatment("b", 1, "A", 7, :days(7)),
+    treatment("c", 1, "A", 7, :days(0)),
+    treatment("d", 1, "A", 7, :unrestricted),
+  ]
+
+  text = """
+    {long_header}
+    a,2027-03-01,treatment,A,,,tylosin,7,,
+    b,2027-03-01,treatment,A,,,tylosin,7,,7
+    c,2027-03-01,treatment,A,,,tylosin,7,,0
+    d,2027-03-01,treatment,A,,,tylosin,7,,none
+
+    """
+
+  expect read_events(text) == recorded
+  expect write_events(recorded) == text
+}
+
+test "any events read back as they were written" (recorded: List<Event>, is_long: Bool) {
+  expect read_events(write_events(recorded, is_long)) == recorded
 }
 
 test "a name reads back as it was written, even if it means something in CSV" {
@@ -44,6 +66,14 @@ test "a file has to begin with the header" {
   expect read_events(each("", "h,2027-03-01,hatch,A,5", "{header},note")) fails BadLine {
     line: 1,
     reason: "expected the header {header}",
+  }
+}
+
+test "a header has both egg columns, in order, or neither" {
+  ending = each("eggs", "egg_days", "egg_days,eggs", "eggs,egg_days,note")
+  expect read_events("{header},{ending}") fails BadLine {
+    line: 1,
+    reason: "expected the header {long_header}",
   }
 }
 
@@ -78,6 +108,21 @@ test "a bad row is refused with its line and the reason" {
   expect read_events("{header}\n\n{row}\n") fails BadLine { line: 3, reason }
 }
 
+test "a bad cell in an egg column is refused" {
+  bad_days = "egg_days has to be empty, none, or a whole number from 0 to {Int.max_value()}"
+  (row, reason) = each(
+    ("x,2027-03-01,treatment,A,,,tylosin,7,,-1", bad_days),
+    ("x,2027-03-01,treatment,A,,,tylosin,7,,never", bad_days),
+    ("x,2027-03-01,treatment,A,,,tylosin,,,3", "withdrawal_days is missing"),
+    ("x,9999-12-31,treatment,A,,,tylosin,0,,1", "the withdrawal period ends after the year 9999"),
+    ("x,2027-03-01,treatment,A,,,tylosin,7,3", "eggs has to be empty in this kind of row"),
+    ("x,2027-03-01,hatch,A,5,,,,,none", "egg_days has to be empty in this kind of row"),
+    ("x,2027-03-01,hatch,A,5,,,,,,note", "there are more cells than columns"),
+  )
+
+  expect read_events("{long_header}\n{row}\n") fails BadLine { line: 2, reason }
+}
+
 test "a damaged file is read or refused, and never panics" (position: u16, new_byte: u8?) {
   var damaged = copy every_kind.bytes
   at = Int(position) % damaged.size
@@ -102,7 +147,7 @@ fn change_row(change: Change) -> Text {
 
 test "any changes are read in their order, even if they repeat" (changes: List<Change>) {
   twice = changes + changes
-  expect read_correction("change,{header}\n" + twice.map(change_row).join("")) == twice
+  expect read_correction("change,{long_header}\n" + twice.map(change_row).join("")) == twice
 }
 
 test "a bad change is refused with its line and the reason" {

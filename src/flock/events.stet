@@ -10,8 +10,19 @@ pub type Name = names.Name
 pub type Birds = Int where it >= 1
 pub type Days = Int where it >= 0
 
+pub type Product = meat | eggs
+
+// How long a treatment restricts eggs for. Even 0 days restricts the day that it's given.
+pub type EggDays = as_meat | days(Days) | unrestricted
+
 pub data Transfer { from: Name, to: Name, birds: Birds } where from != to
-pub data Treatment { cohort: Name, medicine: Name, withdrawal_days: Days }
+
+pub data Treatment {
+  cohort: Name,
+  medicine: Name,
+  withdrawal_days: Days,  // The period for meat.
+  egg_days: EggDays = :as_meat,
+}
 
 pub type Action =
   | hatch(cohort: Name, birds: Birds)
@@ -26,7 +37,19 @@ pub data Event { id: Name, date: Date, action: Action } where fits_calendar(date
 // A withdrawal period has to end on a date that exists, which is by the end of the year 9999.
 pub fn fits_calendar(date: Date, action: Action) -> Bool {
   :treatment(treatment) = action else return true
+  if treatment.egg_days is :days(days) and date.plus_days(days) is none { return false }
   date.plus_days(treatment.withdrawal_days) is not none
+}
+
+// Returns the withdrawal period for a product, or none if that's never restricted. With no product,
+// it's the longer of the two.
+pub fn Treatment.period(self, product: Product?) -> Days? {
+  if product == :meat { return @withdrawal_days }
+  match @egg_days {
+    :as_meat => @withdrawal_days
+    :days(days) => if product == :eggs { days } else { max(days, @withdrawal_days) }
+    :unrestricted => if product == :eggs { none } else { @withdrawal_days }
+  }
 }
 
 // Records have no time of day, so each day runs in these stages. Treatments come before transfers

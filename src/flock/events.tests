@@ -19,6 +19,9 @@ test "a withdrawal period has to end within the calendar" {
   last_date = Date.of(9999, 12, 31) else panic("that's a date")
   expect fits_calendar(last_date, treatment("t", 1, "A", 0).action)
   expect not fits_calendar(last_date, treatment("t", 1, "A", 1).action)
+  expect fits_calendar(last_date, treatment("t", 1, "A", 0, :days(0)).action)
+  expect not fits_calendar(last_date, treatment("t", 1, "A", 0, :days(1)).action)
+  expect not fits_calendar(last_date, treatment("t", 1, "A", 1, :unrestricted).action)
 
   endless = Treatment { cohort: "A", medicine: "tylosin", withdrawal_days: Int.max_value() }
   expect not fits_calendar(march(1), :treatment(endless))

@@ -5,7 +5,7 @@ pub module
 import time { Date }
 import ./corrections { Change }
 import ./counts
-import ./events { Event, Name }
+import ./events { Event, Name, Product }
 import ./lemmas
 import ./refusals { Refusal }
 import ./restrictions
@@ -18,7 +18,7 @@ import ./rules {
 
 pub type Restriction = restrictions.Restriction
 
-// A cohort at the end of a day. Its meat and eggs may be sold if there's no restriction.
+// A cohort at the end of a day. What was asked about may be sold if there's no restriction.
 pub data Status { birds: Int, restriction: Restriction? }
 
 // No count or restriction is stored. Each answer is worked out from the events, so none can be left
@@ -91,8 +91,9 @@ pub fn History.correct(edit self, changes: [Change]) fails Refusal {
   self = History.new(corrections.with_changes(@events, changes))
 }
 
-// Returns the status at the end of `date` of each cohort that has had birds by then.
-pub fn History.on(self, date: Date) -> Map<Name, Status> {
+// Returns the status at the end of `date` of each cohort that has had birds by then. With no
+// product, each treatment counts with the longer of its periods.
+pub fn History.on(self, date: Date, product: Product? = none) -> Map<Name, Status> {
   claim never panics
   claim every cohort: Name {
     result.has(cohort) == has_had_birds(up_to(@events, date), cohort)
@@ -107,22 +108,24 @@ pub fn History.on(self, date: Date) -> Map<Name, Status> {
   // No withdrawal period that has reached a cohort is missed or cut short.
   claim every dose: Event, cohort: Name {
     if has_reached(@events, dose, cohort, date.day_number())
-        and lasts_through(dose, date.day_number()) {
-      result.get(cohort) is some(status) and covers(status.restriction, dose)
+        and lasts_through(dose, date.day_number(), product) {
+      result.get(cohort) is some(status) and covers(status.restriction, dose, product)
     }
   }
 
   // No cohort is held back without a cause, or after it has ended.
   claim every cohort, status in result {
     if status.restriction is some(held) {
-      is_justified(@events, cohort, held, date.day_number())
+      is_justified(@events, cohort, held, date.day_number(), product)
         and date.day_number() <= held.last_day.day_number()
     }
   }
 
   // Of treatments that end on the same day, none reached the cohort before the one that's named.
   claim every cohort, status in result {
-    if status.restriction is some(held) { came_first(up_to(@timeline, date), cohort, held) }
+    if status.restriction is some(held) {
+      came_first(up_to(@timeline, date), cohort, held, product)
+    }
   }
 
   past = @timeline_through(date)
@@ -139,7 +142,7 @@ pub fn History.on(self, date: Date) -> Map<Name, Status> {
     lemmas.treated_cohort_has_had_birds(@timeline, date, past.size, cohort)
   }
 
-  statuses(counts.counts_after(past), restrictions.restrictions_after(past), date)
+  statuses(counts.counts_after(past), restrictions.restrictions_after(past, product), date)
 }
 
 fn statuses(

@@ -1,6 +1,6 @@
 // Facts about timelines that the proofs of `History` rely on.
 import time { Date }
-import ./events { Event, Name, Transfer }
+import ./events { Event, Name, Product, Transfer }
 import ./restrictions { Restriction }
 import ./routes
 import ./rules {
@@ -58,15 +58,24 @@ pub spec fn ends_day(timeline: [Event], size: Int, day: Int) -> Bool {
   every at in 0..timeline.size { (at < size) == (timeline[at].date.day_number() <= day) }
 }
 
-pub spec fn are_justified(latest: Map<Name, Restriction>, timeline: [Event], day: Int) -> Bool {
+pub spec fn are_justified(
+  latest: Map<Name, Restriction>,
+  timeline: [Event],
+  day: Int,
+  product: Product?,
+) -> Bool {
   every cohort: Name {
-    if latest.get(cohort) is some(held) { is_justified(timeline, cohort, held, day) }
+    if latest.get(cohort) is some(held) { is_justified(timeline, cohort, held, day, product) }
   }
 }
 
-pub spec fn all_came_first(latest: Map<Name, Restriction>, timeline: [Event]) -> Bool {
+pub spec fn all_came_first(
+  latest: Map<Name, Restriction>,
+  timeline: [Event],
+  product: Product?,
+) -> Bool {
   every cohort: Name {
-    if latest.get(cohort) is some(held) { came_first(timeline, cohort, held) }
+    if latest.get(cohort) is some(held) { came_first(timeline, cohort, held, product) }
   }
 }
 
@@ -75,9 +84,10 @@ pub spec fn are_restrictions_on(
   latest: Map<Name, Restriction>,
   timeline: [Event],
   day: Int,
+  product: Product?,
 ) -> Bool {
-  are_justified(latest, timeline, day) and every dose: Event, cohort: Name {
-    if has_reached(timeline, dose, cohort, day) { covers(latest.get(cohort), dose) }
+  are_justified(latest, timeline, day, product) and every dose: Event, cohort: Name {
+    if has_reached(timeline, dose, cohort, day) { covers(latest.get(cohort), dose, product) }
   }
 }
 
@@ -87,12 +97,15 @@ pub spec fn are_restrictions_so_far(
   timeline: [Event],
   day: Int,
   size: Int,
+  product: Product?,
 ) -> Bool {
   (every dose: Event, cohort: Name {
-    if has_arrived(timeline, dose, cohort, day, size) { covers(latest.get(cohort), dose) }
+    if has_arrived(timeline, dose, cohort, day, size) { covers(latest.get(cohort), dose, product) }
   })
     and every cohort: Name {
-      if latest.get(cohort) is some(held) { cause_has_arrived(timeline, cohort, held, day, size) }
+      if latest.get(cohort) is some(held) {
+        cause_has_arrived(timeline, cohort, held, day, size, product)
+      }
     }
 }
 
@@ -118,8 +131,9 @@ spec fn brings(
   before: Map<Name, Restriction>,
   cohort: Name,
   incoming: Restriction,
+  product: Product?,
 ) -> Bool {
-  treats(event, cohort) and describes(incoming, event)
+  treats(event, cohort) and describes(incoming, event, product)
     or event.action is :transfer(moved)
       and moved.to == cohort
       and before.get(moved.from) == incoming
@@ -130,25 +144,32 @@ pub spec fn is_applied(
   event: Event,
   before: Map<Name, Restriction>,
   after: Map<Name, Restriction>,
+  product: Product?,
 ) -> Bool {
   only_extends(before, after)
     and (every cohort: Name {
       if after.get(cohort) is some(held) {
-        before.get(cohort) == held or brings(event, before, cohort, held)
+        before.get(cohort) == held or brings(event, before, cohort, held, product)
       }
     })
-    and (if event.action is :treatment(given) { covers(after.get(given.cohort), event) })
+    and (if event.action is :treatment(given) { covers(after.get(given.cohort), event, product) })
     and (if event.action is :transfer(moved) and before.get(moved.from) is some(carried) {
       after.get(moved.to) is some(held)
         and carried.last_day.day_number() <= held.last_day.day_number()
     })
 }
 
-pub proof fn day_begins(latest: Map<Name, Restriction>, timeline: [Event], day: Int, start: Int) {
+pub proof fn day_begins(
+  latest: Map<Name, Restriction>,
+  timeline: [Event],
+  day: Int,
+  start: Int,
+  product: Product?,
+) {
   require 0 <= start <= timeline.size, ends_day(timeline, start, day - 1)
-  require are_restrictions_on(latest, timeline, day - 1)
+  require are_restrictions_on(latest, timeline, day - 1, product)
 
-  claim are_restrictions_so_far(latest, timeline, day, start)
+  claim are_restrictions_so_far(latest, timeline, day, start, product)
 
   prove every dose: Event, cohort: Name {
     has_arrived(timeline, dose, cohort, day, start) == has_reached(timeline, dose, cohort, day - 1)
@@ -163,30 +184,34 @@ pub proof fn restrictions_keep_up(
   at: Int,
   before: Map<Name, Restriction>,
   after: Map<Name, Restriction>,
+  product: Product?,
 ) {
   require 0 <= at < timeline.size, timeline[at].date.day_number() == day
-  require are_restrictions_so_far(before, timeline, day, at), all_came_first(before, timeline)
-  require is_applied(timeline[at], before, after)
+  require are_restrictions_so_far(before, timeline, day, at, product),
+    all_came_first(before, timeline, product)
+  require is_applied(timeline[at], before, after, product)
 
-  claim are_restrictions_so_far(after, timeline, day, at + 1)
-  claim all_came_first(after, timeline)
+  claim are_restrictions_so_far(after, timeline, day, at + 1, product)
+  claim all_came_first(after, timeline, product)
 
   // A dose either had arrived in the cohort already, or comes with this event.
   prove every dose: Event, cohort: Name {
-    if has_arrived(timeline, dose, cohort, day, at + 1) { covers(after.get(cohort), dose) }
+    if has_arrived(timeline, dose, cohort, day, at + 1) { covers(after.get(cohort), dose, product) }
   } by {
     cases has_arrived(timeline, dose, cohort, day, at)
   }
 
   prove every cohort: Name {
-    if after.get(cohort) is some(held) { cause_has_arrived(timeline, cohort, held, day, at + 1) }
+    if after.get(cohort) is some(held) {
+      cause_has_arrived(timeline, cohort, held, day, at + 1, product)
+    }
   }
 
   prove every cohort: Name {
-    if after.get(cohort) is some(held) { came_first(timeline, cohort, held) }
+    if after.get(cohort) is some(held) { came_first(timeline, cohort, held, product) }
   } by {
     if after.get(cohort) is some(held) and before.get(cohort) != held {
-      first_to_arrive(timeline, cohort, held, day, at)
+      first_to_arrive(timeline, cohort, held, day, at, product)
     }
   }
 }
@@ -196,10 +221,11 @@ pub proof fn arrivals_are_justified(
   timeline: [Event],
   day: Int,
   size: Int,
+  product: Product?,
 ) {
-  require 0 <= size <= timeline.size, are_restrictions_so_far(latest, timeline, day, size)
+  require 0 <= size <= timeline.size, are_restrictions_so_far(latest, timeline, day, size, product)
 
-  claim are_justified(latest, timeline, day)
+  claim are_justified(latest, timeline, day, product)
 
   prove every dose: Event, cohort: Name {
     if has_arrived(timeline, dose, cohort, day, size) { has_reached(timeline, dose, cohort, day) }
@@ -213,13 +239,14 @@ pub proof fn carried_is_justified(
   day: Int,
   moved: Transfer,
   carried: Restriction,
+  product: Product?,
 ) {
-  require is_justified(timeline, moved.from, carried, day)
+  require is_justified(timeline, moved.from, carried, day, product)
   require any move in timeline {
     move.action == :transfer(moved) and move.date.day_number() == day
   }
 
-  claim is_justified(timeline, moved.to, carried, day)
+  claim is_justified(timeline, moved.to, carried, day, product)
 
   if timeline.first_where(move => move.action == :transfer(moved) and move.date.day_number() == day)
       is some(move) {
@@ -238,26 +265,30 @@ pub proof fn day_ends(
   end: Int,
   before: Map<Name, Restriction>,
   after: Map<Name, Restriction>,
+  product: Product?,
 ) {
   require 0 <= end <= timeline.size, ends_day(timeline, end, day)
-  require are_restrictions_so_far(before, timeline, day, end), all_came_first(before, timeline)
-  require only_extends(before, after), are_justified(after, timeline, day)
+  require are_restrictions_so_far(before, timeline, day, end, product),
+    all_came_first(before, timeline, product)
+  require only_extends(before, after), are_justified(after, timeline, day, product)
   require all_passed_on(after, timeline, day)
 
-  claim are_restrictions_on(after, timeline, day)
-  claim all_came_first(after, timeline)
+  claim are_restrictions_on(after, timeline, day, product)
+  claim all_came_first(after, timeline, product)
 
   prove every dose: Event, cohort: Name, route: Route {
-    if is_route(timeline, dose, route.transfers, cohort, day) { covers(after.get(cohort), dose) }
+    if is_route(timeline, dose, route.transfers, cohort, day) {
+      covers(after.get(cohort), dose, product)
+    }
   } by {
-    route_is_covered(after, timeline, day, end, dose, route.transfers, cohort)
+    route_is_covered(after, timeline, day, end, dose, route.transfers, cohort, product)
   }
 
   prove every cohort: Name {
-    if after.get(cohort) is some(held) { came_first(timeline, cohort, held) }
+    if after.get(cohort) is some(held) { came_first(timeline, cohort, held, product) }
   } by {
     if after.get(cohort) is some(held) and before.get(cohort) != held {
-      first_to_arrive(timeline, cohort, held, day, end)
+      first_to_arrive(timeline, cohort, held, day, end, product)
     }
   }
 }
@@ -278,20 +309,21 @@ proof fn route_is_covered(
   dose: Event,
   route: [Event],
   cohort: Name,
+  product: Product?,
 ) {
   require 0 <= end <= timeline.size, ends_day(timeline, end, day)
   require all_passed_on(latest, timeline, day), is_route(timeline, dose, route, cohort, day)
   require every other: Name {
-    if has_arrived(timeline, dose, other, day, end) { covers(latest.get(other), dose) }
+    if has_arrived(timeline, dose, other, day, end) { covers(latest.get(other), dose, product) }
   }
 
-  claim covers(latest.get(cohort), dose)
+  claim covers(latest.get(cohort), dose, product)
   decreases route.size
 
   if is_route(timeline, dose, route, cohort, day - 1) {
     routes.arrives_that_day(timeline, dose, cohort, day, end)
   } else if route.last() is some(last) and last.action is :transfer(moved) {
-    route_is_covered(latest, timeline, day, end, dose, route[..route.size - 1], moved.from)
+    route_is_covered(latest, timeline, day, end, dose, route[..route.size - 1], moved.from, product)
   } else if timeline.find(dose) is some(at) {
     routes.stays_arrived(timeline, dose, cohort, day, at + 1, end)
   }
@@ -303,11 +335,12 @@ pub proof fn quiet_days_pass(
   timeline: [Event],
   size: Int,
   day: Int,
+  product: Product?,
 ) {
-  require ends_day(timeline, size, day), are_restrictions_on(latest, timeline, day)
+  require ends_day(timeline, size, day), are_restrictions_on(latest, timeline, day, product)
 
   claim every other: Int {
-    if ends_day(timeline, size, other) { are_restrictions_on(latest, timeline, other) }
+    if ends_day(timeline, size, other) { are_restrictions_on(latest, timeline, other, product) }
   } by {
     routes.also_reaches(timeline, day, timeline, other)
   }
@@ -315,18 +348,25 @@ pub proof fn quiet_days_pass(
 
 // A restriction came first if nothing that lasts as long had arrived before it. It comes with the
 // next event, or at the end of the day.
-proof fn first_to_arrive(timeline: [Event], cohort: Name, held: Restriction, day: Int, at: Int) {
+proof fn first_to_arrive(
+  timeline: [Event],
+  cohort: Name,
+  held: Restriction,
+  day: Int,
+  at: Int,
+  product: Product?,
+) {
   require 0 <= at <= timeline.size
-  require at < timeline.size and cause_has_arrived(timeline, cohort, held, day, at + 1)
-    or ends_day(timeline, at, day) and is_justified(timeline, cohort, held, day)
+  require at < timeline.size and cause_has_arrived(timeline, cohort, held, day, at + 1, product)
+    or ends_day(timeline, at, day) and is_justified(timeline, cohort, held, day, product)
   require every dose: Event {
     not (has_arrived(timeline, dose, cohort, day, at)
-      and lasts_through(dose, held.last_day.day_number()))
+      and lasts_through(dose, held.last_day.day_number(), product))
   }
 
-  claim came_first(timeline, cohort, held)
+  claim came_first(timeline, cohort, held, product)
 
-  prove is_justified(timeline, cohort, held, day) by {
+  prove is_justified(timeline, cohort, held, day, product) by {
     if at < timeline.size {
       prove every cause: Event {
         if has_arrived(timeline, cause, cohort, day, at + 1) {
@@ -340,8 +380,8 @@ proof fn first_to_arrive(timeline: [Event], cohort: Name, held: Restriction, day
 
   prove every size in 0..=timeline.size, other: Int, dose: Event {
     if has_arrived(timeline, dose, cohort, other, size)
-        and lasts_through(dose, held.last_day.day_number()) {
-      cause_has_arrived(timeline, cohort, held, other, size)
+        and lasts_through(dose, held.last_day.day_number(), product) {
+      cause_has_arrived(timeline, cohort, held, other, size, product)
     }
   } by {
     if other < day {

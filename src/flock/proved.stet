@@ -2,7 +2,7 @@
 // passed from one cohort to another.
 import time { Date }
 import unicode
-import ./events { Event, Name }
+import ./events { Event, Name, Product }
 import ./flock { History, Status }
 import ./routes
 import ./rules { has_reached, lasts_through, treats }
@@ -41,11 +41,14 @@ pub proof fn treated_bird_is_never_clear(
   dose: Event,
   treated: Name,
   rides: [Event],
+  product: Product?,
 ) {
-  require history.events.has(dose), treats(dose, treated), lasts_through(dose, date.day_number())
+  require history.events.has(dose),
+    treats(dose, treated),
+    lasts_through(dose, date.day_number(), product)
   require could_follow(history.events, dose, rides, date.day_number())
 
-  claim is_restricted(history.on(date), whereabouts(treated, rides))
+  claim is_restricted(history.on(date, product), whereabouts(treated, rides))
 
   dose_follows_bird(history.events, dose, treated, rides, date.day_number())
 }
@@ -57,13 +60,14 @@ pub proof fn birds_moved_out_are_never_clear(
   date: Date,
   dose: Event,
   move: Event,
+  product: Product?,
 ) {
   require history.events.has(dose), history.events.has(move)
   require dose.date.day_number() <= move.date.day_number() <= date.day_number()
-  require lasts_through(dose, date.day_number())
+  require lasts_through(dose, date.day_number(), product)
 
   claim if move.action is :transfer(moved) and treats(dose, moved.from) {
-    is_restricted(history.on(date), moved.to)
+    is_restricted(history.on(date, product), moved.to)
   }
 
   if move.action is :transfer(moved) and treats(dose, moved.from) {
@@ -74,18 +78,31 @@ pub proof fn birds_moved_out_are_never_clear(
 
 // The order in which events were recorded, a day's transfers included, never decides whether a
 // cohort is restricted, or through what date.
-pub proof fn order_never_changes_a_restriction(a: History, b: History, date: Date, cohort: Name) {
+pub proof fn order_never_changes_a_restriction(
+  a: History,
+  b: History,
+  date: Date,
+  cohort: Name,
+  product: Product?,
+) {
   require is_permutation(a.events, b.events)
 
-  claim last_restricted_day(a.on(date), cohort) == last_restricted_day(b.on(date), cohort)
+  claim last_restricted_day(a.on(date, product), cohort)
+    == last_restricted_day(b.on(date, product), cohort)
 
-  is_restricted_as_long(a, b, date, cohort)
-  is_restricted_as_long(b, a, date, cohort)
+  is_restricted_as_long(a, b, date, cohort, product)
+  is_restricted_as_long(b, a, date, cohort, product)
 }
 
 // One group of birds can't be listed twice, restricted under one spelling and clear under another.
-pub proof fn no_two_cohorts_differ_only_in_case(history: History, date: Date, a: Name, b: Name) {
-  require history.on(date).has(a), history.on(date).has(b)
+pub proof fn no_two_cohorts_differ_only_in_case(
+  history: History,
+  date: Date,
+  a: Name,
+  b: Name,
+  product: Product?,
+) {
+  require history.on(date, product).has(a), history.on(date, product).has(b)
 
   claim if unicode.fold_simple(a) == unicode.fold_simple(b) { a == b }
 
@@ -93,16 +110,22 @@ pub proof fn no_two_cohorts_differ_only_in_case(history: History, date: Date, a:
   prove rules.is_possible(history.timeline, history.timeline.size - 1)
 }
 
-proof fn is_restricted_as_long(a: History, b: History, date: Date, cohort: Name) {
+proof fn is_restricted_as_long(
+  a: History,
+  b: History,
+  date: Date,
+  cohort: Name,
+  product: Product?,
+) {
   require every event in a.events { b.events.has(event) }
 
-  claim if last_restricted_day(a.on(date), cohort) is some(day) {
-    last_restricted_day(b.on(date), cohort) is some(other) and day <= other
+  claim if last_restricted_day(a.on(date, product), cohort) is some(day) {
+    last_restricted_day(b.on(date, product), cohort) is some(other) and day <= other
   }
 
   routes.also_reaches(a.events, date.day_number(), b.events, date.day_number())
-  if a.on(date).get(cohort) is some(status) and status.restriction is some(held) {
-    prove rules.is_justified(b.events, cohort, held, date.day_number())
+  if a.on(date, product).get(cohort) is some(status) and status.restriction is some(held) {
+    prove rules.is_justified(b.events, cohort, held, date.day_number(), product)
   }
 }
 

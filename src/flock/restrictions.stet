@@ -1,22 +1,23 @@
 // Follows withdrawal periods from the cohorts that were treated to those that their birds join.
 
 import time { Date }
-import ./events { Event, Name, Transfer, Treatment }
+import ./events { Event, Name, Product, Transfer, Treatment }
 import ./lemmas
 
-// The birds' meat and eggs can't be sold up to and including `last_day`, because of the treatment
-// that's recorded as `event_id`. That may have been given to another cohort.
+// The product that was asked about can't be sold up to and including `last_day`, because of the
+// treatment that's recorded as `event_id`. That may have been given to another cohort.
 pub data Restriction { last_day: Date, event_id: Name, treated_on: Date, treatment: Treatment }
 
 // Returns the latest-ending restriction that has reached each cohort. It may have ended already.
-pub fn restrictions_after(timeline: [Event]) -> Map<Name, Restriction> {
+// With no product, each treatment counts with the longer of its periods.
+pub fn restrictions_after(timeline: [Event], product: Product?) -> Map<Name, Restriction> {
   proved require lemmas.is_in_date_order(timeline)
 
   claim never panics
-  claim lemmas.all_came_first(result, timeline)
+  claim lemmas.all_came_first(result, timeline, product)
   claim every day: Int {
     if lemmas.ends_day(timeline, timeline.size, day) {
-      lemmas.are_restrictions_on(result, timeline, day)
+      lemmas.are_restrictions_on(result, timeline, day, product)
     }
   }
 
@@ -26,13 +27,19 @@ pub fn restrictions_after(timeline: [Event]) -> Map<Name, Restriction> {
       or lemmas.ends_day(timeline, start, timeline[start].date.day_number() - 1)
     invariant every day: Int {
       if lemmas.ends_day(timeline, start, day) {
-        lemmas.are_restrictions_on(restrictions, timeline, day)
+        lemmas.are_restrictions_on(restrictions, timeline, day, product)
       }
     }
 
     end = end_of_day(timeline, start)
-    run_day(edit restrictions, timeline, start, end)
-    proof lemmas.quiet_days_pass(restrictions, timeline, end, timeline[start].date.day_number())
+    run_day(edit restrictions, timeline, start, end, product)
+    proof lemmas.quiet_days_pass(
+      restrictions,
+      timeline,
+      end,
+      timeline[start].date.day_number(),
+      product,
+    )
     start = end
   }
 
@@ -58,46 +65,53 @@ fn end_of_day(timeline: [Event], start: Int) -> Int {
 }
 
 // Applies the events from `start` to `end`, which are those of one day.
-fn run_day(edit restrictions: Map<Name, Restriction>, timeline: [Event], start: Int, end: Int) {
+fn run_day(
+  edit restrictions: Map<Name, Restriction>,
+  timeline: [Event],
+  start: Int,
+  end: Int,
+  product: Product?,
+) {
   proved require 0 <= start < end <= timeline.size
   spec day = timeline[start].date.day_number()
 
   proved require lemmas.ends_day(timeline, start, day - 1), lemmas.ends_day(timeline, end, day)
-  proved require lemmas.are_restrictions_on(restrictions, timeline, day - 1)
-  proved require lemmas.all_came_first(restrictions, timeline)
+  proved require lemmas.are_restrictions_on(restrictions, timeline, day - 1, product)
+  proved require lemmas.all_came_first(restrictions, timeline, product)
 
   claim never panics
-  claim lemmas.are_restrictions_on(restrictions, timeline, day)
-  claim lemmas.all_came_first(restrictions, timeline)
+  claim lemmas.are_restrictions_on(restrictions, timeline, day, product)
+  claim lemmas.all_came_first(restrictions, timeline, product)
 
-  proof lemmas.day_begins(restrictions, timeline, day, start)
+  proof lemmas.day_begins(restrictions, timeline, day, start, product)
   for at in start..end {
     // So far, each cohort has just what the file's order brings it.
-    invariant lemmas.are_restrictions_so_far(restrictions, timeline, day, at)
+    invariant lemmas.are_restrictions_so_far(restrictions, timeline, day, at, product)
 
     spec before = restrictions
-    apply(edit restrictions, timeline[at])
-    proof lemmas.restrictions_keep_up(timeline, day, at, before, restrictions)
+    apply(edit restrictions, timeline[at], product)
+    proof lemmas.restrictions_keep_up(timeline, day, at, before, restrictions, product)
   }
 
   spec in_order = restrictions
-  proof lemmas.arrivals_are_justified(in_order, timeline, day, end)
+  proof lemmas.arrivals_are_justified(in_order, timeline, day, end, product)
   spread(
     edit restrictions,
     transfers_in(timeline[start..end]),
     proof_only(timeline),
     proof_only(day),
+    proof_only(product),
   )
-  proof lemmas.day_ends(timeline, day, end, in_order, restrictions)
+  proof lemmas.day_ends(timeline, day, end, in_order, restrictions, product)
 }
 
-fn apply(edit restrictions: Map<Name, Restriction>, event: Event) {
-  claim lemmas.is_applied(event, old restrictions, restrictions)
+fn apply(edit restrictions: Map<Name, Restriction>, event: Event, product: Product?) {
+  claim lemmas.is_applied(event, old restrictions, restrictions, product)
 
   match event.action {
     :treatment(treatment) => {
-      last_day =
-        event.date.plus_days(treatment.withdrawal_days) else panic("an event fits the calendar")
+      days = treatment.period(product) else return
+      last_day = event.date.plus_days(days) else panic("an event fits the calendar")
       started = Restriction { last_day, event_id: event.id, treated_on: event.date, treatment }
       if outlasts(started, restrictions, treatment.cohort) {
         restrictions[treatment.cohort] = started
@@ -117,8 +131,9 @@ fn spread(
   transfers: [read Transfer],
   timeline: ProofOnly<List<Event>>,
   day: ProofOnly<Int>,
+  product: ProofOnly<Product?>,
 ) {
-  proved require lemmas.are_justified(restrictions, timeline, day)
+  proved require lemmas.are_justified(restrictions, timeline, day, product)
   proved require every moved in transfers {
     any move in timeline {
       move.action == :transfer(moved) and move.date.day_number() == day
@@ -127,7 +142,7 @@ fn spread(
 
   claim never panics
   claim lemmas.only_extends(old restrictions, restrictions)
-  claim lemmas.are_justified(restrictions, timeline, day)
+  claim lemmas.are_justified(restrictions, timeline, day, product)
   claim every moved in transfers { lemmas.is_passed_on(restrictions, moved) }
 
   places = List.filled_by(transfers.size, at => at)
@@ -141,7 +156,7 @@ fn spread(
   leaving = places.group_by(at => transfers[at].from[..])
   while waiting.pop() is some(at) {
     invariant lemmas.only_extends(old restrictions, restrictions)
-    invariant lemmas.are_justified(restrictions, timeline, day)
+    invariant lemmas.are_justified(restrictions, timeline, day, product)
     invariant every place in waiting { 0 <= place < transfers.size }
     invariant every place in 0..transfers.size {
       waiting.has(place) or lemmas.is_passed_on(restrictions, transfers[place])
@@ -149,7 +164,7 @@ fn spread(
 
     transfer = transfers[at]
     carried = extension(restrictions, transfer) else continue
-    proof lemmas.carried_is_justified(timeline, day, transfer, carried)
+    proof lemmas.carried_is_justified(timeline, day, transfer, carried, product)
     restrictions[transfer.to] = carried
     if leaving.get(transfer.to) is some(onward) { waiting.extend(onward) }
   }

@@ -1,14 +1,14 @@
 import ./samples { cull, hatch, march, transfer, treatment }
 
 // Lists each restricted cohort with its last day of March and its treatment's id.
-fn summary(timeline: [Event]) -> Text {
-  restrictions_after(timeline)
+fn summary(timeline: [Event], product: Product? = none) -> Text {
+  restrictions_after(timeline, product)
     .map((cohort, restriction) => "{cohort} {restriction.last_day.day} {restriction.event_id}")
     .join(", ")
 }
 
 test "a restriction lasts through the last day of its period" {
-  restriction = restrictions_after([treatment("t", 1, "A", 7)])["A"]
+  restriction = restrictions_after([treatment("t", 1, "A", 7)], none)["A"]
   expect restriction.last_day == march(8)
   expect not restriction.has_ended_before(march(8))
   expect restriction.has_ended_before(march(9))
@@ -108,7 +108,7 @@ test "if two transfers bring tied treatments against the file's order, the first
     transfer("m4", 2, "K", "L", 1),
   ]
 
-  expect restrictions_after(timeline)["C"].event_id == "t1"
+  expect restrictions_after(timeline, none)["C"].event_id == "t1"
 }
 
 test "emptying a cohort doesn't lift its restriction" {
@@ -120,4 +120,34 @@ test "emptying a cohort doesn't lift its restriction" {
   ]
 
   expect summary(timeline) == "A 8 t"
+}
+
+test "meat and egg restrictions travel separately, and may name different treatments" {
+  timeline = [
+    treatment("a", 1, "A", 10, :days(3)),
+    treatment("b", 1, "B", 2, :days(12)),
+    transfer("m", 2, "A", "B", 1),
+  ]
+
+  expect summary(timeline, :meat) == "A 11 a, B 11 a"
+  expect summary(timeline, :eggs) == "A 4 a, B 13 b"
+  expect summary(timeline) == "A 11 a, B 13 b"
+}
+
+test "an egg period can be the same as meat's, 0 days, or none at all" {
+  timeline = [
+    treatment("a", 1, "A", 5),
+    treatment("b", 1, "B", 5, :days(0)),
+    treatment("c", 1, "C", 5, :unrestricted),
+  ]
+
+  expect summary(timeline, :eggs) == "A 6 a, B 1 b"
+  expect summary(timeline) == "A 6 a, B 6 b, C 6 c"
+}
+
+test "with no product, a tie between one's meat and another's eggs goes to the first to arrive" {
+  for_meat = treatment("meat", 1, "A", 9, :days(1))
+  for_eggs = treatment("eggs", 1, "A", 1, :days(9))
+  expect summary([for_meat, for_eggs]) == "A 10 meat"
+  expect summary([for_eggs, for_meat]) == "A 10 eggs"
 }

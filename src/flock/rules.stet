@@ -5,7 +5,7 @@ pub module
 import time { Date }
 import unicode
 import ./corrections { Change }
-import ./events { Action, Event, Name }
+import ./events { Action, Event, Name, Product }
 import ./flock { Restriction }
 
 // Within a day, hatches come first, then treatments, then transfers, then losses.
@@ -167,18 +167,36 @@ pub spec fn has_arrived(timeline: [Event], dose: Event, cohort: Name, day: Int, 
     }
 }
 
-// Whether `dose` is a treatment whose withdrawal period lasts through the day with this number.
-pub spec fn lasts_through(dose: Event, day: Int) -> Bool {
-  dose.action is :treatment(given) and day <= dose.date.day_number() + given.withdrawal_days
+// The number of the last day on which `dose` restricts a product, or none if it never does. With no
+// product, that's the later of meat's and eggs'.
+pub spec fn period_end(dose: Event, product: Product?) -> Int? {
+  :treatment(given) = dose.action else return none
+  meat_end = dose.date.day_number() + given.withdrawal_days
+  eggs_end: Int? = match given.egg_days {
+    :as_meat => meat_end
+    :days(days) => dose.date.day_number() + days
+    :unrestricted => none
+  }
+
+  match product {
+    some(:meat) => meat_end
+    some(:eggs) => eggs_end
+    none => if eggs_end is some(end) and end > meat_end { end } else { meat_end }
+  }
+}
+
+// Whether `dose` is a treatment whose period for `product` lasts through the day with this number.
+pub spec fn lasts_through(dose: Event, day: Int, product: Product?) -> Bool {
+  period_end(dose, product) is some(end) and day <= end
 }
 
 // Whether a restriction gives the details of `dose`, and ends exactly when its period does.
-pub spec fn describes(restriction: Restriction, dose: Event) -> Bool {
+pub spec fn describes(restriction: Restriction, dose: Event, product: Product?) -> Bool {
   dose.action is :treatment(given)
     and restriction.treatment == given
     and restriction.event_id == dose.id
     and restriction.treated_on == dose.date
-    and restriction.last_day.day_number() == dose.date.day_number() + given.withdrawal_days
+    and period_end(dose, product) == restriction.last_day.day_number()
 }
 
 // Whether a treatment that has reached the cohort by `day` is the cause of `restriction`.
@@ -187,9 +205,10 @@ pub spec fn is_justified(
   cohort: Name,
   restriction: Restriction,
   day: Int,
+  product: Product?,
 ) -> Bool {
   any dose: Event {
-    has_reached(events, dose, cohort, day) and describes(restriction, dose)
+    has_reached(events, dose, cohort, day) and describes(restriction, dose, product)
   }
 }
 
@@ -199,28 +218,35 @@ pub spec fn cause_has_arrived(
   restriction: Restriction,
   day: Int,
   size: Int,
+  product: Product?,
 ) -> Bool {
   any dose: Event {
-    has_arrived(timeline, dose, cohort, day, size) and describes(restriction, dose)
+    has_arrived(timeline, dose, cohort, day, size) and describes(restriction, dose, product)
   }
 }
 
 // Whether the cause of `restriction` arrived in the cohort no later than any other treatment whose
 // period lasts as long.
-pub spec fn came_first(timeline: [Event], cohort: Name, restriction: Restriction) -> Bool {
+pub spec fn came_first(
+  timeline: [Event],
+  cohort: Name,
+  restriction: Restriction,
+  product: Product?,
+) -> Bool {
   opaque
 
   every size in 0..=timeline.size, day: Int, dose: Event {
     if has_arrived(timeline, dose, cohort, day, size)
-        and lasts_through(dose, restriction.last_day.day_number()) {
-      cause_has_arrived(timeline, cohort, restriction, day, size)
+        and lasts_through(dose, restriction.last_day.day_number(), product) {
+      cause_has_arrived(timeline, cohort, restriction, day, size, product)
     }
   }
 }
 
-// Whether `restriction` lasts at least as long as the withdrawal period of `dose`.
-pub spec fn covers(restriction: Restriction?, dose: Event) -> Bool {
-  restriction is some(held) and not lasts_through(dose, held.last_day.day_number() + 1)
+// Whether `restriction` lasts at least as long as the period of `dose`, if it has one.
+pub spec fn covers(restriction: Restriction?, dose: Event, product: Product?) -> Bool {
+  end = period_end(dose, product) else return true
+  restriction is some(held) and end <= held.last_day.day_number()
 }
 
 pub spec fn has_id(events: [Event], id: Name) -> Bool {

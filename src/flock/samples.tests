@@ -1,6 +1,6 @@
 // Short ways to write events in tests. A day is a day of March 2027.
 import time { Date }
-import ./events { Birds, Days, Event, Name, Transfer, Treatment }
+import ./events { Birds, Days, EggDays, Event, Name, Transfer, Treatment }
 
 pub fn march(day: Int) -> Date { Date.of(2027, 3, day) else panic("March has no such day") }
 
@@ -20,7 +20,13 @@ pub fn cull(id: Name, day: Int, cohort: Name, birds: Birds) -> Event {
   Event { id, date: march(day), action: :cull(cohort, birds) }
 }
 
-pub fn treatment(id: Name, day: Int, cohort: Name, withdrawal_days: Days) -> Event {
-  action = Treatment { cohort, medicine: "tylosin", withdrawal_days }
+pub fn treatment(
+  id: Name,
+  day: Int,
+  cohort: Name,
+  withdrawal_days: Days,
+  egg_days: EggDays = :as_meat,
+) -> Event {
+  action = Treatment { cohort, medicine: "tylosin", withdrawal_days, egg_days }
   Event { id, date: march(day), action: :treatment(action) }
 }
