@@ -5,7 +5,7 @@ import system
 import time { Date }
 import ./flock/corrections { Change }
 import ./flock/event_file
-import ./flock/events { Event }
+import ./flock/events { Event, Product }
 import ./flock/flock { History }
 import ./flock/refusals { Refusal }
 import ./flock/rules
@@ -17,10 +17,15 @@ claim never uses io.update except [correct]
 
 // Tracks poultry cohorts and their withdrawal periods.
 type Command =
-  | show(events: cli.File, date: Date)  // print each cohort at the end of DATE (YYYY-MM-DD)
+  | show(events: cli.File, date: Date, Show)  // print each cohort at the end of DATE (YYYY-MM-DD)
   | correct(events: cli.File, correction: cli.File)  // make all of its changes, or none
 
+data Show {
+  product: Product?,  // only count its periods, and not the longer of each treatment's
+}
+
 Command is cli.Cli
+Show is cli.Cli { product as "--product" }
 
 type ErrorCode = u8 where it > 0
 type Failure { exit_code: ErrorCode, message: Text }
@@ -36,7 +41,8 @@ fn main() -> u8 {
   claim if run returned _ { result == 0 }
   claim if run failed { result != 0 }
 
-  command = cli.read<Command>("flock") catch e { return cli.report(e) }
+  // If the last of two `--product`s won, a cohort could look clear for both.
+  command = cli.read<Command>("flock", reject_repeats: true) catch e { return cli.report(e) }
   run(command) catch e {
     return match e {
       Failure(failure) => complain(failure.exit_code, failure.message)
@@ -49,37 +55,37 @@ fn main() -> u8 {
 
 fn run(command: Command) {
   // `show` never saves, nothing saves twice, and a command only succeeds if its own job did.
-  claim if command is :show(_, _) { io.update never called }
+  claim if command is :show(_, _, _) { io.update never called }
   claim io.update.calls.size <= 1
   claim if succeeds {
     match command {
-      :show(events, date) => show(events.path(), date) returned _
+      :show(events, date, options) => show(events.path(), date, options.product) returned _
       :correct(events, correction) => correct(events.path(), correction.path()) returned _
     }
   }
 
   match command {
-    :show(events, date) => show(events.path(), date)
+    :show(events, date, options) => show(events.path(), date, options.product)
     :correct(events, correction) => correct(events.path(), correction.path())
   }
 }
 
-fn show(path: Path, date: Date) {
+fn show(path: Path, date: Date, product: Product?) {
   claim never uses files except [files.read]
 
-  // It prints the library's answer for that file and that date, and nothing else.
+  // It prints the library's answer for that file, date and product, and nothing else.
   claim if succeeds {
     any io.read_text(from, _) returned text {
       from == path
         and event_file.read_events(text) returns recorded
         and History.new(recorded) returns history
-        and io.printed() == report.status_table(history.on(date), date).bytes
+        and io.printed() == report.status_table(history.on(date, product), date).bytes
     }
   }
 
   recorded = read_events(path, io.read_text(path))
   history = History.new(recorded) catch refusal { fail refused_file(path, refusal) }
-  io.with_stdout(print => print(report.status_table(history.on(date), date)))
+  io.with_stdout(print => print(report.status_table(history.on(date, product), date)))
 }
 
 fn correct(path: Path, correction_path: Path) {

@@ -20,6 +20,18 @@ const farm = """
 
   """
 
+const laying_farm = """
+  id,date,event,cohort,birds,to,medicine,withdrawal_days,eggs,egg_days
+  h1,2027-03-01,hatch,north,500,,,,,
+  h2,2027-03-01,hatch,east,300,,,,,
+  h3,2027-03-01,hatch,west,200,,,,,
+  t1,2027-03-05,treatment,north,,,tylosin,10,,3
+  t2,2027-03-06,treatment,west,,,fenbendazole,6,,none
+  t3,2027-03-10,treatment,east,,,amoxicillin,2,,7
+  m1,2027-03-07,transfer,north,100,east,,,,
+
+  """
+
 fn with_farm(scene: fn()) {
   // Either of these corrections fits the farm, but east hasn't enough birds for both.
   cull = "change,{header}add,c1,2027-03-12,cull,east,30\n"
@@ -58,6 +70,49 @@ test "show gives each cohort's count, restriction and treatment" with scenarios 
     expect run_command("show farm.csv 2027-03-16").stdout.count("clear") == 3
     expect run_command("show farm.csv 2027-02-28")
       == CommandResult { stdout: "no cohort has had birds by 2027-02-28\n" }
+  })
+}
+
+test "show counts one product's periods, or else each treatment's longer one" with scenarios {
+  for_eggs = """
+    cohort  birds  status      through     treatment
+    east      400  restricted  2027-03-17  t3: amoxicillin given to east on 2027-03-10
+    north     400  clear
+    west      200  clear
+
+    """
+
+  for_meat = """
+    cohort  birds  status      through     treatment
+    east      400  restricted  2027-03-15  t1: tylosin given to north on 2027-03-05
+    north     400  restricted  2027-03-15  t1: tylosin given to north on 2027-03-05
+    west      200  restricted  2027-03-12  t2: fenbendazole given to west on 2027-03-06
+
+    """
+
+  for_both = """
+    cohort  birds  status      through     treatment
+    east      400  restricted  2027-03-17  t3: amoxicillin given to east on 2027-03-10
+    north     400  restricted  2027-03-15  t1: tylosin given to north on 2027-03-05
+    west      200  restricted  2027-03-12  t2: fenbendazole given to west on 2027-03-06
+
+    """
+
+  with_farm(() => {
+    write_file("farm.csv", laying_farm)
+    expect run_command("show farm.csv 2027-03-11 --product eggs")
+      == CommandResult { stdout: for_eggs }
+    expect run_command("show farm.csv 2027-03-11 --product meat")
+      == CommandResult { stdout: for_meat }
+    expect run_command("show farm.csv 2027-03-12") == CommandResult { stdout: for_both }
+  })
+}
+
+test "show refuses any other product, or two of them" with scenarios {
+  product = each("milk", "Eggs", "''", "", "meat --product eggs")
+  with_farm(() => {
+    outcome = run_command("show farm.csv 2027-03-11 --product {product}")
+    expect outcome.exit_code == 2 and outcome.stdout == ""
   })
 }
 
@@ -402,11 +457,19 @@ test "correct reports a bad file, and writes nothing" with scenarios {
 // These helpers follow README.md, and share no code with the command's CSV or its table.
 fn event_row(event: Event) -> Text {
   action = match event.action {
-    :hatch(cohort, birds) => "hatch,{cohort},{birds},,,"
-    :transfer(moved) => "transfer,{moved.from},{moved.birds},{moved.to},,"
-    :death(cohort, birds) => "death,{cohort},{birds},,,"
-    :cull(cohort, birds) => "cull,{cohort},{birds},,,"
-    :treatment(given) => "treatment,{given.cohort},,,{given.medicine},{given.withdrawal_days}"
+    :hatch(cohort, birds) => "hatch,{cohort},{birds},,,,,"
+    :transfer(moved) => "transfer,{moved.from},{moved.birds},{moved.to},,,,"
+    :death(cohort, birds) => "death,{cohort},{birds},,,,,"
+    :cull(cohort, birds) => "cull,{cohort},{birds},,,,,"
+    :treatment(given) => {
+      egg_days = match given.egg_days {
+        :as_meat => ""
+        :days(days) => "{days}"
+        :unrestricted => "none"
+      }
+
+      "treatment,{given.cohort},,,{given.medicine},{given.withdrawal_days},,{egg_days}"
+    }
   }
 
   "{event.id},{event.date},{action}\n"
@@ -420,9 +483,15 @@ fn change_row(change: Change) -> Text {
   }
 }
 
-// Returns the lines that `show` should print, without the spaces that line up the columns.
-fn expected_lines(records: [Event], day: Int) -> List<Text> {
-  lines: List<Text> = model.statuses_on(records, day).map((cohort, status) => {
+// Returns what a command printed, without the spaces that line up the columns.
+fn printed_lines(outcome: CommandResult) -> List<Text> {
+  expect outcome.exit_code == 0 and outcome.stderr == ""
+  outcome.stdout.lines().map(line => line.words().list().join(" "))
+}
+
+// Returns the lines that `show` should print.
+fn expected_lines(records: [Event], day: Int, product: Product?) -> List<Text> {
+  lines: List<Text> = model.statuses_on(records, day, product).map((cohort, status) => {
     held = status.restriction else return "{cohort} {status.birds} clear"
     cause = "{held.treatment.medicine} given to {held.treatment.cohort} on {held.treated_on}"
     "{cohort} {status.birds} restricted {held.last_day} {held.event_id}: {cause}"
@@ -434,7 +503,7 @@ fn expected_lines(records: [Event], day: Int) -> List<Text> {
 
 // Runs `correct`, and returns the records that the file should then hold.
 fn expect_correction(records: [Event], changes: [Change]) -> List<Event> {
-  write_file("fix.csv", "change,{header}" + changes.map(change_row).join(""))
+  write_file("fix.csv", "change,{long_header}" + changes.map(change_row).join(""))
   outcome = run_command("correct farm.csv fix.csv")
   wanted = model.corrected(records, changes) catch impossible {
     expect outcome.exit_code == 1 and outcome.stdout == ""
@@ -447,18 +516,19 @@ fn expect_correction(records: [Event], changes: [Change]) -> List<Event> {
 }
 
 test "the file and the table agree with the model through corrections" (seed: u64) with scenarios {
-  scenarios.run(main, autostart: false, files: [("farm.csv", header)], () => {
+  scenarios.run(main, autostart: false, files: [("farm.csv", long_header)], () => {
     var rng = random.new(seed), records = List<Event>()
     for _ in 0..60 {
       records = expect_correction(records, model.random_correction(edit rng))
-      expect read_file("farm.csv") == header + records.map(event_row).join("")
+      expect read_file("farm.csv") == long_header + records.map(event_row).join("")
     }
 
     for day in 1..=model.last_checked_day {
-      shown = run_command("show farm.csv {march(day)}")
-      expect shown.exit_code == 0 and shown.stderr == ""
-      expect shown.stdout.lines().map(line => line.words().list().join(" "))
-        == expected_lines(records, day)
+      for product in model.product_choices {
+        option = if product is some(chosen) { "--product {chosen.name}" } else { "" }
+        expect printed_lines(run_command("show farm.csv {march(day)} {option}"))
+          == expected_lines(records, day, product)
+      }
     }
   })
 }
@@ -469,11 +539,11 @@ test "correct agrees with the model on a file that may be impossible" (seed: u64
     for _ in 0..30 {
       slip = model.random_event(edit rng, "slip")
       damaged = records + [slip]
-      write_file("farm.csv", header + damaged.map(event_row).join(""))
+      write_file("farm.csv", long_header + damaged.map(event_row).join(""))
 
       mend: Change = :replace(model.random_event(edit rng, "slip"))
       saved = expect_correction(damaged, [mend] + model.random_correction(edit rng))
-      expect read_file("farm.csv") == header + saved.map(event_row).join("")
+      expect read_file("farm.csv") == long_header + saved.map(event_row).join("")
       records = saved.filter(event => event.id != "slip")
     }
   })

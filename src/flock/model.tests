@@ -3,7 +3,7 @@
 // order that they came.
 import random
 import ./corrections { Change }
-import ./events { Event, Name, Treatment }
+import ./events { EggDays, Event, Name, Product, Treatment }
 import ./flock { History, Restriction, Status }
 import ./samples { cull, death, hatch, march, transfer, treatment }
 
@@ -11,14 +11,16 @@ import ./samples { cull, death, hatch, march, transfer, treatment }
 const cohort_names: List<Name> = ["A", "B", "C", "D"]
 const last_event_day = 6
 pub const last_checked_day = 13
+pub const product_choices: List<Product?> = [none, :meat, :eggs]
 
 data Dose { id: Name, day: Int, last_day: Int, given: Treatment }
 data Pen { birds: Int = 0, doses: List<Dose> = [] }
 pub data Impossible { id: Text }
 
-pub fn statuses_on(records: [Event], day: Int) -> Map<Name, Status> fails Impossible {
+pub fn statuses_on(records: [Event], day: Int, product: Product?) -> Map<Name, Status>
+    fails Impossible {
   var statuses = Map<Name, Status>()
-  for cohort, pen in pens_on(records, day) {
+  for cohort, pen in pens_on(records, day, product) {
     statuses[cohort] = Status { birds: pen.birds, restriction: restriction_on(pen, day) }
   }
 
@@ -42,16 +44,16 @@ fn restriction_on(pen: Pen, day: Int) -> Restriction? {
   }
 }
 
-fn pens_on(records: [Event], last_day: Int) -> Map<Text, Pen> fails Impossible {
+fn pens_on(records: [Event], last_day: Int, product: Product?) -> Map<Text, Pen> fails Impossible {
   var pens = Map<Text, Pen>()
   for day in 1..=last_day {
-    run_day(edit pens, records.filter(event => event.date.day == day))
+    run_day(edit pens, records.filter(event => event.date.day == day), product)
   }
 
   pens
 }
 
-fn run_day(edit pens: Map<Text, Pen>, today: [Event]) fails Impossible {
+fn run_day(edit pens: Map<Text, Pen>, today: [Event], product: Product?) fails Impossible {
   for event in today {
     :hatch(cohort, birds) = event.action else continue
     check_spelling(pens, cohort, event.id)
@@ -65,7 +67,8 @@ fn run_day(edit pens: Map<Text, Pen>, today: [Event]) fails Impossible {
     is_expecting = today.any(other => other.action is :transfer(move) and move.to == given.cohort)
     if pen.birds == 0 and not is_expecting { fail Impossible { id: event.id } }
     day = event.date.day
-    pen.doses.push(Dose { id: event.id, day, last_day: day + given.withdrawal_days, given })
+    longest = periods(given, product).max() else continue
+    pen.doses.push(Dose { id: event.id, day, last_day: day + longest, given })
   }
 
   for event in today {
@@ -85,6 +88,15 @@ fn run_day(edit pens: Map<Text, Pen>, today: [Event]) fails Impossible {
       take_out(edit pens, cohort, birds, event.id)
     }
   }
+}
+
+// Returns those of a treatment's periods that count.
+fn periods(given: Treatment, product: Product?) -> List<Int> {
+  var counted = List<Int>()
+  if product != :eggs { counted.push(given.withdrawal_days) }
+  if product != :meat and given.egg_days == :as_meat { counted.push(given.withdrawal_days) }
+  if product != :meat and given.egg_days is :days(days) { counted.push(days) }
+  counted
 }
 
 // Each transfer brings what its source names, over and over, until nothing is new. Those treatments
@@ -140,7 +152,7 @@ pub fn corrected(records: [Event], changes: [Change]) -> List<Event> fails Impos
     }
   }
 
-  _ = pens_on(edited, last_event_day)
+  _ = pens_on(edited, last_event_day, none)
   edited
 }
 
@@ -171,13 +183,21 @@ pub fn random_event(edit rng: random.Rng, id: Name) -> Event {
   birds = 1 + rng.below(4)
   match rng.below(8) {
     0 | 1 => hatch(id, day, cohort, 2 * birds)
-    2 | 3 => treatment(id, day, cohort, rng.below(7))
+    2 | 3 => treatment(id, day, cohort, rng.below(7), random_egg_days(edit rng, 7))
     4 => if rng.below(2) == 0 {
       death(id, day, cohort, birds)
     } else {
       cull(id, day, cohort, birds)
     }
     else => transfer(id, day, cohort, typed_name(edit rng, to), birds)
+  }
+}
+
+fn random_egg_days(edit rng: random.Rng, limit: Int) -> EggDays {
+  match rng.below(4) {
+    0 => :as_meat
+    1 => :unrestricted
+    else => :days(rng.below(limit))
   }
 }
 
@@ -198,6 +218,14 @@ fn refused_id(edit history: History, changes: [Change]) -> Text? {
   none
 }
 
+fn expect_agreement(history: History, records: [Event]) {
+  for day in 1..=last_checked_day {
+    for product in product_choices {
+      expect history.on(march(day), product) == statuses_on(records, day, product)
+    }
+  }
+}
+
 test "a history agrees with the model through a run of corrections" (seed: u64) {
   var rng = random.new(seed), history = History.new([]), records = List<Event>()
   for round in 1..=120 {
@@ -210,9 +238,7 @@ test "a history agrees with the model through a run of corrections" (seed: u64) 
 
     expect refused_id(edit history, changes) == expected_id
     expect history.events == records
-    if round % 20 == 0 {
-      for day in 1..=last_checked_day { expect history.on(march(day)) == statuses_on(records, day) }
-    }
+    if round % 20 == 0 { expect_agreement(history, records) }
   }
 }
 
@@ -227,7 +253,7 @@ fn busy_days(edit rng: random.Rng) -> List<Event> {
     to = (from + 1 + rng.below(cohorts - 1)) % cohorts
     records.push(
       if rng.below(4) == 0 {
-        treatment("t{at}", day, "c{from}", rng.below(4))
+        treatment("t{at}", day, "c{from}", rng.below(4), random_egg_days(edit rng, 4))
       } else {
         transfer("m{at}", day, "c{from}", "c{to}", 1)
       }
@@ -237,8 +263,8 @@ fn busy_days(edit rng: random.Rng) -> List<Event> {
   records
 }
 
-fn last_days_on(records: [Event], day: Int) -> Map<Name, Int?> {
-  statuses = History.new(records).on(march(day))
+fn last_days_on(history: History, day: Int, product: Product?) -> Map<Name, Int?> {
+  statuses = history.on(march(day), product)
   Map.of_pairs(statuses.map((cohort, status) => (cohort, status.restriction?.last_day.day)))
 }
 
@@ -248,8 +274,11 @@ test "the order of the records never changes who's restricted, or through what d
     records = busy_days(edit rng)
     var shuffled = copy records
     rng.shuffle(edit shuffled)
+    (one, other) = (History.new(records), History.new(shuffled))
     for day in 1..=last_checked_day {
-      expect last_days_on(shuffled, day) == last_days_on(records, day)
+      for product in product_choices {
+        expect last_days_on(other, day, product) == last_days_on(one, day, product)
+      }
     }
   }
 }
@@ -258,7 +287,6 @@ test "a history agrees with the model on days of chains, rings and ties" (seed: 
   var rng = random.new(seed)
   for _ in 0..10 {
     records = busy_days(edit rng)
-    history = History.new(records)
-    for day in 1..=last_checked_day { expect history.on(march(day)) == statuses_on(records, day) }
+    expect_agreement(History.new(records), records)
   }
 }
