@@ -28,7 +28,15 @@ const laying_farm = """
   t1,2027-03-05,treatment,north,,,tylosin,10,,3
   t2,2027-03-06,treatment,west,,,fenbendazole,6,,none
   t3,2027-03-10,treatment,east,,,amoxicillin,2,,7
+  e1,2027-03-06,egg_sale,east,,packer,,,280,
+  e2,2027-03-07,egg_sale,east,,packer,,,270,
   m1,2027-03-07,transfer,north,100,east,,,,
+  e3,2027-03-06,egg_sale,west,,packer,,,180,
+  e4,2027-03-09,egg_sale,north,,packer,,,360,
+  s1,2027-03-15,meat_sale,east,50,plant,,,,
+  s2,2027-03-16,meat_sale,east,50,plant,,,,
+  e5,2027-03-16,egg_sale,east,,West,,,240,
+  s3,2027-03-12,meat_sale,west,200,plant,,,,
 
   """
 
@@ -94,7 +102,7 @@ test "show counts one product's periods, or else each treatment's longer one" wi
     cohort  birds  status      through     treatment
     east      400  restricted  2027-03-17  t3: amoxicillin given to east on 2027-03-10
     north     400  restricted  2027-03-15  t1: tylosin given to north on 2027-03-05
-    west      200  restricted  2027-03-12  t2: fenbendazole given to west on 2027-03-06
+    west        0  restricted  2027-03-12  t2: fenbendazole given to west on 2027-03-06
 
     """
 
@@ -461,6 +469,8 @@ fn event_row(event: Event) -> Text {
     :transfer(moved) => "transfer,{moved.from},{moved.birds},{moved.to},,,,"
     :death(cohort, birds) => "death,{cohort},{birds},,,,,"
     :cull(cohort, birds) => "cull,{cohort},{birds},,,,,"
+    :sale(sale) if sale.product == :meat => "meat_sale,{sale.cohort},{sale.number},{sale.buyer},,,,"
+    :sale(sale) => "egg_sale,{sale.cohort},,{sale.buyer},,,{sale.number},"
     :treatment(given) => {
       egg_days = match given.egg_days {
         :as_meat => ""

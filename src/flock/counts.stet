@@ -1,5 +1,6 @@
 // Counts each cohort's birds through a timeline, and finds the first event that is impossible.
 
+import time { Date }
 import ./events { Action, Birds, Event, Name }
 import ./refusals { Problem, Refusal }
 import ./rules {
@@ -35,12 +36,9 @@ pub fn check_timeline(timeline: [Event]) fails Refusal {
       fail :conflict(event, problem)
     }
 
-    // Treatments run before the day's transfers, but may be for birds that those bring.
-    if event.action is :treatment(treatment)
-        and birds_in(counts, treatment.cohort) == 0
-        and not arrivals.has((treatment.cohort, event.date.day_number())) {
+    check_has_birds(counts, arrivals, event) catch problem {
       prove not is_possible(timeline, at)
-      fail :conflict(event, :no_birds_to_treat(treatment.cohort))
+      fail :conflict(event, problem)
     }
 
     apply(edit counts, event.action) catch problem {
@@ -94,6 +92,24 @@ fn arrivals_in(timeline: [Event]) -> Set<(Name, Int)> {
   arrivals
 }
 
+// Treatments and egg sales run before the day's transfers, but may be for birds that those bring.
+fn check_has_birds(counts: Counts, arrivals: Set<(Name, Int)>, event: Event) fails Problem {
+  match event.action {
+    :treatment(treatment) => if is_empty_on(event.date, counts, arrivals, treatment.cohort) {
+      fail :no_birds_to_treat(treatment.cohort)
+    }
+    :sale(sale) => if sale.product == :eggs
+        and is_empty_on(event.date, counts, arrivals, sale.cohort) {
+      fail :no_birds_to_lay(sale.cohort)
+    }
+    :hatch(_, _) | :transfer(_) | :death(_, _) | :cull(_, _) => {}
+  }
+}
+
+fn is_empty_on(date: Date, counts: Counts, arrivals: Set<(Name, Int)>, cohort: Name) -> Bool {
+  birds_in(counts, cohort) == 0 and not arrivals.has((cohort, date.day_number()))
+}
+
 fn birds_in(counts: Counts, cohort: Name) -> Int { counts.get(cohort) else 0 }
 
 fn apply(edit counts: Counts, action: Action) fails Problem {
@@ -104,6 +120,7 @@ fn apply(edit counts: Counts, action: Action) fails Problem {
       add_birds(edit counts, transfer.to, transfer.birds)
     }
     :death(cohort, birds) | :cull(cohort, birds) => remove_birds(edit counts, cohort, birds)
+    :sale(sale) => if sale.product == :meat { remove_birds(edit counts, sale.cohort, sale.number) }
     :treatment(_) => {}
   }
 }

@@ -1,4 +1,4 @@
-import ./samples { cull, death, hatch, march, transfer, treatment }
+import ./samples { cull, death, egg_sale, hatch, march, meat_sale, transfer, treatment }
 
 test "hatches, transfers and losses change the counts" {
   timeline = [
@@ -14,8 +14,27 @@ test "hatches, transfers and losses change the counts" {
   expect counts_after(timeline[..2]) == Map.of_pairs([("A", 110)])
 }
 
+test "a meat sale lowers the count, an egg sale doesn't, and a buyer is never a cohort" {
+  timeline = [
+    hatch("h1", 1, "A", 100),
+    hatch("h2", 1, "B", 10),
+    meat_sale("s1", 2, "A", 30, buyer: "B"),
+    meat_sale("s2", 2, "A", 5, buyer: "A"),
+    egg_sale("e1", 3, "A", 900, buyer: "b"),
+    egg_sale("e2", 3, "A", 900, buyer: "C"),
+  ]
+
+  check_timeline(timeline)
+  expect counts_after(timeline) == Map.of_pairs([("A", 65), ("B", 10)])
+}
+
 test "a shortfall is a conflict, even if a later hatch would make it up" {
-  event = each(death("x", 2, "A", 11), cull("x", 2, "A", 11), transfer("x", 2, "A", "B", 11))
+  event = each(
+    death("x", 2, "A", 11),
+    cull("x", 2, "A", 11),
+    meat_sale("x", 2, "A", 11),
+    transfer("x", 2, "A", "B", 11),
+  )
   expect check_timeline([
     hatch("h1", 1, "A", 10),
     event,
@@ -39,17 +58,21 @@ test "a count that's too large for an Int is a conflict" {
   )
 }
 
-test "a treatment needs birds in its cohort at some time that day" {
+test "a treatment or an egg sale needs birds in its cohort at some time that day" {
   start = hatch("h", 1, "A", 10)
-  dose = treatment("t", 2, "B", 7)
-  refusal = Refusal.conflict(dose, :no_birds_to_treat("B"))
+  (event, problem) = each(
+    (treatment("t", 2, "B", 7), Problem.no_birds_to_treat("B")),
+    (egg_sale("e", 2, "B", 7), Problem.no_birds_to_lay("B")),
+  )
 
-  check_timeline([start, dose, transfer("m", 2, "A", "B", 5)])
-  expect check_timeline([start, dose, transfer("m", 3, "A", "B", 5)]) fails refusal
+  refusal = Refusal.conflict(event, problem)
+
+  check_timeline([start, event, transfer("m", 2, "A", "B", 5)])
+  expect check_timeline([start, event, transfer("m", 3, "A", "B", 5)]) fails refusal
   expect check_timeline([
     start,
     transfer("m", 1, "A", "B", 5),
     cull("c", 1, "B", 5),
-    dose,
+    event,
   ]) fails refusal
 }

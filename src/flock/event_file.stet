@@ -6,7 +6,7 @@ import csv
 import time { Date }
 import unicode
 import ./corrections { Change }
-import ./events { Action, Birds, Days, EggDays, Event, Name, Transfer, Treatment }
+import ./events { Action, Birds, Days, EggDays, Event, Name, Sale, Transfer, Treatment }
 import ./names
 
 pub data BadLine { line: Int, reason: Text }
@@ -99,10 +99,15 @@ fn action_cells(action: Action) -> List<Text> {
       given.medicine,
       "{given.withdrawal_days}",
     ]
+    :sale(sale) => match sale.product {
+      :meat => ["meat_sale", sale.cohort, "{sale.number}", sale.buyer, "", ""]
+      :eggs => ["egg_sale", sale.cohort, "", sale.buyer, "", ""]
+    }
   }
 }
 
 fn egg_cells(action: Action) -> [Text; 2] {
+  if action is :sale(sale) and sale.product == :eggs { return ["{sale.number}", ""] }
   :treatment(given) = action else return ["", ""]
   match given.egg_days {
     :as_meat => ["", ""]
@@ -185,7 +190,12 @@ fn Row.take_action(edit self) -> Action fails BadLine {
       withdrawal_days = @take_days()
       :treatment(Treatment { cohort, medicine, withdrawal_days, egg_days: @take_egg_days() })
     }
-    else => fail @error("event has to be hatch, transfer, death, cull or treatment")
+    "meat_sale" =>
+      :sale(Sale { cohort, product: :meat, number: @take_birds(), buyer: @take_name(:to) })
+    "egg_sale" =>
+      :sale(Sale { cohort, product: :eggs, number: @take_number(:eggs, 1), buyer: @take_name(:to) })
+    else =>
+      fail @error("event has to be hatch, transfer, death, cull, treatment, meat_sale or egg_sale")
   }
 }
 

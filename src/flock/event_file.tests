@@ -1,4 +1,4 @@
-import ./samples { cull, death, hatch, transfer, treatment }
+import ./samples { cull, death, egg_sale, hatch, meat_sale, transfer, treatment }
 
 const header = "id,date,event,cohort,birds,to,medicine,withdrawal_days"
 const long_header = "{header},eggs,egg_days"
@@ -10,20 +10,28 @@ const every_kind = """
   m,2027-03-03,transfer,A,40,B,,
   d,2027-03-04,death,A,3,,,
   c,2027-03-05,cull,B,2,,,
+  s,2027-03-06,meat_sale,B,30,plant,,
 
   """
 
-test "each kind of event is read and written" {
+test "each kind of event that fits the short header is read and written" {
   recorded = [
     hatch("h", 1, "House 1, east", 100),
     treatment("t", 2, "A", 7),
     transfer("m", 3, "A", "B", 40),
     death("d", 4, "A", 3),
     cull("c", 5, "B", 2),
+    meat_sale("s", 6, "B", 30),
   ]
 
   expect read_events(every_kind) == recorded
   expect write_events(recorded) == every_kind
+}
+
+test "an egg sale is read and written, with the long header" {
+  text = "{long_header}\ne,2027-03-01,egg_sale,A,,packer,,,280,\n"
+  expect read_events(text) == [egg_sale("e", 1, "A", 280)]
+  expect write_events([egg_sale("e", 1, "A", 280)]) == text
 }
 
 test "an egg period is read and written as it was given" {
@@ -81,7 +89,14 @@ test "a bad row is refused with its line and the reason" {
   (row, reason) = each(
     (",2027-03-01,hatch,A,5", "id is missing"),
     ("x,2027-02-29,hatch,A,5", "date has to be a real date, as YYYY-MM-DD"),
-    ("x,2027-03-01,sale,A,5", "event has to be hatch, transfer, death, cull or treatment"),
+    (
+      "x,2027-03-01,sale,A,5",
+      "event has to be hatch, transfer, death, cull, treatment, meat_sale or egg_sale",
+    ),
+    ("x,2027-03-01,meat_sale,A,5", "to is missing"),
+    ("x,2027-03-01,meat_sale,A,5,B\u{ad}", "to has the invisible character U+00AD"),
+    ("x,2027-03-01,egg_sale,A,,packer", "eggs is missing"),
+    ("x,2027-03-01,egg_sale,A,,packer,,,5", "there are more cells than columns"),
     ("x,2027-03-01,hatch,A\u{1b}B,5", "cohort has a control character"),
     ("x,2027-03-01,hatch,A\u{200b},5", "cohort has the invisible character U+200B"),
     ("x\u{feff},2027-03-01,hatch,A,5", "id has the invisible character U+FEFF"),
@@ -116,6 +131,10 @@ test "a bad cell in an egg column is refused" {
     ("x,2027-03-01,treatment,A,,,tylosin,,,3", "withdrawal_days is missing"),
     ("x,9999-12-31,treatment,A,,,tylosin,0,,1", "the withdrawal period ends after the year 9999"),
     ("x,2027-03-01,treatment,A,,,tylosin,7,3", "eggs has to be empty in this kind of row"),
+    ("x,2027-03-01,egg_sale,A,,B,,,0", "eggs has to be a whole number from 1 to {Int.max_value()}"),
+    ("x,2027-03-01,egg_sale,A,,,,,5", "to is missing"),
+    ("x,2027-03-01,egg_sale,A,5,B,,,5", "birds has to be empty in this kind of row"),
+    ("x,2027-03-01,meat_sale,A,5,B,,,5", "eggs has to be empty in this kind of row"),
     ("x,2027-03-01,hatch,A,5,,,,,none", "egg_days has to be empty in this kind of row"),
     ("x,2027-03-01,hatch,A,5,,,,,,note", "there are more cells than columns"),
   )

@@ -24,12 +24,16 @@ pub data Treatment {
   egg_days: EggDays = :as_meat,
 }
 
+// `number` counts birds or eggs. The buyer is never a cohort, even if it's spelled like one.
+pub data Sale { cohort: Name, product: Product, number: Int, buyer: Name } where number >= 1
+
 pub type Action =
   | hatch(cohort: Name, birds: Birds)
   | transfer(Transfer)
   | death(cohort: Name, birds: Birds)
   | cull(cohort: Name, birds: Birds)
   | treatment(Treatment)
+  | sale(Sale)  // Eggs are dated by the day that they were laid.
 
 // Corrections and refusals refer to an event by its id, which the caller chooses.
 pub data Event { id: Name, date: Date, action: Action } where fits_calendar(date, action)
@@ -54,12 +58,15 @@ pub fn Treatment.period(self, product: Product?) -> Days? {
 
 // Records have no time of day, so each day runs in these stages. Treatments come before transfers
 // so that birds moved on the day of a treatment always carry it, and losses come last so that birds
-// can die on the day that they arrive.
-table stage(action: Action) -> u8 {
-  :hatch(_, _)                => 0
-  :treatment(_)               => 1
-  :transfer(_)                => 2
-  :death(_, _) or :cull(_, _) => 3
+// can die on the day that they arrive. Sales of eggs go with treatments, and of meat with losses.
+fn stage(action: Action) -> u8 {
+  match action {
+    :hatch(_, _) => 0
+    :treatment(_) => 1
+    :transfer(_) => 2
+    :death(_, _) | :cull(_, _) => 3
+    :sale(sale) => if sale.product == :eggs { 1 } else { 3 }
+  }
 }
 
 fn position(event: Event) -> Int { event.date.day_number() * 4 + stage(event.action) }

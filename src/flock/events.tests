@@ -1,4 +1,4 @@
-import ./samples { cull, death, hatch, march, transfer, treatment }
+import ./samples { cull, death, egg_sale, hatch, march, meat_sale, transfer, treatment }
 
 test "events take effect by date, then by stage, then in the order given" {
   events = [
@@ -13,6 +13,22 @@ test "events take effect by date, then by stage, then in the order given" {
 
   expect in_time_order(events).map(event => event.id).join(", ")
     == "hatch, treatment, z move, a move, cull, death, next day"
+}
+
+test "egg sales take effect among the treatments, and meat sales among the losses" {
+  events = [
+    cull("cull", 1, "A", 1),
+    meat_sale("meat", 1, "A", 1),
+    death("death", 1, "A", 1),
+    transfer("move", 1, "A", "B", 1),
+    treatment("t1", 1, "A", 1),
+    egg_sale("eggs", 1, "A", 1),
+    treatment("t2", 1, "A", 1),
+    hatch("hatch", 1, "A", 4),
+  ]
+
+  expect in_time_order(events).map(event => event.id).join(", ")
+    == "hatch, t1, eggs, t2, move, cull, meat, death"
 }
 
 test "a withdrawal period has to end within the calendar" {

@@ -1,6 +1,6 @@
 import unicode
 import ./names
-import ./samples { cull, death, hatch, march, transfer, treatment }
+import ./samples { cull, death, egg_sale, hatch, march, meat_sale, transfer, treatment }
 
 // Lists each cohort with its count, and the id of the treatment that restricts it.
 fn History.summary(self, day: Int) -> Text {
@@ -148,6 +148,8 @@ test "any kind of event can bring a second spelling, and that's named ahead of a
     death("x", 3, "a", 1),
     cull("x", 3, "a", 1),
     treatment("x", 3, "a", 1),
+    meat_sale("x", 3, "a", 1),
+    egg_sale("x", 3, "a", 1),
   )
 
   var history = farm()

@@ -5,7 +5,7 @@ import random
 import ./corrections { Change }
 import ./events { EggDays, Event, Name, Product, Treatment }
 import ./flock { History, Restriction, Status }
-import ./samples { cull, death, hatch, march, transfer, treatment }
+import ./samples { cull, death, egg_sale, hatch, march, meat_sale, transfer, treatment }
 
 // There are few of each, so that events often share a cohort, a day or an end date.
 const cohort_names: List<Name> = ["A", "B", "C", "D"]
@@ -61,11 +61,13 @@ fn run_day(edit pens: Map<Text, Pen>, today: [Event], product: Product?) fails I
   }
 
   for event in today {
+    if event.action is :sale(sale) and sale.product == :eggs {
+      check_has_birds(edit pens, today, sale.cohort, event.id)
+    }
+
     :treatment(given) = event.action else continue
-    check_spelling(pens, given.cohort, event.id)
-    edit pen = pens.get_or_insert(given.cohort, Pen {})
-    is_expecting = today.any(other => other.action is :transfer(move) and move.to == given.cohort)
-    if pen.birds == 0 and not is_expecting { fail Impossible { id: event.id } }
+    check_has_birds(edit pens, today, given.cohort, event.id)
+    edit pen = pens[given.cohort]
     day = event.date.day
     longest = periods(given, product).max() else continue
     pen.doses.push(Dose { id: event.id, day, last_day: day + longest, given })
@@ -87,7 +89,19 @@ fn run_day(edit pens: Map<Text, Pen>, today: [Event], product: Product?) fails I
     if event.action is :death(cohort, birds) | :cull(cohort, birds) {
       take_out(edit pens, cohort, birds, event.id)
     }
+
+    if event.action is :sale(sale) and sale.product == :meat {
+      take_out(edit pens, sale.cohort, sale.number, event.id)
+    }
   }
+}
+
+fn check_has_birds(edit pens: Map<Text, Pen>, today: [Event], cohort: Str, id: Str)
+    fails Impossible {
+  check_spelling(pens, cohort, id)
+  edit pen = pens.get_or_insert(cohort, Pen {})
+  is_expecting = today.any(other => other.action is :transfer(move) and move.to == cohort)
+  if pen.birds == 0 and not is_expecting { fail Impossible { id } }
 }
 
 // Returns those of a treatment's periods that count.
@@ -181,7 +195,7 @@ pub fn random_event(edit rng: random.Rng, id: Name) -> Event {
   cohort = typed_name(edit rng, from)
   to = (from + 1 + rng.below(3)) % 4
   birds = 1 + rng.below(4)
-  match rng.below(8) {
+  match rng.below(10) {
     0 | 1 => hatch(id, day, cohort, 2 * birds)
     2 | 3 => treatment(id, day, cohort, rng.below(7), random_egg_days(edit rng, 7))
     4 => if rng.below(2) == 0 {
@@ -189,6 +203,8 @@ pub fn random_event(edit rng: random.Rng, id: Name) -> Event {
     } else {
       cull(id, day, cohort, birds)
     }
+    5 => meat_sale(id, day, cohort, birds, buyer: typed_name(edit rng, to))
+    6 => egg_sale(id, day, cohort, birds, buyer: typed_name(edit rng, from))
     else => transfer(id, day, cohort, typed_name(edit rng, to), birds)
   }
 }

@@ -13,6 +13,7 @@ pub type Problem =
   | too_few_birds(cohort: Name, present: Int, needed: Birds)
   | too_many_birds(cohort: Name)  // The count wouldn't fit in an Int.
   | no_birds_to_treat(cohort: Name)
+  | no_birds_to_lay(cohort: Name)
   | second_spelling(first: Name, second: Name)  // Two cohorts' names differ only in case.
 
 Refusal is Shown {
@@ -31,6 +32,7 @@ fn describe(problem: Problem) -> Text {
       "takes {needed.with_noun("bird", "birds")} from {cohort}, which would have {present}"
     :too_many_birds(cohort) => "gives {cohort} more birds than can be counted"
     :no_birds_to_treat(cohort) => "treats {cohort}, which would have no birds that day"
+    :no_birds_to_lay(cohort) => "sells eggs from {cohort}, which would have no birds that day"
     :second_spelling(first, second) => "names {second}, which differs from {first} only in case"
   }
 }

@@ -120,7 +120,7 @@ fn apply(edit restrictions: Map<Name, Restriction>, event: Event, product: Produ
     :transfer(transfer) => if extension(restrictions, transfer) is some(carried) {
       restrictions[transfer.to] = carried
     }
-    :hatch(_, _) | :death(_, _) | :cull(_, _) => {}
+    :hatch(_, _) | :death(_, _) | :cull(_, _) | :sale(_) => {}
   }
 }
 

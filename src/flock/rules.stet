@@ -8,7 +8,8 @@ import ./corrections { Change }
 import ./events { Action, Event, Name, Product }
 import ./flock { Restriction }
 
-// Within a day, hatches come first, then treatments, then transfers, then losses.
+// Within a day, hatches come first, then treatments and egg sales, then transfers, then losses and
+// meat sales.
 pub spec fn comes_before(a: Event, b: Event) -> Bool {
   a.date.day_number() < b.date.day_number()
     or a.date.day_number() == b.date.day_number() and turn(a.action) < turn(b.action)
@@ -20,6 +21,7 @@ spec fn turn(action: Action) -> Int {
     :treatment(_) => 2
     :transfer(_) => 3
     :death(_, _) | :cull(_, _) => 4
+    :sale(sold) => if sold.product == :meat { 4 } else { 2 }
   }
 }
 
@@ -49,6 +51,7 @@ pub spec fn gain(action: Action, cohort: Name) -> Int {
       0
     }
     :death(from, birds) | :cull(from, birds) => if from == cohort { -birds } else { 0 }
+    :sale(sold) => if sold.product == :meat and sold.cohort == cohort { -sold.number } else { 0 }
     :treatment(_) => 0
   }
 }
@@ -62,6 +65,7 @@ pub spec fn farm_total(timeline: [Event]) -> Int {
   timeline.sum(event => match event.action {
     :hatch(_, birds) => birds
     :death(_, birds) | :cull(_, birds) => -birds
+    :sale(sold) => if sold.product == :meat { -sold.number } else { 0 }
     :transfer(_) | :treatment(_) => 0
   })
 }
@@ -85,6 +89,7 @@ pub spec fn is_about(action: Action, cohort: Name) -> Bool {
     :hatch(named, _) | :death(named, _) | :cull(named, _) => named == cohort
     :transfer(moved) => moved.from == cohort or moved.to == cohort
     :treatment(given) => given.cohort == cohort
+    :sale(sold) => sold.cohort == cohort
   }
 }
 
@@ -102,15 +107,22 @@ pub spec fn has_one_spelling_each(events: [Event]) -> Bool {
 }
 
 // The event at `at` leaves every count in range and brings no second spelling of a cohort. If it's
-// a treatment, it has birds to treat.
+// a treatment or an egg sale, its cohort has birds that day.
 pub spec fn is_possible(timeline: [Event], at: Int) -> Bool {
   0 <= at < timeline.size
     and has_counts_in_range(timeline[..at + 1])
     and has_one_spelling_each(timeline[..at + 1])
-    and (if timeline[at].action is :treatment(given) {
-      head_count(timeline[..at], given.cohort) > 0
-        or has_arrival(timeline, given.cohort, timeline[at].date.day_number())
+    and (if timeline[at].action is :treatment(given) { has_birds(timeline, at, given.cohort) })
+    and (if timeline[at].action is :sale(sold) and sold.product == :eggs {
+      has_birds(timeline, at, sold.cohort)
     })
+}
+
+// Whether the cohort has birds just before the event at `at`, or a transfer brings some that day.
+spec fn has_birds(timeline: [Event], at: Int, cohort: Name) -> Bool {
+  0 <= at < timeline.size
+    and (head_count(timeline[..at], cohort) > 0
+      or has_arrival(timeline, cohort, timeline[at].date.day_number()))
 }
 
 pub spec fn all_possible(timeline: [Event]) -> Bool {
@@ -163,7 +175,7 @@ pub spec fn has_arrived(timeline: [Event], dose: Event, cohort: Name, day: Int, 
       :treatment(given) => last == dose and given.cohort == cohort
       :transfer(moved) =>
         moved.to == cohort and has_arrived(timeline, dose, moved.from, day, size - 1)
-      :hatch(_, _) | :death(_, _) | :cull(_, _) => false
+      :hatch(_, _) | :death(_, _) | :cull(_, _) | :sale(_) => false
     }
 }
 

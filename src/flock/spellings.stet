@@ -40,6 +40,7 @@ pub fn add_cohorts(edit spellings: Spellings, timeline: [Event], at: Int) fails 
       add(edit spellings, transfer.to)
     }
     :treatment(treatment) => add(edit spellings, treatment.cohort)
+    :sale(sale) => add(edit spellings, sale.cohort)
   }
 }
 
