@@ -18,6 +18,7 @@ claim never uses io.update except [correct]
 // Tracks poultry cohorts and their withdrawal periods.
 type Command =
   | show(events: cli.File, date: Date, Show)  // print each cohort at the end of DATE (YYYY-MM-DD)
+  | recall(events: cli.File)  // print the sales that need recalling
   | correct(events: cli.File, correction: cli.File)  // make all of its changes, or none
 
 data Show {
@@ -54,18 +55,20 @@ fn main() -> u8 {
 }
 
 fn run(command: Command) {
-  // `show` never saves, nothing saves twice, and a command only succeeds if its own job did.
-  claim if command is :show(_, _, _) { io.update never called }
+  // Only `correct` saves, nothing saves twice, and a command only succeeds if its own job did.
+  claim if command is not :correct(_, _) { io.update never called }
   claim io.update.calls.size <= 1
   claim if succeeds {
     match command {
       :show(events, date, options) => show(events.path(), date, options.product) returned _
+      :recall(events) => recall(events.path()) returned _
       :correct(events, correction) => correct(events.path(), correction.path()) returned _
     }
   }
 
   match command {
     :show(events, date, options) => show(events.path(), date, options.product)
+    :recall(events) => recall(events.path())
     :correct(events, correction) => correct(events.path(), correction.path())
   }
 }
@@ -83,9 +86,13 @@ fn show(path: Path, date: Date, product: Product?) {
     }
   }
 
-  recorded = read_events(path, io.read_text(path))
-  history = History.new(recorded) catch refusal { fail refused_file(path, refusal) }
+  history = read_history(path)
   io.with_stdout(print => print(report.status_table(history.on(date, product), date)))
+}
+
+fn recall(path: Path) {
+  history = read_history(path)
+  io.with_stdout(print => print(report.recall_list(history.recalls())))
 }
 
 fn correct(path: Path, correction_path: Path) {
@@ -135,6 +142,11 @@ fn corrected_file(path: Path, text: Str, changes: [Change]) -> Text fails Failur
   }
 
   event_file.write_events(history.events, event_file.has_egg_columns(text))
+}
+
+fn read_history(path: Path) -> History {
+  recorded = read_events(path, io.read_text(path))
+  History.new(recorded) catch refusal { fail refused_file(path, refusal) }
 }
 
 fn read_events(path: Path, text: Str) -> List<Event> fails Failure {

@@ -359,6 +359,46 @@ test "show reports a bad file or date" with scenarios {
   })
 }
 
+test "recall lists the sales that were restricted, and changes no file" with scenarios {
+  listed = """
+    sale  date        cohort  product  number  buyer   through     treatment
+    e2    2027-03-07  east    eggs        270  packer  2027-03-08  t1: tylosin given to north on 2027-03-05
+    s3    2027-03-12  west    meat        200  plant   2027-03-12  t2: fenbendazole given to west on 2027-03-06
+    s1    2027-03-15  east    meat         50  plant   2027-03-15  t1: tylosin given to north on 2027-03-05
+    e5    2027-03-16  east    eggs        240  West    2027-03-17  t3: amoxicillin given to east on 2027-03-10
+
+    """
+
+  with_farm(() => {
+    expect run_command("recall farm.csv") == CommandResult { stdout: "no sale needs recalling\n" }
+
+    write_file("farm.csv", laying_farm)
+    expect run_command("recall farm.csv") == CommandResult { stdout: listed }
+    expect read_file("farm.csv") == laying_farm
+  })
+}
+
+test "recall refuses what show refuses" with scenarios {
+  rows = """
+    h1,2027-03-01,hatch,north,500,,,,,
+    s1,2027-03-12,meat_sale,north,500,plant,,,,
+    e1,2027-03-12,egg_sale,north,,packer,,,400,
+    e2,2027-03-13,egg_sale,north,,packer,,,400,
+    """
+
+  with_farm(() => {
+    write_file("empty.csv", long_header + rows)
+    reason = "event e2 on 2027-03-13 sells eggs from north, which would have no birds that day"
+    expect run_command("recall empty.csv") == complaint(1, "empty.csv: {reason}")
+
+    write_file("short.csv", header + rows)
+    write_file("doubled.csv", farm + "d1,2027-04-01,cull,east,1\n")
+    for name in ["empty.csv", "short.csv", "doubled.csv", "gone.csv"] {
+      expect run_command("recall {name}") == run_command("show {name} 2027-03-01")
+    }
+  })
+}
+
 test "correct saves the corrected events" with scenarios {
   with_farm(() => {
     expect run_command("correct farm.csv move.csv") == CommandResult {}
@@ -511,6 +551,18 @@ fn expected_lines(records: [Event], day: Int, product: Product?) -> List<Text> {
   ["cohort birds status through treatment"] + lines.sorted()
 }
 
+const recall_headings = "sale date cohort product number buyer through treatment"
+
+// Returns the rows that `recall` should print.
+fn expected_recalls(records: [Event]) -> List<Text> {
+  model.recalls(records).map(recall => {
+    (sale, held) = (recall.sale, recall.restriction)
+    sold = "{sale.cohort} {sale.product.name} {sale.number} {sale.buyer}"
+    cause = "{held.treatment.medicine} given to {held.treatment.cohort} on {held.treated_on}"
+    "{recall.id} {recall.date} {sold} {held.last_day} {held.event_id}: {cause}"
+  })
+}
+
 // Runs `correct`, and returns the records that the file should then hold.
 fn expect_correction(records: [Event], changes: [Change]) -> List<Event> {
   write_file("fix.csv", "change,{long_header}" + changes.map(change_row).join(""))
@@ -532,6 +584,10 @@ test "the file and the table agree with the model through corrections" (seed: u6
       records = expect_correction(records, model.random_correction(edit rng))
       expect read_file("farm.csv") == long_header + records.map(event_row).join("")
     }
+
+    rows = expected_recalls(records)
+    heading = if rows.is_empty() { "no sale needs recalling" } else { recall_headings }
+    expect printed_lines(run_command("recall farm.csv")) == ["{heading}"] + rows
 
     for day in 1..=model.last_checked_day {
       for product in model.product_choices {

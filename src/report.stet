@@ -1,8 +1,9 @@
-// Lays out the cohorts' statuses as a table for people.
+// Lays out the cohorts' statuses, and the sales to recall, as tables for people.
 import time { Date }
 import unicode
 import ./flock/events { Name }
 import ./flock/flock { Status }
+import ./flock/recalls { Recall }
 
 pub fn status_table(statuses: Map<Name, Status>, date: Date) -> Text {
   claim statuses.is_empty() or result == unicode.format_table(table_rows(statuses), [:left, :right])
@@ -30,8 +31,7 @@ fn status_row(cohort: Name, status: Status) -> List<Text> {
   claim shows(result, cohort, status)
 
   held = status.restriction else return [cohort, "{status.birds}", "clear"]
-  cause = "{held.treatment.medicine} given to {held.treatment.cohort} on {held.treated_on}"
-  [cohort, "{status.birds}", "restricted", "{held.last_day}", "{held.event_id}: {cause}"]
+  [cohort, "{status.birds}", "restricted", "{held.last_day}", held.cause()]
 }
 
 // Whether a row gives a cohort's name and count, and then its restriction, or "clear" if it has
@@ -44,4 +44,33 @@ pub spec fn shows(row: [Text], cohort: Name, status: Status) -> Bool {
     and row[2] == "restricted"
     and row[3] == "{held.last_day}"
     and row[4] == "{held.event_id}: {given.medicine} given to {given.cohort} on {held.treated_on}"
+}
+
+pub fn recall_list(recalls: [Recall]) -> Text {
+  if recalls.is_empty() { "no sale needs recalling\n" } else { recall_table(recalls) }
+}
+
+fn recall_table(recalls: [Recall]) -> Text {
+  unicode.format_table(recall_rows(recalls), [:left, :left, :left, :left, :right])
+}
+
+fn recall_rows(recalls: [Recall]) -> List<List<Text>> {
+  headings: List<List<Text>> = [
+    ["sale", "date", "cohort", "product", "number", "buyer", "through", "treatment"],
+  ]
+  headings + recalls.map(recall_row)
+}
+
+fn recall_row(recall: Recall) -> List<Text> {
+  sale = recall.sale
+  [
+    recall.id,
+    "{recall.date}",
+    sale.cohort,
+    sale.product.name,
+    "{sale.number}",
+    sale.buyer,
+    "{recall.restriction.last_day}",
+    recall.restriction.cause(),
+  ]
 }

@@ -7,6 +7,7 @@ import ./corrections { Change }
 import ./counts
 import ./events { Event, Name, Product }
 import ./lemmas
+import ./recalls { Recall }
 import ./refusals { Refusal }
 import ./restrictions
 import ./routes
@@ -144,6 +145,9 @@ pub fn History.on(self, date: Date, product: Product? = none) -> Map<Name, Statu
 
   statuses(counts.counts_after(past), restrictions.restrictions_after(past, product), date)
 }
+
+// Returns the sales that need recalling, by date and then by the id's bytes.
+pub fn History.recalls(self) -> List<Recall> { recalls.recalls_in(@timeline) }
 
 fn statuses(
   counted: counts.Counts,

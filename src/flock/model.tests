@@ -5,6 +5,7 @@ import random
 import ./corrections { Change }
 import ./events { EggDays, Event, Name, Product, Treatment }
 import ./flock { History, Restriction, Status }
+import ./recalls { Recall }
 import ./samples { cull, death, egg_sale, hatch, march, meat_sale, transfer, treatment }
 
 // There are few of each, so that events often share a cohort, a day or an end date.
@@ -25,6 +26,21 @@ pub fn statuses_on(records: [Event], day: Int, product: Product?) -> Map<Name, S
   }
 
   statuses
+}
+
+// Asks about each sale's product and date, one at a time.
+pub fn recalls(records: [Event]) -> List<Recall> fails Impossible {
+  var listed = List<Recall>()
+  for day in 1..=last_event_day {
+    for event in records.filter(event => event.date.day == day).sorted_by(event => event.id[..]) {
+      :sale(sale) = event.action else continue
+      statuses = statuses_on(records, day, sale.product)
+      restriction = statuses[sale.cohort].restriction else continue
+      listed.push(Recall { id: event.id, date: event.date, sale, restriction })
+    }
+  }
+
+  listed
 }
 
 // Of the treatments that end last, the one that reached the cohort first is named.
@@ -235,6 +251,7 @@ fn refused_id(edit history: History, changes: [Change]) -> Text? {
 }
 
 fn expect_agreement(history: History, records: [Event]) {
+  expect history.recalls() == recalls(records)
   for day in 1..=last_checked_day {
     for product in product_choices {
       expect history.on(march(day), product) == statuses_on(records, day, product)
@@ -276,6 +293,12 @@ fn busy_days(edit rng: random.Rng) -> List<Event> {
     )
   }
 
+  for at in 0..rng.below(10) {
+    (day, cohort) = (1 + rng.below(last_event_day), rng.below(cohorts))
+    records.push(meat_sale("s{at}", day, "c{cohort}", 1))
+    records.push(egg_sale("e{at}", day, "c{cohort}", 1))
+  }
+
   records
 }
 
@@ -291,6 +314,7 @@ test "the order of the records never changes who's restricted, or through what d
     var shuffled = copy records
     rng.shuffle(edit shuffled)
     (one, other) = (History.new(records), History.new(shuffled))
+    expect other.recalls().map(recall => recall.id) == one.recalls().map(recall => recall.id)
     for day in 1..=last_checked_day {
       for product in product_choices {
         expect last_days_on(other, day, product) == last_days_on(one, day, product)

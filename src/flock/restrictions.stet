@@ -31,19 +31,34 @@ pub fn restrictions_after(timeline: [Event], product: Product?) -> Map<Name, Res
       }
     }
 
-    end = end_of_day(timeline, start)
-    run_day(edit restrictions, timeline, start, end, product)
-    proof lemmas.quiet_days_pass(
-      restrictions,
-      timeline,
-      end,
-      timeline[start].date.day_number(),
-      product,
-    )
-    start = end
+    start = run_next_day(edit restrictions, timeline, start, product)
   }
 
   restrictions
+}
+
+// Applies the day whose first event is at `start`, and returns where the next one begins.
+pub fn run_next_day(
+  edit restrictions: Map<Name, Restriction>,
+  timeline: [Event],
+  start: Int,
+  product: Product?,
+) -> Int {
+  end = end_of_day(timeline, start)
+  run_day(edit restrictions, timeline, start, end, product)
+  proof lemmas.quiet_days_pass(
+    restrictions,
+    timeline,
+    end,
+    timeline[start].date.day_number(),
+    product,
+  )
+  end
+}
+
+// Says which treatment is responsible, for people.
+pub fn Restriction.cause(self) -> Text {
+  "{@event_id}: {@treatment.medicine} given to {@treatment.cohort} on {@treated_on}"
 }
 
 pub fn Restriction.has_ended_before(self, date: Date) -> Bool {
