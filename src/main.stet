@@ -31,6 +31,9 @@ Show is cli.Cli { product as "--product" }
 type ErrorCode = u8 where it > 0
 type Failure { exit_code: ErrorCode, message: Text }
 
+// What a correction is to save, and then to print.
+type Corrected { text: Text, notice: Text }
+
 const exit_refused: ErrorCode = 1
 const exit_bad_file: ErrorCode = 2
 
@@ -110,28 +113,37 @@ fn correct(path: Path, correction_path: Path) {
   changes = event_file.read_correction(correction) catch e { fail bad_file(correction_path, "{e}") }
 
   // Runs take turns here, so each correction is checked against the history that it's saved into.
+  var notice = ""
   io.update(path, contents => {
     claim if succeeds {
       contents is some(bytes)
         and bytes.utf8() is some(text)
         and corrected_file(path, text, changes) returns wanted
-        and result == wanted.bytes
+        and result == wanted.text.bytes
     }
 
     saved = contents else fail io.error(path, :missing)
-    corrected_file(path, saved.utf8() else fail io.error(path, :not_utf8), changes).into_bytes()
-  })
+    corrected = corrected_file(path, saved.utf8() else fail io.error(path, :not_utf8), changes)
+    notice = take corrected.notice
+    corrected.text.into_bytes()
+  }) catch io.Error(error) {
+    // A save can fail after it has replaced the file, and a second try would then find no news.
+    if not notice.is_empty() { fail untold(error, "may have been saved") }
+    fail error
+  }
+
+  if notice.is_empty() { return }
+  io.write_stdout(notice) catch error { fail untold(error, "was saved") }
 }
 
-// Returns what an event file should hold after a correction.
-fn corrected_file(path: Path, text: Str, changes: [Change]) -> Text fails Failure {
+fn corrected_file(path: Path, text: Str, changes: [Change]) -> Corrected fails Failure {
   // It has the file's events in their order, with just those changes, and they make a history.
   claim if succeeds {
     event_file.read_events(text) returns recorded and any kept: List<Event> {
       rules.ids_fit(recorded, changes)
         and kept == rules.corrected(recorded, changes)
         and History.new(kept) returns _
-        and result == event_file.write_events(kept, event_file.has_egg_columns(text))
+        and result.text == event_file.write_events(kept, event_file.has_egg_columns(text))
     }
   }
 
@@ -141,7 +153,10 @@ fn corrected_file(path: Path, text: Str, changes: [Change]) -> Text fails Failur
     fail Failure { exit_code: exit_refused, message: "correction refused: {refusal}" }
   }
 
-  event_file.write_events(history.events, event_file.has_egg_columns(text))
+  Corrected {
+    text: event_file.write_events(history.events, event_file.has_egg_columns(text)),
+    notice: report.recall_notice(history.recall_changes_since(recorded)),
+  }
 }
 
 fn read_history(path: Path) -> History {
@@ -159,6 +174,11 @@ fn refused_file(path: Path, refusal: Refusal) -> Failure {
 
 fn bad_file(path: Path, reason: Str) -> Failure {
   Failure { exit_code: exit_bad_file, message: "{path}: {reason}" }
+}
+
+fn untold(error: io.Error, outcome: Str) -> Failure {
+  advice = "the correction {outcome}, and changes what to recall, so run recall"
+  Failure { exit_code: exit_bad_file, message: "{error.unquoted()}; {advice}" }
 }
 
 fn complain(exit_code: ErrorCode, message: Str) -> u8 {

@@ -399,6 +399,58 @@ test "recall refuses what show refuses" with scenarios {
   })
 }
 
+test "correct tells what changed in the recall list, unless it's refused" with scenarios {
+  rows = """
+    h1,2027-03-01,hatch,north,500,,,
+    h2,2027-03-01,hatch,east,300,,,
+    m1,2027-03-07,transfer,north,100,east,,
+    s1,2027-03-09,meat_sale,east,350,plant,,
+    s2,2027-03-12,meat_sale,north,400,plant,,
+    """
+
+  late = """
+    add,t1,2027-03-05,treatment,north,,,tylosin,10,,3
+    add,e1,2027-03-08,egg_sale,east,,packer,,,270,
+    """
+
+  after_late = """
+    sale  date        cohort  product  number  buyer   through     treatment
+    e1    2027-03-08  east    eggs        270  packer  2027-03-08  t1: tylosin given to north on 2027-03-05
+    s1    2027-03-09  east    meat        350  plant   2027-03-15  t1: tylosin given to north on 2027-03-05
+    s2    2027-03-12  north   meat        400  plant   2027-03-15  t1: tylosin given to north on 2027-03-05
+
+    """
+
+  earlier = """
+    replace,m1,2027-03-04,transfer,north,100,east,,,,
+    replace,t1,2027-03-05,treatment,north,,,tylosin,12,,3
+    """
+
+  after_earlier = """
+    sale  date        cohort  product  number  buyer  through     treatment
+    s2    2027-03-12  north   meat        400  plant  2027-03-17  t1: tylosin given to north on 2027-03-05
+    no longer to recall: e1
+    no longer to recall: s1
+
+    """
+
+  with_farm(() => {
+    write_file("farm.csv", header + rows)
+    expect run_command("recall farm.csv") == CommandResult { stdout: "no sale needs recalling\n" }
+
+    write_file("fix.csv", "change,{long_header}{late}")
+    expect run_command("correct farm.csv fix.csv") == CommandResult { stdout: after_late }
+
+    write_file("fix.csv", "change,{long_header}{earlier}")
+    expect run_command("correct farm.csv fix.csv") == CommandResult { stdout: after_earlier }
+    expect run_command("correct farm.csv fix.csv") == CommandResult {}
+
+    write_file("fix.csv", "change,{header}add,d1,2027-03-10,death,north,1,,,")
+    reason = "event s2 on 2027-03-12 takes 400 birds from north, which would have 399"
+    expect run_command("correct farm.csv fix.csv") == complaint(1, "correction refused: {reason}")
+  })
+}
+
 test "correct saves the corrected events" with scenarios {
   with_farm(() => {
     expect run_command("correct farm.csv move.csv") == CommandResult {}
@@ -563,6 +615,20 @@ fn expected_recalls(records: [Event]) -> List<Text> {
   })
 }
 
+// Returns the lines that `correct` should print.
+fn expected_notice(records: [Event], corrected: [Event]) -> List<Text> {
+  before = expected_recalls(records) catch _ { [] }
+  after = expected_recalls(corrected)
+  var lines = after.filter(row => not before.has(row))
+  if not lines.is_empty() { lines.insert(0, recall_headings) }
+  for row in before {
+    id = row.cut(' ').0
+    if not after.any(other => other.cut(' ').0 == id) { lines.push("no longer to recall: {id}") }
+  }
+
+  lines
+}
+
 // Runs `correct`, and returns the records that the file should then hold.
 fn expect_correction(records: [Event], changes: [Change]) -> List<Event> {
   write_file("fix.csv", "change,{long_header}" + changes.map(change_row).join(""))
@@ -573,7 +639,7 @@ fn expect_correction(records: [Event], changes: [Change]) -> List<Event> {
     return copy records
   }
 
-  expect outcome == CommandResult {}
+  expect printed_lines(outcome) == expected_notice(records, wanted)
   wanted
 }
 
@@ -625,6 +691,44 @@ test "two commands at once act as if one ran after the other" with scenarios {
   first = each(Run.all)
   second = each(Run.all)
   with_farm(() => check_concurrent(first.arguments, second.arguments))
+}
+
+// Each of these corrections puts sales on the list, and it takes both to put s3 there.
+fn with_sales(scene: fn()) {
+  sales = "s1,2027-03-04,meat_sale,east,1,plant\ns2,2027-03-18,meat_sale,range,1,plant\n"
+  dose = "change,{header}add,t2,2027-03-03,treatment,east,,,iodine,30\n"
+  sale = "change,{header}add,s3,2027-03-06,meat_sale,east,1,plant\nadd,s4,2027-03-06,meat_sale,north,1,plant\n"
+  scenarios.run(
+    main,
+    autostart: false,
+    files: [("farm.csv", farm + sales), ("dose.csv", dose), ("sale.csv", sale)],
+    scene,
+  )
+}
+
+test "two corrections at once tell of every sale that they put on the list" with scenarios {
+  (first, second) = each(
+    ("correct farm.csv dose.csv", "correct farm.csv sale.csv"),
+    ("correct farm.csv sale.csv", "correct farm.csv dose.csv"),
+    ("correct farm.csv dose.csv", "recall farm.csv"),
+  )
+
+  with_sales(() => check_concurrent(first, second))
+}
+
+test "if a save fails, even after it has replaced the file, correct says to ask" with scenarios {
+  (good_syncs, is_replaced) = each((0, false), (1, true))
+  with_sales(() => {
+    before = read_file("farm.csv")
+    scenarios.set_disk_fault(:error_after(good_syncs))
+    outcome = run_command("correct farm.csv dose.csv")
+    scenarios.set_disk_fault(:ok)
+
+    advice = "the correction may have been saved, and changes what to recall, so run recall"
+    expect outcome.exit_code == 2 and outcome.stdout == ""
+    expect outcome.stderr.ends_with("; {advice}\n")
+    expect (read_file("farm.csv") != before) == is_replaced
+  })
 }
 
 test "whatever fails, the file has the old history or the corrected one" with scenarios {

@@ -3,7 +3,7 @@ import time { Date }
 import unicode
 import ./flock/events { Name }
 import ./flock/flock { Status }
-import ./flock/recalls { Recall }
+import ./flock/recalls { Recall, RecallChanges }
 
 pub fn status_table(statuses: Map<Name, Status>, date: Date) -> Text {
   claim statuses.is_empty() or result == unicode.format_table(table_rows(statuses), [:left, :right])
@@ -48,6 +48,16 @@ pub spec fn shows(row: [Text], cohort: Name, status: Status) -> Bool {
 
 pub fn recall_list(recalls: [Recall]) -> Text {
   if recalls.is_empty() { "no sale needs recalling\n" } else { recall_table(recalls) }
+}
+
+// This is empty if nothing has changed.
+pub fn recall_notice(changes: RecallChanges) -> Text {
+  dropped = changes.dropped.map(id => "no longer to recall: {id}\n").join("")
+  if changes.new_or_changed.is_empty() {
+    dropped
+  } else {
+    recall_table(changes.new_or_changed) + dropped
+  }
 }
 
 fn recall_table(recalls: [Recall]) -> Text {

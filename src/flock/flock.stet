@@ -7,7 +7,7 @@ import ./corrections { Change }
 import ./counts
 import ./events { Event, Name, Product }
 import ./lemmas
-import ./recalls { Recall }
+import ./recalls { Recall, RecallChanges }
 import ./refusals { Refusal }
 import ./restrictions
 import ./routes
@@ -70,9 +70,10 @@ pub fn History.new_corrected(recorded: [Event], changes: [Change]) -> History fa
   History.new(corrections.with_changes(recorded, changes))
 }
 
-// Makes all of the changes or none. Only the history that they end with has to be possible. Each
-// call checks the whole history, so to add many events, pass them together.
-pub fn History.correct(edit self, changes: [Change]) fails Refusal {
+// Makes all of the changes or none, and returns what that changed among the sales to recall. Only
+// the history that they end with has to be possible. Each call checks the whole history, so to add
+// many events, pass them together.
+pub fn History.correct(edit self, changes: [Change]) -> ignorable RecallChanges fails Refusal {
   spec wanted = corrected(old @events, changes)
 
   claim never panics
@@ -89,7 +90,8 @@ pub fn History.correct(edit self, changes: [Change]) fails Refusal {
     }
   }
 
-  self = History.new(corrections.with_changes(@events, changes))
+  before = replace(edit self, History.new(corrections.with_changes(@events, changes)))
+  recalls.changes_between(before.recalls(), @recalls())
 }
 
 // Returns the status at the end of `date` of each cohort that has had birds by then. With no
@@ -148,6 +150,19 @@ pub fn History.on(self, date: Date, product: Product? = none) -> Map<Name, Statu
 
 // Returns the sales that need recalling, by date and then by the id's bytes.
 pub fn History.recalls(self) -> List<Recall> { recalls.recalls_in(@timeline) }
+
+// Returns what has changed among the sales to recall since the records were `recorded`, as after
+// `new_corrected`. Records that were impossible count as having had none.
+pub fn History.recall_changes_since(self, take recorded: List<Event>) -> RecallChanges {
+  recalls.changes_between(recalls_if_possible(recorded), @recalls())
+}
+
+fn recalls_if_possible(take recorded: List<Event>) -> List<Recall> {
+  // Records with no sales needn't be checked.
+  if not recorded.any(event => event.action is :sale(_)) { return [] }
+  history = History.new(recorded) catch _ { return [] }
+  history.recalls()
+}
 
 fn statuses(
   counted: counts.Counts,

@@ -10,7 +10,39 @@ import ./restrictions
 // A sale whose cohort was restricted for that product at the end of its date.
 pub data Recall { id: Name, date: Date, sale: Sale, restriction: Restriction }
 
-// Returns them by date, and then by the id's bytes.
+pub data RecallChanges {
+  new_or_changed: List<Recall>,  // In the new list's order.
+  dropped: List<Name>,           // The ids that have left the list, in the old list's order.
+}
+
+// Compares two histories' lists.
+pub fn changes_between(before: [Recall], after: [Recall]) -> RecallChanges {
+  was_at = places_by_id(before)
+  is_at = places_by_id(after)
+  RecallChanges {
+    new_or_changed: after.filter(
+      recall => not (was_at.get(recall.id) is some(at) and is_same_row(before[at], recall))
+    ),
+    dropped: before.filter(recall => not is_at.has(recall.id)).map(recall => recall.id),
+  }
+}
+
+fn places_by_id(recalls: [Recall]) -> Map<Name, Int> {
+  var places = Map<Name, Int>()
+  for at, recall in recalls { places[recall.id] = at }
+  places
+}
+
+// This isn't `==`, since a change to a treatment's period for the other product is no news.
+fn is_same_row(a: Recall, b: Recall) -> Bool {
+  a.id == b.id
+    and a.date == b.date
+    and a.sale == b.sale
+    and a.restriction.last_day == b.restriction.last_day
+    and a.restriction.cause() == b.restriction.cause()
+}
+
+// Returns the sales to recall by date, and then by the id's bytes.
 internal fn recalls_in(timeline: [Event]) -> List<Recall> {
   var found = restricted_sales(timeline, :meat)
   found.append(restricted_sales(timeline, :eggs))

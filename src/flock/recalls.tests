@@ -1,5 +1,7 @@
+import ./corrections { Change }
+import ./events { Treatment }
 import ./flock { History }
-import ./samples { egg_sale, hatch, meat_sale, transfer, treatment }
+import ./samples { cull, egg_sale, hatch, march, meat_sale, transfer, treatment }
 
 // Lists each sale to recall with its last restricted day of March and its treatment's id.
 fn summary(recalls: [Recall]) -> Text {
@@ -69,4 +71,54 @@ test "recalls are listed by date, and then by the id's bytes" {
   ])
 
   expect history.recalls().map(recall => recall.id).join(" ") == "Z b10 b2 é A"
+}
+
+fn selling_farm() -> History {
+  farm_with([
+    treatment("t", 2, "A", 9, :days(5)),
+    egg_sale("e", 4, "A", 1),
+    meat_sale("s", 3, "A", 1),
+    meat_sale("b", 5, "B", 1),
+  ])
+}
+
+test "a correction returns the rows that are new or differ, and the ids that have left" {
+  other_medicine = Treatment {
+    cohort: "A",
+    medicine: "iodine",
+    withdrawal_days: 9,
+    egg_days: :days(5),
+  }
+
+  (change, rows, dropped) = each(
+    (Change.add(cull("c", 3, "A", 1)), "", ""),
+    (Change.add(transfer("m", 5, "A", "B", 1)), "b 11 t", ""),
+    (Change.replace(treatment("t", 2, "A", 8, :days(5))), "s 10 t", ""),
+    (Change.replace(treatment("t", 2, "A", 9, :days(6))), "e 8 t", ""),
+    (Change.replace(treatment("t", 3, "A", 8, :days(4))), "s 11 t, e 7 t", ""),
+    (
+      Change.replace(Event { id: "t", date: march(2), action: :treatment(other_medicine) }),
+      "s 11 t, e 7 t",
+      "",
+    ),
+    (Change.replace(egg_sale("e", 5, "A", 1)), "e 7 t", ""),
+    (Change.replace(egg_sale("e", 4, "A", 2)), "e 7 t", ""),
+    (Change.replace(egg_sale("e", 4, "A", 1, buyer: "Packer")), "e 7 t", ""),
+    (Change.replace(treatment("t", 2, "B", 9)), "b 11 t", "s e"),
+    (Change.remove("e"), "", "e"),
+  )
+
+  var history = selling_farm()
+  changes = history.correct([change])
+  expect summary(changes.new_or_changed) == rows
+  expect changes.dropped.join(" ") == dropped
+  expect history.recall_changes_since(selling_farm().events) == changes
+}
+
+test "records that were impossible count as having had no sale to recall" {
+  impossible = selling_farm().events + [cull("c", 20, "B", 500)]
+  mended = History.new_corrected(impossible, [:remove("c"), :remove("e")])
+  changes = mended.recall_changes_since(impossible)
+  expect summary(changes.new_or_changed) == "s 11 t"
+  expect changes.dropped.is_empty()
 }
