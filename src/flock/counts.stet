@@ -30,6 +30,11 @@ pub fn check_timeline(timeline: [Event]) fails Refusal {
     invariant spellings.are_spellings_of(spelled, timeline[..at])
     invariant every earlier in 0..at { is_possible(timeline, earlier) }
 
+    prove every cohort: Name {
+      head_count(timeline[..at + 1], cohort)
+        == birds_in(counts, cohort) + gain(event.action, cohort)
+    }
+
     // This comes first, since a misspelled cohort is often short of birds too.
     spellings.add_cohorts(edit spelled, timeline, at) catch problem {
       prove not is_possible(timeline, at)
@@ -43,9 +48,13 @@ pub fn check_timeline(timeline: [Event]) fails Refusal {
 
     apply(edit counts, event.action) catch problem {
       // Naming the event's position keeps the proof of the first conflict quick.
+      prove not has_counts_in_range(timeline[..at + 1])
       prove not is_possible(timeline, at)
       fail :conflict(event, problem)
     }
+
+    prove has_counts_in_range(timeline[..at + 1])
+    prove is_possible(timeline, at)
   }
 }
 
@@ -64,6 +73,7 @@ pub fn counts_after(timeline: [Event]) -> Counts {
       birds_in(counts, cohort) == head_count(timeline[..at], cohort)
     }
 
+    invariant every cohort: Name { birds_in(counts, cohort) >= 0 }
     invariant every cohort: Name { counts.has(cohort) == has_had_birds(timeline[..at], cohort) }
     invariant counts.values().sum() == farm_total(timeline[..at])
 
@@ -113,6 +123,18 @@ fn is_empty_on(date: Date, counts: Counts, arrivals: Set<(Name, Int)>, cohort: N
 fn birds_in(counts: Counts, cohort: Name) -> Int { counts.get(cohort) else 0 }
 
 fn apply(edit counts: Counts, action: Action) fails Problem {
+  proved require every cohort: Name { birds_in(counts, cohort) >= 0 }
+
+  claim succeeds == every cohort: Name {
+    0 <= birds_in(old counts, cohort) + gain(action, cohort) <= Int.max_value()
+  }
+
+  claim if succeeds {
+    every cohort: Name {
+      birds_in(counts, cohort) == birds_in(old counts, cohort) + gain(action, cohort)
+    }
+  }
+
   match action {
     :hatch(cohort, birds) => add_birds(edit counts, cohort, birds)
     :transfer(transfer) => {

@@ -91,7 +91,23 @@ pub spec fn are_restrictions_on(
   }
 }
 
-// The same partway through `day`, when the first `size` events have been applied in their order.
+// The events before `start` are whole days, and each cohort holds what those have brought it.
+pub spec fn is_between_days(
+  latest: Map<Name, Restriction>,
+  timeline: [Event],
+  start: Int,
+  product: Product?,
+) -> Bool {
+  0 <= start <= timeline.size
+    and (start == timeline.size or ends_day(timeline, start, timeline[start].date.day_number() - 1))
+    and all_came_first(latest, timeline, product)
+    and every day: Int {
+      if ends_day(timeline, start, day) { are_restrictions_on(latest, timeline, day, product) }
+    }
+}
+
+// What each cohort holds partway through `day`, when the first `size` events have been applied in
+// their order.
 pub spec fn are_restrictions_so_far(
   latest: Map<Name, Restriction>,
   timeline: [Event],

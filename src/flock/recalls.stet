@@ -5,6 +5,7 @@ pub module
 import time { Date }
 import ./events { Event, Name, Product, Sale }
 import ./flock { Restriction }
+import ./lemmas
 import ./restrictions
 
 // A sale whose cohort was restricted for that product at the end of its date.
@@ -28,6 +29,12 @@ pub fn changes_between(before: [Recall], after: [Recall]) -> RecallChanges {
 }
 
 fn places_by_id(recalls: [Recall]) -> Map<Name, Int> {
+  claim every id: Name {
+    if result.get(id) is some(at) { 0 <= at < recalls.size and recalls[at].id == id }
+  }
+
+  claim every recall in recalls { result.has(recall.id) }
+
   var places = Map<Name, Int>()
   for at, recall in recalls { places[recall.id] = at }
   places
@@ -44,6 +51,8 @@ fn is_same_row(a: Recall, b: Recall) -> Bool {
 
 // Returns the sales to recall by date, and then by the id's bytes.
 internal fn recalls_in(timeline: [Event]) -> List<Recall> {
+  proved require lemmas.is_in_date_order(timeline)
+
   var found = restricted_sales(timeline, :meat)
   found.append(restricted_sales(timeline, :eggs))
   found.sort_by(recall => (recall.date.day_number(), recall.id[..]))
@@ -51,12 +60,16 @@ internal fn recalls_in(timeline: [Event]) -> List<Recall> {
 }
 
 fn restricted_sales(timeline: [Event], product: Product) -> List<Recall> {
+  proved require lemmas.is_in_date_order(timeline)
+
   if not timeline.any(event => event.action is :sale(sale) and sale.product == product) {
     return []
   }
 
   var found = List<Recall>(), latest = Map<Name, Restriction>(), start = 0
   while start < timeline.size {
+    invariant lemmas.is_between_days(latest, timeline, start, product)
+
     // The whole day runs first, since its transfers may bring a restriction after an egg sale.
     end = restrictions.run_next_day(edit latest, timeline, start, product)
     for at in start..end {

@@ -23,13 +23,7 @@ pub fn restrictions_after(timeline: [Event], product: Product?) -> Map<Name, Res
 
   var restrictions = Map<Name, Restriction>(), start = 0
   while start < timeline.size {
-    invariant start == timeline.size
-      or lemmas.ends_day(timeline, start, timeline[start].date.day_number() - 1)
-    invariant every day: Int {
-      if lemmas.ends_day(timeline, start, day) {
-        lemmas.are_restrictions_on(restrictions, timeline, day, product)
-      }
-    }
+    invariant lemmas.is_between_days(restrictions, timeline, start, product)
 
     start = run_next_day(edit restrictions, timeline, start, product)
   }
@@ -44,6 +38,15 @@ pub fn run_next_day(
   start: Int,
   product: Product?,
 ) -> Int {
+  proved require start < timeline.size, lemmas.is_in_date_order(timeline)
+  proved require lemmas.is_between_days(restrictions, timeline, start, product)
+
+  claim never panics
+  claim start < result and lemmas.is_between_days(restrictions, timeline, result, product)
+  claim every at in start..result {
+    lemmas.ends_day(timeline, result, timeline[at].date.day_number())
+  }
+
   end = end_of_day(timeline, start)
   run_day(edit restrictions, timeline, start, end, product)
   proof lemmas.quiet_days_pass(
