@@ -14,7 +14,7 @@ import ./routes
 import ./rules {
   all_possible, came_first, corrected, covers, farm_total, has_had_birds, has_reached,
   has_unique_ids, head_count, ids_fit, is_first_conflict, is_justified, is_timeline_of,
-  lasts_through, up_to,
+  lasts_through, up_to, has_right_restriction, is_for, is_listed, needs_recall,
 }
 
 pub type Restriction = restrictions.Restriction
@@ -149,7 +149,38 @@ pub fn History.on(self, date: Date, product: Product? = none) -> Map<Name, Statu
 }
 
 // Returns the sales that need recalling, by date and then by the id's bytes.
-pub fn History.recalls(self) -> List<Recall> { recalls.recalls_in(@timeline) }
+pub fn History.recalls(self) -> List<Recall> {
+  claim never panics
+
+  // A sale is listed just if a treatment restricted it, which the order of the records has no part
+  // in.
+  claim every event in @events { is_listed(result, event.id) == needs_recall(@events, event) }
+  claim every recall in result {
+    any event in @events { is_for(recall, event) }
+  }
+
+  // It has the latest end date, and of treatments that end then, none reached the cohort earlier.
+  claim every recall in result { has_right_restriction(@events, recall) }
+  claim every recall in result {
+    came_first(@timeline, recall.sale.cohort, recall.restriction, recall.sale.product)
+  }
+
+  // They're in order, and none is listed twice.
+  claim every i in 0..result.size, j in 0..i {
+    (result[j].date.day_number(), result[j].id[..])
+      < (result[i].date.day_number(), result[i].id[..])
+  }
+
+  prove every dose: Event, cohort: Name, day: Int {
+    has_reached(@timeline, dose, cohort, day) == has_reached(@events, dose, cohort, day)
+  } by {
+    routes.also_reaches(@events, day, @timeline, day)
+    routes.also_reaches(@timeline, day, @events, day)
+  }
+
+  prove has_unique_ids(@timeline)
+  recalls.recalls_in(@timeline)
+}
 
 // Returns what has changed among the sales to recall since the records were `recorded`, as after
 // `new_corrected`. Records that were impossible count as having had none.

@@ -5,7 +5,7 @@ import unicode
 import ./events { Event, Name, Product }
 import ./flock { History, Status }
 import ./routes
-import ./rules { has_reached, lasts_through, treats }
+import ./rules { has_reached, is_listed, lasts_through, treats }
 
 // Where a bird ends up if it starts in `start`, and goes along with each of `rides` that leaves the
 // cohort that it's in.
@@ -92,6 +92,42 @@ pub proof fn order_never_changes_a_restriction(
 
   is_restricted_as_long(a, b, date, cohort, product)
   is_restricted_as_long(b, a, date, cohort, product)
+}
+
+// Whoever asks about no product, and is told that a cohort is clear, can sell its meat and its
+// eggs. Nor is a cohort held back if both are clear.
+pub proof fn clear_means_both_are_clear(history: History, date: Date, cohort: Name) {
+  claim is_restricted(history.on(date), cohort)
+    == (is_restricted(history.on(date, :meat), cohort)
+      or is_restricted(history.on(date, :eggs), cohort))
+}
+
+// A sale is listed exactly when its cohort shows as restricted for that product on that date, and
+// through the same day.
+pub proof fn recalls_agree_with_statuses(history: History, event: Event) {
+  require history.events.has(event)
+
+  claim if event.action is :sale(sold) {
+    is_listed(history.recalls(), event.id)
+      == is_restricted(history.on(event.date, sold.product), sold.cohort)
+  }
+
+  claim every recall in history.recalls() {
+    if recall.id == event.id {
+      last_restricted_day(history.on(event.date, recall.sale.product), recall.sale.cohort)
+        == recall.restriction.last_day.day_number()
+    }
+  }
+}
+
+// It makes no difference to the list how late a record came, or in what order.
+pub proof fn order_never_changes_a_recall(a: History, b: History, event: Event) {
+  require is_permutation(a.events, b.events), a.events.has(event)
+
+  claim is_listed(a.recalls(), event.id) == is_listed(b.recalls(), event.id)
+
+  routes.also_reaches(a.events, event.date.day_number(), b.events, event.date.day_number())
+  routes.also_reaches(b.events, event.date.day_number(), a.events, event.date.day_number())
 }
 
 // One group of birds can't be listed twice, restricted under one spelling and clear under another.

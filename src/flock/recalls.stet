@@ -7,6 +7,9 @@ import ./events { Event, Name, Product, Sale }
 import ./flock { Restriction }
 import ./lemmas
 import ./restrictions
+import ./rules {
+  came_first, has_right_restriction, has_unique_ids, is_for, is_listed, needs_recall,
+}
 
 // A sale whose cohort was restricted for that product at the end of its date.
 pub data Recall { id: Name, date: Date, sale: Sale, restriction: Restriction }
@@ -53,6 +56,19 @@ fn is_same_row(a: Recall, b: Recall) -> Bool {
 internal fn recalls_in(timeline: [Event]) -> List<Recall> {
   proved require lemmas.is_in_date_order(timeline)
 
+  claim never panics
+  claim every recall in result { is_right(timeline, recall) }
+  claim every event in timeline {
+    if needs_recall(timeline, event) { is_listed(result, event.id) }
+  }
+
+  claim if has_unique_ids(timeline) {
+    every i in 0..result.size, j in 0..i {
+      (result[j].date.day_number(), result[j].id[..])
+        < (result[i].date.day_number(), result[i].id[..])
+    }
+  }
+
   var found = restricted_sales(timeline, :meat)
   found.append(restricted_sales(timeline, :eggs))
   found.sort_by(recall => (recall.date.day_number(), recall.id[..]))
@@ -62,6 +78,17 @@ internal fn recalls_in(timeline: [Event]) -> List<Recall> {
 fn restricted_sales(timeline: [Event], product: Product) -> List<Recall> {
   proved require lemmas.is_in_date_order(timeline)
 
+  claim never panics
+  claim every recall in result {
+    is_right(timeline, recall) and recall.sale.product == product
+  }
+
+  claim every event in timeline {
+    if sells(event, product) and needs_recall(timeline, event) { is_listed(result, event.id) }
+  }
+
+  claim if has_unique_ids(timeline) { has_no_repeats(result) }
+
   if not timeline.any(event => event.action is :sale(sale) and sale.product == product) {
     return []
   }
@@ -69,11 +96,16 @@ fn restricted_sales(timeline: [Event], product: Product) -> List<Recall> {
   var found = List<Recall>(), latest = Map<Name, Restriction>(), start = 0
   while start < timeline.size {
     invariant lemmas.is_between_days(latest, timeline, start, product)
+    invariant are_found_so_far(found, timeline, start, product)
 
     // The whole day runs first, since its transfers may bring a restriction after an egg sale.
     end = restrictions.run_next_day(edit latest, timeline, start, product)
     for at in start..end {
-      if recall_of(timeline[at], latest, product) is some(recall) { found.push(recall) }
+      invariant are_found_so_far(found, timeline, at, product)
+
+      if recall_of(timeline[at], latest, product, proof_only(timeline)) is some(recall) {
+        found.push(recall)
+      }
     }
 
     start = end
@@ -82,10 +114,56 @@ fn restricted_sales(timeline: [Event], product: Product) -> List<Recall> {
   found
 }
 
-fn recall_of(event: Event, latest: Map<Name, Restriction>, product: Product) -> Recall? {
+fn recall_of(
+  event: Event,
+  latest: Map<Name, Restriction>,
+  product: Product,
+  timeline: ProofOnly<List<Event>>,
+) -> Recall? {
+  proved require timeline.has(event), lemmas.all_came_first(latest, timeline, product)
+  proved require lemmas.are_restrictions_on(latest, timeline, event.date.day_number(), product)
+
+  claim never panics
+  claim (result is not none) == (sells(event, product) and needs_recall(timeline, event))
+  claim if result is some(recall) { is_for(recall, event) and is_right(timeline, recall) }
+
   :sale(sale) = event.action else return none
   if sale.product != product { return none }
   restriction = try latest.get(sale.cohort)
   if restriction.has_ended_before(event.date) { return none }
   Recall { id: event.id, date: event.date, sale, restriction }
+}
+
+spec fn sells(event: Event, product: Product) -> Bool {
+  event.action is :sale(sale) and sale.product == product
+}
+
+// The recall is for a sale that needs one, and names the right treatment.
+internal spec fn is_right(timeline: [Event], recall: Recall) -> Bool {
+  opaque
+
+  (any event in timeline { is_for(recall, event) and needs_recall(timeline, event) })
+    and has_right_restriction(timeline, recall)
+    and came_first(timeline, recall.sale.cohort, recall.restriction, recall.sale.product)
+}
+
+spec fn has_no_repeats(recalls: [Recall]) -> Bool {
+  every i in 0..recalls.size, j in 0..i { recalls[i].id != recalls[j].id }
+}
+
+// These are the product's recalls among the first `size` events.
+spec fn are_found_so_far(found: [Recall], timeline: [Event], size: Int, product: Product) -> Bool {
+  0 <= size <= timeline.size
+    and (every recall in found {
+      is_right(timeline, recall) and recall.sale.product == product
+    })
+    and (every recall in found {
+      any at in 0..size { timeline[at].id == recall.id }
+    })
+    and (every at in 0..size {
+      if sells(timeline[at], product) and needs_recall(timeline, timeline[at]) {
+        is_listed(found, timeline[at].id)
+      }
+    })
+    and (if has_unique_ids(timeline) { has_no_repeats(found) })
 }

@@ -7,6 +7,7 @@ import unicode
 import ./corrections { Change }
 import ./events { Action, Event, Name, Product }
 import ./flock { Restriction }
+import ./recalls { Recall }
 
 // Within a day, hatches come first, then treatments and egg sales, then transfers, then losses and
 // meat sales.
@@ -259,6 +260,36 @@ pub spec fn came_first(
 pub spec fn covers(restriction: Restriction?, dose: Event, product: Product?) -> Bool {
   end = period_end(dose, product) else return true
   restriction is some(held) and end <= held.last_day.day_number()
+}
+
+// Whether `event` is a sale, and a treatment that had reached its cohort by the end of its date
+// still restricted that product.
+pub spec fn needs_recall(events: [Event], event: Event) -> Bool {
+  event.action is :sale(sold) and any dose: Event {
+    has_reached(events, dose, sold.cohort, event.date.day_number())
+      and lasts_through(dose, event.date.day_number(), sold.product)
+  }
+}
+
+pub spec fn is_for(recall: Recall, event: Event) -> Bool {
+  recall.id == event.id and recall.date == event.date and event.action == :sale(recall.sale)
+}
+
+// Whether the recall's restriction is the latest-ending one for its product that had reached the
+// cohort by its date, and hadn't ended.
+pub spec fn has_right_restriction(events: [Event], recall: Recall) -> Bool {
+  day = recall.date.day_number()
+  day <= recall.restriction.last_day.day_number()
+    and is_justified(events, recall.sale.cohort, recall.restriction, day, recall.sale.product)
+    and every dose: Event {
+      if has_reached(events, dose, recall.sale.cohort, day) {
+        covers(recall.restriction, dose, recall.sale.product)
+      }
+    }
+}
+
+pub spec fn is_listed(recalls: [Recall], id: Name) -> Bool {
+  any recall in recalls { recall.id == id }
 }
 
 pub spec fn has_id(events: [Event], id: Name) -> Bool {
