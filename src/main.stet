@@ -94,6 +94,18 @@ fn show(path: Path, date: Date, product: Product?) {
 }
 
 fn recall(path: Path) {
+  claim never uses files except [files.read]
+
+  // It prints the library's list for that file, and nothing else.
+  claim if succeeds {
+    any io.read_text(from, _) returned text {
+      from == path
+        and event_file.read_events(text) returns recorded
+        and History.new(recorded) returns history
+        and io.printed() == report.recall_list(history.recalls()).bytes
+    }
+  }
+
   history = read_history(path)
   io.with_stdout(print => print(report.recall_list(history.recalls())))
 }
@@ -107,6 +119,12 @@ fn correct(path: Path, correction_path: Path) {
     any io.read_text(from, _) returned text {
       from == correction_path and event_file.read_correction(text) returns read and read == changes
     }
+  }
+
+  // It only prints once it has saved, and only succeeds if it has printed all of that save's news.
+  claim before io.write_stdout(_) { io.update returned _ }
+  claim if succeeds {
+    last corrected_file(_, _, _) returned corrected and io.printed() == corrected.notice.bytes
   }
 
   correction = io.read_text(correction_path)
@@ -138,12 +156,14 @@ fn correct(path: Path, correction_path: Path) {
 
 fn corrected_file(path: Path, text: Str, changes: [Change]) -> Corrected fails Failure {
   // It has the file's events in their order, with just those changes, and they make a history.
+  // The notice has what that changed among the sales to recall.
   claim if succeeds {
     event_file.read_events(text) returns recorded and any kept: List<Event> {
       rules.ids_fit(recorded, changes)
         and kept == rules.corrected(recorded, changes)
-        and History.new(kept) returns _
+        and History.new(kept) returns history
         and result.text == event_file.write_events(kept, event_file.has_egg_columns(text))
+        and result.notice == report.recall_notice(history.recall_changes_since(recorded))
     }
   }
 

@@ -46,12 +46,19 @@ pub spec fn shows(row: [Text], cohort: Name, status: Status) -> Bool {
     and row[4] == "{held.event_id}: {given.medicine} given to {given.cohort} on {held.treated_on}"
 }
 
+const recall_alignments: List<unicode.Align> = [:left, :left, :left, :left, :right]
+
 pub fn recall_list(recalls: [Recall]) -> Text {
+  claim recalls.is_empty() or result == recall_table(recalls)
+
   if recalls.is_empty() { "no sale needs recalling\n" } else { recall_table(recalls) }
 }
 
 // This is empty if nothing has changed.
 pub fn recall_notice(changes: RecallChanges) -> Text {
+  claim changes.new_or_changed.is_empty()
+    or result.starts_with(recall_table(changes.new_or_changed))
+
   dropped = changes.dropped.map(id => "no longer to recall: {id}\n").join("")
   if changes.new_or_changed.is_empty() {
     dropped
@@ -61,10 +68,16 @@ pub fn recall_notice(changes: RecallChanges) -> Text {
 }
 
 fn recall_table(recalls: [Recall]) -> Text {
-  unicode.format_table(recall_rows(recalls), [:left, :left, :left, :left, :right])
+  claim result == unicode.format_table(recall_rows(recalls), recall_alignments)
+
+  unicode.format_table(recall_rows(recalls), recall_alignments)
 }
 
 fn recall_rows(recalls: [Recall]) -> List<List<Text>> {
+  // Below the headings there's one row for each sale, in the list's order.
+  claim result.size == 1 + recalls.size
+  claim every at, recall in recalls { shows_recall(result[1 + at], recall) }
+
   headings: List<List<Text>> = [
     ["sale", "date", "cohort", "product", "number", "buyer", "through", "treatment"],
   ]
@@ -72,6 +85,8 @@ fn recall_rows(recalls: [Recall]) -> List<List<Text>> {
 }
 
 fn recall_row(recall: Recall) -> List<Text> {
+  claim shows_recall(result, recall)
+
   sale = recall.sale
   [
     recall.id,
@@ -83,4 +98,18 @@ fn recall_row(recall: Recall) -> List<Text> {
     "{recall.restriction.last_day}",
     recall.restriction.cause(),
   ]
+}
+
+spec fn shows_recall(row: [Text], recall: Recall) -> Bool {
+  (sale, held) = (recall.sale, recall.restriction)
+  given = held.treatment
+  row.size == 8
+    and row[0] == recall.id
+    and row[1] == "{recall.date}"
+    and row[2] == sale.cohort
+    and row[3] == (if sale.product == :meat { "meat" } else { "eggs" })
+    and row[4] == "{sale.number}"
+    and row[5] == sale.buyer
+    and row[6] == "{held.last_day}"
+    and row[7] == "{held.event_id}: {given.medicine} given to {given.cohort} on {held.treated_on}"
 }

@@ -12,9 +12,9 @@ import ./refusals { Refusal }
 import ./restrictions
 import ./routes
 import ./rules {
-  all_possible, came_first, corrected, covers, farm_total, has_had_birds, has_reached,
-  has_unique_ids, head_count, ids_fit, is_first_conflict, is_justified, is_timeline_of,
-  lasts_through, up_to, has_right_restriction, is_for, is_listed, needs_recall,
+  all_possible, are_changes, tells_of_each_new_recall, came_first, corrected, covers, farm_total,
+  has_had_birds, has_reached, has_unique_ids, head_count, ids_fit, is_first_conflict, is_justified,
+  is_timeline_of, lasts_through, up_to, has_right_restriction, is_for, is_listed, needs_recall,
 }
 
 pub type Restriction = restrictions.Restriction
@@ -89,6 +89,10 @@ pub fn History.correct(edit self, changes: [Change]) -> ignorable RecallChanges 
       is_timeline_of(timeline, wanted) and is_first_conflict(timeline, event)
     }
   }
+
+  // It says just what changed in the list, so no sale gets onto it untold.
+  claim if succeeds { are_changes(result, (old self).recalls(), @recalls()) }
+  claim if succeeds { tells_of_each_new_recall(result, old @events, @events) }
 
   before = replace(edit self, History.new(corrections.with_changes(@events, changes)))
   recalls.changes_between(before.recalls(), @recalls())
@@ -166,6 +170,7 @@ pub fn History.recalls(self) -> List<Recall> {
   }
 
   // They're in order, and none is listed twice.
+  claim recalls.has_no_repeats(result)
   claim every i in 0..result.size, j in 0..i {
     (result[j].date.day_number(), result[j].id[..])
       < (result[i].date.day_number(), result[i].id[..])
@@ -185,10 +190,23 @@ pub fn History.recalls(self) -> List<Recall> {
 // Returns what has changed among the sales to recall since the records were `recorded`, as after
 // `new_corrected`. Records that were impossible count as having had none.
 pub fn History.recall_changes_since(self, take recorded: List<Event>) -> RecallChanges {
+  claim never panics
+  claim if History.new(old recorded) returns was { are_changes(result, was.recalls(), @recalls()) }
+  claim if History.new(old recorded) fails { are_changes(result, [], @recalls()) }
+  claim tells_of_each_new_recall(result, old recorded, @events)
+
   recalls.changes_between(recalls_if_possible(recorded), @recalls())
 }
 
 fn recalls_if_possible(take recorded: List<Event>) -> List<Recall> {
+  claim never panics
+  claim if History.new(old recorded) returns was { result == was.recalls() }
+  claim if History.new(old recorded) fails { result.is_empty() }
+  claim recalls.has_no_repeats(result)
+  claim every recall in result {
+    any event in old recorded { is_for(recall, event) and needs_recall(old recorded, event) }
+  }
+
   // Records with no sales needn't be checked.
   if not recorded.any(event => event.action is :sale(_)) { return [] }
   history = History.new(recorded) catch _ { return [] }

@@ -8,7 +8,7 @@ import ./flock { Restriction }
 import ./lemmas
 import ./restrictions
 import ./rules {
-  came_first, has_right_restriction, has_unique_ids, is_for, is_listed, needs_recall,
+  are_changes, came_first, has_right_restriction, has_unique_ids, is_for, is_listed, needs_recall,
 }
 
 // A sale whose cohort was restricted for that product at the end of its date.
@@ -20,15 +20,25 @@ pub data RecallChanges {
 }
 
 // Compares two histories' lists.
-pub fn changes_between(before: [Recall], after: [Recall]) -> RecallChanges {
+internal fn changes_between(before: [Recall], after: [Recall]) -> RecallChanges {
+  proved require has_no_repeats(before)
+
+  claim never panics
+  claim are_changes(result, before, after)
+
   was_at = places_by_id(before)
-  is_at = places_by_id(after)
-  RecallChanges {
-    new_or_changed: after.filter(
-      recall => not (was_at.get(recall.id) is some(at) and is_same_row(before[at], recall))
-    ),
-    dropped: before.filter(recall => not is_at.has(recall.id)).map(recall => recall.id),
+  var new_or_changed = List<Recall>()
+  for done, recall in after {
+    invariant new_or_changed == after[..done].filter(other => rules.is_news(other, before))
+
+    is_known = was_at.get(recall.id) is some(at) and is_same_row(before[at], recall)
+    prove is_known == not rules.is_news(recall, before)
+    if not is_known { new_or_changed.push(recall) }
   }
+
+  now_at = places_by_id(after)
+  dropped = before.filter(was => not now_at.has(was.id)).map(was => was.id)
+  RecallChanges { new_or_changed, dropped }
 }
 
 fn places_by_id(recalls: [Recall]) -> Map<Name, Int> {
@@ -45,6 +55,8 @@ fn places_by_id(recalls: [Recall]) -> Map<Name, Int> {
 
 // This isn't `==`, since a change to a treatment's period for the other product is no news.
 fn is_same_row(a: Recall, b: Recall) -> Bool {
+  claim result == rules.read_the_same(a, b)
+
   a.id == b.id
     and a.date == b.date
     and a.sale == b.sale
@@ -147,7 +159,7 @@ internal spec fn is_right(timeline: [Event], recall: Recall) -> Bool {
     and came_first(timeline, recall.sale.cohort, recall.restriction, recall.sale.product)
 }
 
-spec fn has_no_repeats(recalls: [Recall]) -> Bool {
+internal spec fn has_no_repeats(recalls: [Recall]) -> Bool {
   every i in 0..recalls.size, j in 0..i { recalls[i].id != recalls[j].id }
 }
 

@@ -3,6 +3,7 @@
 import time { Date }
 import ./events { Event, Name, Product, Transfer, Treatment }
 import ./lemmas
+import ./rules
 
 // The product that was asked about can't be sold up to and including `last_day`, because of the
 // treatment that's recorded as `event_id`. That may have been given to another cohort.
@@ -61,6 +62,8 @@ pub fn run_next_day(
 
 // Says which treatment is responsible, for people.
 pub fn Restriction.cause(self) -> Text {
+  claim result.bytes == rules.cause_cell(self)
+
   "{@event_id}: {@treatment.medicine} given to {@treatment.cohort} on {@treated_on}"
 }
 

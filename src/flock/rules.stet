@@ -7,7 +7,7 @@ import unicode
 import ./corrections { Change }
 import ./events { Action, Event, Name, Product }
 import ./flock { Restriction }
-import ./recalls { Recall }
+import ./recalls { Recall, RecallChanges }
 
 // Within a day, hatches come first, then treatments and egg sales, then transfers, then losses and
 // meat sales.
@@ -290,6 +290,41 @@ pub spec fn has_right_restriction(events: [Event], recall: Recall) -> Bool {
 
 pub spec fn is_listed(recalls: [Recall], id: Name) -> Bool {
   any recall in recalls { recall.id == id }
+}
+
+pub spec fn cause_cell(held: Restriction) -> [u8] {
+  given = held.treatment
+  "{held.event_id}: {given.medicine} given to {given.cohort} on {held.treated_on}".bytes
+}
+
+// Whether two recalls agree in every cell of the list.
+pub spec fn read_the_same(a: Recall, b: Recall) -> Bool {
+  (a.id, a.date, a.sale, a.restriction.last_day) == (b.id, b.date, b.sale, b.restriction.last_day)
+    and cause_cell(a.restriction) == cause_cell(b.restriction)
+}
+
+pub spec fn is_news(recall: Recall, before: [Recall]) -> Bool {
+  every was in before { not read_the_same(was, recall) }
+}
+
+pub spec fn are_changes(changes: RecallChanges, before: [Recall], after: [Recall]) -> Bool {
+  changes.new_or_changed == after.filter(recall => is_news(recall, before))
+    and changes.dropped == before.filter(was => not is_listed(after, was.id)).map(was => was.id)
+}
+
+// Whether each sale that needs recalling by the new records is told of, unless it already did by
+// the old ones, with the same date, cohort, product, number and buyer.
+pub spec fn tells_of_each_new_recall(
+  changes: RecallChanges,
+  before: [Event],
+  after: [Event],
+) -> Bool {
+  every event in after {
+    if needs_recall(after, event) {
+      is_listed(changes.new_or_changed, event.id)
+        or before.has(event) and needs_recall(before, event)
+    }
+  }
 }
 
 pub spec fn has_id(events: [Event], id: Name) -> Bool {
