@@ -213,8 +213,6 @@ pub proof fn restrictions_keep_up(
   // A dose either had arrived in the cohort already, or comes with this event.
   prove every dose: Event, cohort: Name {
     if has_arrived(timeline, dose, cohort, day, at + 1) { covers(after.get(cohort), dose, product) }
-  } by {
-    cases has_arrived(timeline, dose, cohort, day, at)
   }
 
   prove every cohort: Name {

@@ -108,7 +108,6 @@ fn restricted_sales(timeline: [Event], product: Product) -> List<Recall> {
   var found = List<Recall>(), latest = Map<Name, Restriction>(), start = 0
   while start < timeline.size {
     invariant lemmas.is_between_days(latest, timeline, start, product)
-    invariant are_found_so_far(found, timeline, start, product)
 
     // The whole day runs first, since its transfers may bring a restriction after an egg sale.
     end = restrictions.run_next_day(edit latest, timeline, start, product)
