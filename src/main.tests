@@ -697,7 +697,12 @@ test "two commands at once act as if one ran after the other" with scenarios {
 fn with_sales(scene: fn()) {
   sales = "s1,2027-03-04,meat_sale,east,1,plant\ns2,2027-03-18,meat_sale,range,1,plant\n"
   dose = "change,{header}add,t2,2027-03-03,treatment,east,,,iodine,30\n"
-  sale = "change,{header}add,s3,2027-03-06,meat_sale,east,1,plant\nadd,s4,2027-03-06,meat_sale,north,1,plant\n"
+  sale = """
+    change,{header.trim()}
+    add,s3,2027-03-06,meat_sale,east,1,plant
+    add,s4,2027-03-06,meat_sale,north,1,plant
+    """
+
   scenarios.run(
     main,
     autostart: false,
