@@ -3,7 +3,7 @@
 A library and a small command that keep a dated history of poultry cohorts. For any date they give
 each cohort's count, whether its meat and eggs are restricted, and which treatment is responsible.
 Restrictions follow birds through transfers, and a late correction is checked against the whole
-history before it's taken.
+history before it's taken. They also record sales, and say which of those to recall.
 
 ## The command
 
@@ -23,23 +23,58 @@ Build it with `stet build`, which writes tmp/main. Then, in this folder:
     east       50  clear
     north     400  restricted  2027-03-15  t1: tylosin given to north on 2027-03-05
     range     346  clear
+    $ ./flock correct farm.csv sales.csv
+    sale  date        cohort  product  number  buyer   through     treatment
+    e1    2027-03-12  north   eggs        300  packer  2027-03-15  t1: tylosin given to north on 2027-03-05
+    s1    2027-03-12  north   meat         50  plant   2027-03-15  t1: tylosin given to north on 2027-03-05
+    $ ./flock correct farm.csv egg-period.csv
+    no longer to recall: e1
+    $ ./flock recall farm.csv
+    sale  date        cohort  product  number  buyer  through     treatment
+    s1    2027-03-12  north   meat         50  plant  2027-03-15  t1: tylosin given to north on 2027-03-05
+    $ ./flock show farm.csv 2027-03-12 --product eggs
+    cohort  birds  status  through  treatment
+    east       50  clear
+    north     350  clear
+    range     346  clear
 
 `show` gives the end of that day. `through` is the last restricted day, which is the treatment's
-date plus its withdrawal days. The exit code is 1 if a history or a correction is refused, and 2 for
-a wrong command line or a file that can't be read or written.
+date plus its withdrawal days. `--product meat` or `--product eggs` counts that product's periods
+alone. Without it, each treatment counts with the longer of its two.
+
+`recall` lists each sale whose cohort was restricted for that product at the end of the sale's date,
+by date and then by id, or prints `no sale needs recalling`. Such a sale is never a conflict.
+
+Once `correct` has saved, it prints the rows of that list that are new or differ in any cell, and
+then a line for each sale that has left it. A file that was impossible counts as having had an empty
+list. **If `correct` is killed or the power fails, run `recall`,** since it may have saved without
+telling you.
+
+The exit code is 1 if a history or a correction is refused, and 2 for a wrong command line or a file
+that can't be read or written.
 
 ## The files
 
-An **event file** is UTF-8 CSV with exactly this header, and its rows can be in any order of dates.
-Each row has an id of your choice, and leaves empty the columns that it doesn't use. A cohort begins
-with the first hatch or transfer into it.
+An **event file** is UTF-8 CSV with this header, and its rows can be in any order of dates. Each row
+has an id of your choice, and leaves empty the columns that it doesn't use. A cohort begins with the
+first hatch or transfer into it.
 
-    id,date,event,cohort,birds,to,medicine,withdrawal_days
-    h1,2027-03-01,hatch,north,500,,,
-    t1,2027-03-05,treatment,north,,,tylosin,10
-    m1,2027-03-07,transfer,north,100,east,,
-    d1,2027-03-11,death,east,4,,,
-    c1,2027-03-11,cull,north,2,,,
+    id,date,event,cohort,birds,to,medicine,withdrawal_days,eggs,egg_days
+    h1,2027-03-01,hatch,north,500,,,,,
+    t1,2027-03-05,treatment,north,,,tylosin,10,,3
+    m1,2027-03-07,transfer,north,100,east,,,,
+    d1,2027-03-11,death,east,4,,,,,
+    c1,2027-03-11,cull,north,2,,,,,
+    e1,2027-03-12,egg_sale,east,,packer,,,80,
+    s1,2027-03-16,meat_sale,north,50,plant,,,,
+
+- A sale has its buyer in `to`, who is never a cohort, even if spelled like one. A meat sale lowers
+  the count. An egg sale doesn't, and its date is the day that the eggs were laid.
+- `withdrawal_days` is the period for meat, and `egg_days` for eggs. Empty means the same as meat,
+  `none` never restricts eggs, and 0 restricts that day. The two restrictions travel separately, so
+  they may name different treatments.
+- Either kind of file can leave out the last two columns. `correct` keeps the event file's header,
+  and only adds them when it saves an event that uses one.
 
 A **correction file** has a `change` column in front. `add` puts a new event at the end, whether
 it's late or not, and `replace` and `remove` find an event by its id. The changes are made in order,
@@ -51,10 +86,11 @@ that `show` refuses for a conflict.
     replace,m1,2027-03-04,transfer,north,120,east,,
     remove,c1
 
-**Events on the same day** take effect in this order: hatches, treatments, transfers, and then
-deaths and culls. So birds that move on the day of a treatment always carry it. Within each of those
-groups, counts go by the file's order, so list a transfer after any that brings the birds it needs.
-To add a forgotten one ahead of another, follow its `add` with a `remove` and an `add` of the other.
+**Events on the same day** take effect in this order: hatches; treatments and egg sales; transfers;
+and then deaths, culls and meat sales. So birds that move on the day of a treatment always carry it.
+Within each of those groups, counts go by the file's order, so list a transfer after any that brings
+the birds it needs. To add a forgotten one ahead of another, follow its `add` with a `remove` and an
+`add` of the other.
 
 **A restriction passes along a day's transfers whatever their order,** through chains and rings of
 any length, since records have no time of day. Each transfer carries the latest end date that
@@ -62,11 +98,11 @@ reaches its source that day. It passes only the way that the birds go, and never
 on an earlier day. So birds that really left before the treated ones came that day are held too,
 unless the newcomers go into a cohort with a new name.
 
-A history is refused if a count would go below zero, if a treatment is for a cohort that has no
-birds that day, or if two cohorts' names differ only in case, as `east` and `East` do. That goes for
-any alphabet, by Unicode's simple case folding, and for emptied cohorts too. The refusal names the
-first event to take effect with a second spelling. To respell a name, replace every event that uses
-it in one correction.
+A history is refused if a count would go below zero, if a treatment or an egg sale is for a cohort
+that has no birds that day, or if two cohorts' names differ only in case, as `east` and `East` do.
+That goes for any alphabet, by Unicode's simple case folding, and for emptied cohorts too. The
+refusal names the first event to take effect with a second spelling. To respell a name, replace
+every event that uses it in one correction.
 
 **Any other misspelling still starts a new cohort,** with no warning. Treated birds that are moved
 to `eats` leave `east` clear. The same goes for a missing accent, a Cyrillic `А` for a Latin `A`,
@@ -80,14 +116,19 @@ It's in src/flock, and uses no files or clock. Add it to a project with
 ```stet
 import time { Date }
 import farm/flock { History }
-import farm/flock/events { Event, Treatment }
+import farm/flock/events { Event, Sale, Treatment }
 
 fn main() {
   day = Date.of(2027, 3, 1) else panic("that's a date")
-  var history = History.new([Event { id: "h1", date: day, action: :hatch("north", 500) }])
+  eggs = Sale { cohort: "north", product: :eggs, number: 300, buyer: "packer" }
+  var history = History.new([
+    Event { id: "h1", date: day, action: :hatch("north", 500) },
+    Event { id: "e1", date: day, action: :sale(eggs) },
+  ])
 
-  dose = Treatment { cohort: "north", medicine: "tylosin", withdrawal_days: 10 }
-  history.correct([:add(Event { id: "t1", date: day, action: :treatment(dose) })])
+  dose = Treatment { cohort: "north", medicine: "tylosin", withdrawal_days: 10, egg_days: :days(3) }
+  news = history.correct([:add(Event { id: "t1", date: day, action: :treatment(dose) })])
+  for recall in news.new_or_changed { Console.print("ring {recall.sale.buyer} about {recall.id}") }
 
   for cohort, status in history.on(day) {
     Console.print("{cohort} has {status.birds} birds")
@@ -98,24 +139,32 @@ fn main() {
 }
 ```
 
-`History.new_corrected(events, changes)` mends records that `History.new` refuses for a conflict.
-`farm/flock/corrections` has the type `Change`, `farm/flock/refusals` has `Refusal`, and
-`farm/flock/event_file` reads and writes the CSV. Pass a name or an id that a person typed through
-`parse` in `farm/flock/names`, which gives its one spelling or says what's wrong with it. Do that
-before you look a cohort up in what `on` returns, too, since another spelling finds nothing.
+`history.on(day, :eggs)` asks about one product, and `history.recalls()` gives the recall list.
+`History.new_corrected(events, changes)` mends records that `History.new` refuses for a conflict,
+and `recall_changes_since(events)`, on the mended history, says what that changed in the list.
 
-Each call of `on` or `correct` replays the events, and the command takes a few seconds and up to
-1.4 GB for two million of them in a million cohorts.
+`farm/flock/corrections` has the type `Change`, `farm/flock/refusals` has `Refusal`,
+`farm/flock/recalls` has `Recall` and `RecallChanges`, and `farm/flock/event_file` reads and writes
+the CSV.
+
+Pass a name or an id that a person typed through `parse` in `farm/flock/names`, which gives its one
+spelling or says what's wrong with it. Do that before you look a cohort up in what `on` returns,
+too, since another spelling finds nothing.
+
+Each call of `on`, `recalls` or `correct` replays the events. The command takes a few seconds and up
+to 1.4 GB for two million of them in a million cohorts, or about 1 GB for a million of which half
+are sales to recall.
 
 ## What's proved and what's tested
 
-These are proved of the library's `History`, for all inputs, in the terms of src/flock/rules.stet:
+These are proved of the library's `History`, for all inputs, in the terms of src/flock/rules.stet.
+What they say of restrictions holds for meat, for eggs, and for the longer of the two periods.
 - Events take effect in the order above, and no count is below zero after any of them.
 - No two cohorts have names that differ only in case. That takes Unicode's folding from Stet's
   `unicode` library.
-- A cohort's count on a date is what hatched or moved in by then, less what moved out, died or was
-  culled. Every cohort that has had birds is listed, and the counts add up to all that hatched less
-  all that died or were culled.
+- A cohort's count on a date is what hatched or moved in by then, less what moved out, died, was
+  culled or was sold for meat. Every cohort that has had birds is listed, and the counts add up to
+  all that hatched less all that died, were culled or were sold.
 - A cohort that a treatment has reached, through any chain of transfers, is restricted until at
   least the end of that treatment's period. Wherever a treated bird goes, it's never shown as clear
   before then, in whatever order a day's transfers happened or are listed.
@@ -125,39 +174,54 @@ These are proved of the library's `History`, for all inputs, in the terms of src
   and ends when that one's period does. If several end on that day, none of the others reached the
   cohort before it. For that, a day's transfers count in the file's order, and a treatment that only
   comes against that order arrives after the day's others.
+- With no product, a cohort is clear exactly when both its meat and its eggs are.
+- A sale is listed for recall exactly when its cohort is restricted for that product at the end of
+  its date, whatever the order of the records. It's listed once, in order of date and id, with the
+  end date that `on` gives, and a treatment that meets the rule above for naming one.
+- A correction returns exactly the rows of that list that are new or differ, and the ids that have
+  left it. So it tells of every sale that it puts on the list. The same goes for
+  `recall_changes_since`, for which impossible records had an empty list.
 - An accepted correction makes exactly its changes, and leaves the very history that the corrected
   records would have made from the start.
 - A refused correction leaves the history as it was. If its ids are right, it's only refused for a
   conflict, and the first conflicting event is named.
 - `History.new_corrected` gives the history of the corrected records, whatever conflicts they had.
   If the ids are right, it only refuses for one that's left, and names the first.
-- Making a history, correcting it and asking about a date never panic, unless memory runs out.
+- Making a history, correcting it and asking about a date or the recalls never panic, unless memory
+  runs out.
 
 These are proved of the command:
-- `show` changes no file, and prints the library's answer for the events that it read and the date
-  that it was given. The table has one row for each cohort, in order, with its count and its
-  restriction, and says `clear` only if there's none.
+- `show` changes no file, and prints the library's answer for the events that it read, and the date
+  and product that it was given. The table has one row for each cohort, in order, with its count and
+  its restriction, and says `clear` only if there's none.
+- `recall` changes no file, and prints the library's list for the events that it read, with one row
+  for each sale.
 - `correct` writes only the event file, and replaces it at most once. What it saves is the events
   that it read, in their order, with exactly the correction's changes, and they make a possible
   history. So a correction with a conflict or a wrong id is never saved.
+- `correct` only prints once it has saved, and only succeeds if it has printed the library's changes
+  to the recall list, with one row for each sale that's new or differs.
 - Once the command line has been parsed, that command is run, with its files and its date. The exit
   code is 0 if it succeeds, and never if it fails.
 
 The proofs of the command take the CSV reader and writer as they are, and stop at the table's cells
 and at the bytes that are handed over to be saved. These are only tested:
-- Reading and writing CSV, and which spellings make the same name.
+- Reading and writing CSV, keeping the header, and which spellings make the same name.
 - Parsing the command line, whether a failure exits with 1 or 2, and the table's headings and
   alignment.
 - That the command takes every file and correction that the library would.
 - What a refusal says beyond its event, and which of two tied treatments is named if one transfer
   brings both, or both come against the file's order.
+- That `recall` and `show` name the same treatment in those ties.
+- The lines that say `no longer to recall`, and the advice to run `recall` if saving or printing
+  fails.
 - That following a day's transfers comes to an end, and is quick for a chain of 100,000.
 - Saving: a refused correction leaves the file's bytes alone, two runs at once take turns, and a
   crash or a failing disk leaves the old file or the new one.
 
 The library and the command are also compared with a slow model, through random corrections. That
-covers every field of every status, the saved file and the printed table, and includes files that
-are impossible, names in the wrong case, and days of chains, rings and ties.
+covers every field of every status and recall, the saved file and what each command prints, and
+includes files that are impossible, names in the wrong case, and days of chains, rings and ties.
 
-The forms of names, bird numbers and end dates are checked at run time, when an event is made. The
-CSV reader reports a bad one with its line, and a caller's code that builds one panics.
+The forms of names, numbers of birds or eggs and end dates are checked at run time, when an event is
+made. The CSV reader reports a bad one with its line, and a caller's code that builds one panics.
