@@ -1,9 +1,12 @@
 # Notes
 
 ## Open questions
-- **What if `correct` is stopped after it has saved, and before it has printed?** It's only to tell
-  once it has saved, so a kill or a power cut in between leaves sales on the list untold. Taken as
-  acceptable, since that run never exits with 0, and `recall` gives the whole list.
+- **Does a cohort start afresh if it's emptied and restocked on the same day?** Taken as no: it has
+  to end a day with no birds. Records have no time of day, so the two flocks may have met (rule 3),
+  and the order of the day's transfers mustn't decide it (rule 8).
+- **Is a cohort clear on the day that its last birds leave?** Taken as no: it shows 0 birds and that
+  day's restriction, and stands empty from the next day. Otherwise the sale of those birds, and of
+  their last eggs, would drop off the recall list (rule 10).
 
 ## Rules that must always hold
 1. No cohort ever has fewer than zero birds, even partway through a day.
@@ -11,8 +14,8 @@
    for meat. A transfer neither makes nor loses a bird.
 3. Treated birds, and all that they've mixed with, are never shown as clear for a product before its
    withdrawal period ends, wherever they've moved.
-4. A restriction runs to the latest end date for its product that reached the cohort and no further,
-   and names the treatment that set that date.
+4. A restriction runs to the latest end date for its product that reached the cohort since it last
+   started afresh, and no further, and names the treatment that set that date.
 5. After a correction, every answer is what it would have been if the records had always been right.
 6. A correction is taken whole or not at all. A refusal names the conflicting event, and leaves the
    history and its file untouched.
@@ -24,6 +27,9 @@
     however late or in whatever order the records came.
 11. No correction puts a sale on the list without telling the user.
 12. Without `--product`, a cohort is shown as clear only if both its meat and its eggs are.
+13. A new flock in a cohort that stood empty is restricted only by what it brought, was given or has
+    since mixed with.
+14. Starting afresh never changes a count, or whether a history is accepted.
 
 ## Other rules
 - Ids, medicines and buyers are compared exactly, so the id `T1` isn't `t1`.
@@ -43,10 +49,11 @@
 - An `egg_days` is saved as it was given, so one that equals `withdrawal_days` still needs the
   longer header. `none` is written in lower case.
 - `--product` can only be given once.
-- Emptying a cohort doesn't lift its restriction, so an unrelated group needs a new name.
+- A cohort that ends a day with no birds starts afresh the next day, for meat and eggs, however its
+  last birds left. That goes for one that birds only passed through, too.
 - A treatment covers its whole cohort, and chicks that hatch into a restricted cohort are restricted.
-- If two treatments end on the same day, a cohort names the one that reached it first. If one
-  transfer brings both, it names the one that the birds' last cohort did.
+- If two treatments end on the same day, a cohort names the one that reached it first since it last
+  started afresh. If one transfer brings both, it names the one that the birds' last cohort did.
 - For such a tie, a day's transfers count in the file's order. A treatment that only gets to a
   cohort against that order arrives after that day's others. If several transfers bring such
   treatments, the cohort names the one whose id sorts first by its bytes.
