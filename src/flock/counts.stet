@@ -1,6 +1,7 @@
 // Counts each cohort's birds through a timeline, and finds the first event that is impossible.
 
 import time { Date }
+import ./emptyings { Emptyings }
 import ./events { Action, Birds, Event, Name }
 import ./refusals { Problem, Refusal }
 import ./rules {
@@ -12,15 +13,16 @@ import ./spellings { Spellings }
 // A cohort is listed from the first event that puts birds in it, even after it's been emptied.
 pub type Counts = Map<Name, Int>
 
-// Fails with the first event that conflicts with those before it.
-pub fn check_timeline(timeline: [Event]) fails Refusal {
+// Fails with the first event that conflicts with those before it. It also finds when each cohort is
+// emptied, which would otherwise mean counting them all again for every answer.
+pub fn check_timeline(timeline: [Event]) -> ignorable Emptyings fails Refusal {
   claim succeeds == all_possible(timeline)
   claim if fails Refusal(refusal) {
     refusal is :conflict(event, _) and is_first_conflict(timeline, event)
   }
 
   arrivals = arrivals_in(timeline)
-  var counts = Counts(), spelled = Spellings()
+  var counts = Counts(), spelled = Spellings(), emptied = Emptyings()
   for at, event in timeline {
     invariant every cohort: Name {
       birds_in(counts, cohort) == head_count(timeline[..at], cohort)
@@ -55,7 +57,10 @@ pub fn check_timeline(timeline: [Event]) fails Refusal {
 
     prove has_counts_in_range(timeline[..at + 1])
     prove is_possible(timeline, at)
+    emptyings.update(edit emptied, event, counts)
   }
+
+  emptied
 }
 
 // The timeline has to be one that `check_timeline` accepts, or the start of one.
