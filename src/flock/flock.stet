@@ -5,6 +5,7 @@ pub module
 import time { Date }
 import ./corrections { Change }
 import ./counts
+import ./emptyings { Emptyings }
 import ./events { Event, Name, Product }
 import ./lemmas
 import ./recalls { Recall, RecallChanges }
@@ -27,10 +28,13 @@ pub data Status { birds: Int, restriction: Restriction? }
 pub type History {
   pub readonly events: List<Event>,    // In the order that they were recorded.
   pub readonly timeline: List<Event>,  // The same events, in the order that they take effect.
+  emptied: Emptyings,
 }
   claim has_unique_ids(@events)
   claim is_timeline_of(@timeline, @events)
   claim all_possible(@timeline)
+
+pub History is Equal
 
 // The events can be in any order of dates.
 pub fn History.new(take recorded: List<Event>) -> History fails Refusal {
@@ -45,8 +49,8 @@ pub fn History.new(take recorded: List<Event>) -> History fails Refusal {
 
   if repeated_id(recorded) is some(id) { fail :duplicate_id(id) }
   timeline = events.in_time_order(recorded)
-  counts.check_timeline(timeline)
-  History { events: recorded, timeline }
+  emptied = counts.check_timeline(timeline)
+  History { events: recorded, timeline, emptied }
 }
 
 // Makes a history of the recorded events as the changes leave them. The events needn't be possible
@@ -99,7 +103,8 @@ pub fn History.correct(edit self, changes: [Change]) -> ignorable RecallChanges 
 }
 
 // Returns the status at the end of `date` of each cohort that has had birds by then. With no
-// product, each treatment counts with the longer of its periods.
+// product, each treatment counts with the longer of its periods. A cohort that ends a day with no
+// birds keeps its restriction for that day, and starts afresh on the next.
 pub fn History.on(self, date: Date, product: Product? = none) -> Map<Name, Status> {
   claim never panics
   claim every cohort: Name {
@@ -149,7 +154,8 @@ pub fn History.on(self, date: Date, product: Product? = none) -> Map<Name, Statu
     lemmas.treated_cohort_has_had_birds(@timeline, date, past.size, cohort)
   }
 
-  statuses(counts.counts_after(past), restrictions.restrictions_after(past, product), date)
+  latest = restrictions.restrictions_on(@timeline, @emptied, date, product)
+  statuses(counts.counts_after(past), latest, date)
 }
 
 // Returns the sales that need recalling, by date and then by the id's bytes.
@@ -184,7 +190,7 @@ pub fn History.recalls(self) -> List<Recall> {
   }
 
   prove has_unique_ids(@timeline)
-  recalls.recalls_in(@timeline)
+  recalls.recalls_in(@timeline, @emptied)
 }
 
 // Returns what has changed among the sales to recall since the records were `recorded`, as after

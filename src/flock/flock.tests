@@ -207,3 +207,70 @@ test "ids and medicines may differ only in case, from each other or from a cohor
 
   expect history.summary(1) == "tylosin 1 TYLOSIN"
 }
+
+// A's 10 birds are restricted through the 22nd, and B's 10 are clear.
+fn treated_house(later: [Event]) -> History {
+  History.new(
+    [hatch("hA", 1, "A", 10), hatch("hB", 1, "B", 10), treatment("t", 2, "A", 20)] + later
+  )
+}
+
+test "an emptied cohort is restricted that day, and clear from the next" {
+  history =
+    treated_house([each(death("x", 5, "A", 10), cull("x", 5, "A", 10), meat_sale("x", 5, "A", 10))])
+  expect history.summary(5) == "A 0 t, B 10 clear"
+  expect history.summary(6) == "A 0 clear, B 10 clear"
+}
+
+test "a restriction leaves with the birds, and comes back with them" {
+  history = treated_house([
+    transfer("out", 5, "A", "C", 10),
+    hatch("h", 6, "A", 3),
+    transfer("back", 8, "C", "A", 1),
+  ])
+
+  expect history.summary(5) == "A 0 t, B 10 clear, C 10 t"
+  expect history.summary(6) == "A 3 clear, B 10 clear, C 10 t"
+  expect history.summary(8) == "A 4 t, B 10 clear, C 9 t"
+}
+
+test "a new flock's treatment is named, even if it ends no later than the old one" {
+  days = each(1, 16)
+  history = treated_house([
+    cull("c", 5, "A", 10),
+    transfer("m", 6, "B", "A", 4),
+    treatment("new", 6, each("A", "B"), days),
+  ])
+
+  expect history.summary(6).starts_with("A 4 new, ")
+  expect history.on(march(6))["A"].restriction?.last_day == march(6 + days)
+}
+
+test "birds that only pass through a cohort leave nothing behind" {
+  history = treated_house([
+    transfer("in", 5, "A", "crate", 4),
+    transfer("out", 5, "crate", "C", 4),
+    transfer("next", 6, "B", "crate", 2),
+  ])
+
+  expect history.summary(5) == "A 6 t, B 10 clear, crate 0 t, C 4 t"
+  expect history.summary(6) == "A 6 t, B 8 clear, crate 2 clear, C 4 t"
+}
+
+test "a cohort that's restocked on the day that its birds leave doesn't start afresh" {
+  leave = each(transfer("out", 5, "A", "B", 10), cull("out", 5, "A", 10))
+  restock = each(hatch("in", 5, "A", 4), transfer("in", 5, "C", "A", 4))
+  records: List<Event> = [hatch("hC", 1, "C", 4), leave, restock]
+  expect treated_house(each(records, records.reversed())).summary(6).starts_with("A 4 t, ")
+}
+
+test "a correction can empty a cohort, or undo that" {
+  var history = treated_house([cull("c", 5, "A", 9), hatch("h", 8, "A", 4)])
+  expect history.summary(8) == "A 5 t, B 10 clear"
+
+  history.correct([:add(death("d", 7, "A", 1))])
+  expect history.summary(8) == "A 4 clear, B 10 clear"
+
+  history.correct([:replace(death("d", 8, "A", 1))])
+  expect history.summary(8) == "A 4 t, B 10 clear"
+}

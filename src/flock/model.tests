@@ -1,6 +1,6 @@
 // Compares a history with a slow model that's written from the spec and shares none of its code.
 // The model walks the calendar, and remembers every treatment that has reached each cohort, in the
-// order that they came.
+// order that they came, until a morning on which it has no birds.
 import random
 import ./corrections { Change }
 import ./events { EggDays, Event, Name, Product, Treatment }
@@ -70,6 +70,10 @@ fn pens_on(records: [Event], last_day: Int, product: Product?) -> Map<Text, Pen>
 }
 
 fn run_day(edit pens: Map<Text, Pen>, today: [Event], product: Product?) fails Impossible {
+  for _, edit pen in pens {
+    if pen.birds == 0 { pen.doses.clear() }
+  }
+
   for event in today {
     :hatch(cohort, birds) = event.action else continue
     check_spelling(pens, cohort, event.id)

@@ -3,6 +3,7 @@
 pub module
 
 import time { Date }
+import ./emptyings { Emptyings }
 import ./events { Event, Name, Product, Sale }
 import ./flock { Restriction }
 import ./lemmas
@@ -65,7 +66,7 @@ fn is_same_row(a: Recall, b: Recall) -> Bool {
 }
 
 // Returns the sales to recall by date, and then by the id's bytes.
-internal fn recalls_in(timeline: [Event]) -> List<Recall> {
+internal fn recalls_in(timeline: [Event], emptied: Emptyings) -> List<Recall> {
   proved require lemmas.is_in_date_order(timeline)
 
   claim never panics
@@ -81,13 +82,13 @@ internal fn recalls_in(timeline: [Event]) -> List<Recall> {
     }
   }
 
-  var found = restricted_sales(timeline, :meat)
-  found.append(restricted_sales(timeline, :eggs))
+  var found = restricted_sales(timeline, emptied, :meat)
+  found.append(restricted_sales(timeline, emptied, :eggs))
   found.sort_by(recall => (recall.date.day_number(), recall.id[..]))
   found
 }
 
-fn restricted_sales(timeline: [Event], product: Product) -> List<Recall> {
+fn restricted_sales(timeline: [Event], emptied: Emptyings, product: Product) -> List<Recall> {
   proved require lemmas.is_in_date_order(timeline)
 
   claim never panics
@@ -119,6 +120,7 @@ fn restricted_sales(timeline: [Event], product: Product) -> List<Recall> {
       }
     }
 
+    restrictions.start_afresh(edit latest, emptied, timeline[start].date.day_number())
     start = end
   }
 

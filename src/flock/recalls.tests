@@ -60,6 +60,19 @@ test "a sale takes no restriction to a cohort that's spelled like its buyer" {
   expect summary(history.recalls()) == "s1 7 t"
 }
 
+test "the old flock's last sales are recalled, and the new flock's aren't" {
+  history = farm_with([
+    treatment("t", 2, "A", 20),
+    egg_sale("e1", 5, "A", 1),
+    meat_sale("s1", 5, "A", 100),
+    transfer("m", 6, "B", "A", 50),
+    egg_sale("e2", 6, "A", 1),
+    meat_sale("s2", 6, "A", 50),
+  ])
+
+  expect summary(history.recalls()) == "e1 22 t, s1 22 t"
+}
+
 test "recalls are listed by date, and then by the id's bytes" {
   history = farm_with([
     treatment("t", 1, "A", 9),

@@ -1,6 +1,7 @@
 // Follows withdrawal periods from the cohorts that were treated to those that their birds join.
 
 import time { Date }
+import ./emptyings { Emptyings }
 import ./events { Event, Name, Product, Transfer, Treatment }
 import ./lemmas
 import ./rules
@@ -9,9 +10,14 @@ import ./rules
 // treatment that's recorded as `event_id`. That may have been given to another cohort.
 pub data Restriction { last_day: Date, event_id: Name, treated_on: Date, treatment: Treatment }
 
-// Returns the latest-ending restriction that has reached each cohort. It may have ended already.
-// With no product, each treatment counts with the longer of its periods.
-pub fn restrictions_after(timeline: [Event], product: Product?) -> Map<Name, Restriction> {
+// Returns the latest-ending restriction that has reached each cohort's flock by the end of `date`.
+// It may have ended already. With no product, each treatment counts with the longer of its periods.
+pub fn restrictions_on(
+  timeline: [Event],
+  emptied: Emptyings,
+  date: Date,
+  product: Product?,
+) -> Map<Name, Restriction> {
   proved require lemmas.is_in_date_order(timeline)
 
   claim never panics
@@ -23,10 +29,13 @@ pub fn restrictions_after(timeline: [Event], product: Product?) -> Map<Name, Res
   }
 
   var restrictions = Map<Name, Restriction>(), start = 0
-  while start < timeline.size {
+  while start < timeline.size and timeline[start].date.day_number() <= date.day_number() {
     invariant lemmas.is_between_days(restrictions, timeline, start, product)
 
+    day = timeline[start].date.day_number()
     start = run_next_day(edit restrictions, timeline, start, product)
+    if day == date.day_number() { return restrictions }
+    start_afresh(edit restrictions, emptied, day)
   }
 
   restrictions
@@ -58,6 +67,13 @@ pub fn run_next_day(
     product,
   )
   end
+}
+
+// Lifts the restrictions of the cohorts that were emptied on `day`. That waits until the day is
+// over, since its sales were still of the old flock.
+pub fn start_afresh(edit restrictions: Map<Name, Restriction>, emptied: Emptyings, day: Int) {
+  cohorts = emptied.get(day) else return
+  for cohort in cohorts { restrictions.swap_remove(cohort) }
 }
 
 // Says which treatment is responsible, for people.

@@ -1,4 +1,13 @@
+import ./counts
 import ./samples { cull, hatch, march, transfer, treatment }
+
+const stocked: List<Name> = ["A", "B", "C", "D", "K", "L", "Z"]
+
+// Each of the stocked cohorts begins with 5 birds.
+fn restrictions_after(later: [Event], product: Product?) -> Map<Name, Restriction> {
+  timeline = stocked.map(cohort => hatch("h{cohort}", 1, cohort, 5)) + later
+  restrictions_on(timeline, counts.check_timeline(timeline), march(31), product)
+}
 
 // Lists each restricted cohort with its last day of March and its treatment's id.
 fn summary(timeline: [Event], product: Product? = none) -> Text {
@@ -111,15 +120,10 @@ test "if two transfers bring tied treatments against the file's order, the first
   expect restrictions_after(timeline, none)["C"].event_id == "t1"
 }
 
-test "emptying a cohort doesn't lift its restriction" {
-  timeline = [
-    hatch("h1", 1, "A", 5),
-    treatment("t", 1, "A", 7),
-    cull("c", 2, "A", 5),
-    hatch("h2", 3, "A", 5),
-  ]
-
-  expect summary(timeline) == "A 8 t"
+test "emptying a cohort lifts its restriction, unless even one bird is left" {
+  (culled, expected) = each((5, ""), (4, "A 8 t"))
+  timeline = [treatment("t", 1, "A", 7), cull("c", 2, "A", culled), hatch("h2", 3, "A", 5)]
+  expect summary(timeline, each(none, some(Product.meat), some(Product.eggs))) == expected
 }
 
 test "meat and egg restrictions travel separately, and may name different treatments" {
