@@ -311,19 +311,22 @@ fn last_days_on(history: History, day: Int, product: Product?) -> Map<Name, Int?
   Map.of_pairs(statuses.map((cohort, status) => (cohort, status.restriction?.last_day.day)))
 }
 
+fn expect_same_end_dates(one: History, other: History) {
+  expect other.recalls().map(recall => recall.id) == one.recalls().map(recall => recall.id)
+  for day in 1..=last_checked_day {
+    for product in product_choices {
+      expect last_days_on(other, day, product) == last_days_on(one, day, product)
+    }
+  }
+}
+
 test "the order of the records never changes who's restricted, or through what date" (seed: u64) {
   var rng = random.new(seed)
   for _ in 0..10 {
     records = busy_days(edit rng)
     var shuffled = copy records
     rng.shuffle(edit shuffled)
-    (one, other) = (History.new(records), History.new(shuffled))
-    expect other.recalls().map(recall => recall.id) == one.recalls().map(recall => recall.id)
-    for day in 1..=last_checked_day {
-      for product in product_choices {
-        expect last_days_on(other, day, product) == last_days_on(one, day, product)
-      }
-    }
+    expect_same_end_dates(History.new(records), History.new(shuffled))
   }
 }
 
@@ -333,4 +336,49 @@ test "a history agrees with the model on days of chains, rings and ties" (seed: 
     records = busy_days(edit rng)
     expect_agreement(History.new(records), records)
   }
+}
+
+// The cohorts have only a bird or two, so they're often emptied and restocked, on one day or not.
+fn turnover_days(edit rng: random.Rng) -> List<Event> {
+  var records = List<Event>()
+  for at in 0..60 {
+    (id, day, from) = ("e{at}", 1 + at * last_event_day / 60, rng.below(4))
+    cohort = cohort_names[from]
+    event = match rng.below(12) {
+      0 => hatch(id, day, cohort, 1)
+      1 | 2 => treatment(id, day, cohort, rng.below(7), random_egg_days(edit rng, 7))
+      3 => losses(id, day, cohort)[rng.below(3)]
+      4 => egg_sale(id, day, cohort, 1)
+      else => transfer(id, day, cohort, cohort_names[(from + 1 + rng.below(3)) % 4], 1)
+    }
+
+    records = corrected(records, [:add(event)]) catch _ { continue }
+  }
+
+  records
+}
+
+fn losses(id: Name, day: Int, cohort: Name) -> List<Event> {
+  [death(id, day, cohort, 1), cull(id, day, cohort, 1), meat_sale(id, day, cohort, 1)]
+}
+
+test "a history agrees with the model as cohorts are emptied and restocked" (seed: u64) {
+  var rng = random.new(seed)
+  for _ in 0..5 {
+    records = turnover_days(edit rng)
+    expect_agreement(History.new(records), records)
+  }
+}
+
+test "the order of the records never decides whether a cohort starts afresh" (seed: u64) {
+  var rng = random.new(seed), records = turnover_days(edit rng)
+  one = History.new(records)
+
+  // Moving one event at a time to the end finds other orders that are possible.
+  for _ in 0..30 {
+    event = rng.choice(one.events) else return
+    records = corrected(records, [:remove(event.id), :add(event)]) catch _ { continue }
+  }
+
+  expect_same_end_dates(one, History.new(records))
 }
