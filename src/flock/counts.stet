@@ -3,6 +3,7 @@
 import time { Date }
 import ./emptyings { Emptyings }
 import ./events { Action, Birds, Event, Name }
+import ./lemmas
 import ./refusals { Problem, Refusal }
 import ./rules {
   all_possible, farm_total, gain, has_arrival, has_counts_in_range, has_had_birds, head_count,
@@ -16,7 +17,10 @@ pub type Counts = Map<Name, Int>
 // Fails with the first event that conflicts with those before it. It also finds when each cohort is
 // emptied, which would otherwise mean counting them all again for every answer.
 pub fn check_timeline(timeline: [Event]) -> ignorable Emptyings fails Refusal {
+  proved require lemmas.is_in_date_order(timeline)
+
   claim succeeds == all_possible(timeline)
+  claim if succeeds { emptyings.are_emptyings_of(result, timeline) }
   claim if fails Refusal(refusal) {
     refusal is :conflict(event, _) and is_first_conflict(timeline, event)
   }
@@ -30,6 +34,7 @@ pub fn check_timeline(timeline: [Event]) -> ignorable Emptyings fails Refusal {
 
     invariant every cohort: Name { birds_in(counts, cohort) >= 0 }
     invariant spellings.are_spellings_of(spelled, timeline[..at])
+    invariant emptyings.are_emptyings_of(emptied, timeline[..at])
     invariant every earlier in 0..at { is_possible(timeline, earlier) }
 
     prove every cohort: Name {
@@ -57,7 +62,10 @@ pub fn check_timeline(timeline: [Event]) -> ignorable Emptyings fails Refusal {
 
     prove has_counts_in_range(timeline[..at + 1])
     prove is_possible(timeline, at)
+
+    spec before = emptied
     emptyings.update(edit emptied, event, counts)
+    proof emptyings.keep_up(timeline, at, before, emptied, counts)
   }
 
   emptied

@@ -1,12 +1,29 @@
 // Keeps track of the days on which each cohort is emptied.
 
 import ./events { Action, Event, Name }
+import ./lemmas
+import ./rules { birds_on, gain, head_count, is_emptied, loses_birds }
 
 // The cohorts that lost their last birds on a day and ended it with none, by the day's number.
 pub type Emptyings = Map<Int, Set<Name>>
 
+pub spec fn lists(emptied: Emptyings, cohort: Name, day: Int) -> Bool {
+  emptied.get(day) is some(cohorts) and cohorts.has(cohort)
+}
+
+pub spec fn are_emptyings_of(emptied: Emptyings, events: [Event]) -> Bool {
+  opaque
+
+  every cohort: Name, day: Int {
+    lists(emptied, cohort, day) == is_emptied(events, cohort, day)
+  }
+}
+
 // Takes account of the timeline's next event. `counts` are the ones that it leaves.
 pub fn update(edit emptied: Emptyings, event: Event, counts: Map<Name, Int>) {
+  claim never panics
+  claim is_updated(old emptied, emptied, event, counts)
+
   day = event.date.day_number()
 
   // A cohort that's restocked on the same day hasn't stood empty, so its flocks may have met.
@@ -14,13 +31,15 @@ pub fn update(edit emptied: Emptyings, event: Event, counts: Map<Name, Int>) {
     cohorts.swap_remove(cohort)
   }
 
-  if source(event.action) is some(cohort) and counts.get(cohort) == 0 {
+  if source(event.action) is some(cohort) and (counts.get(cohort) else 0) == 0 {
     emptied.get_or_insert_by(day, () => Set()).add(cohort)
   }
 }
 
 // Returns the cohort that gains birds.
 fn destination(action: Action) -> read Name? {
+  claim every cohort: Name { (result == cohort) == (gain(action, cohort) > 0) }
+
   match action {
     :hatch(cohort, _) => cohort
     :transfer(transfer) => transfer.to
@@ -30,10 +49,82 @@ fn destination(action: Action) -> read Name? {
 
 // Returns the cohort that loses birds.
 fn source(action: Action) -> read Name? {
+  claim every cohort: Name { (result == cohort) == (gain(action, cohort) < 0) }
+
   match action {
     :transfer(transfer) => transfer.from
     :death(cohort, _) | :cull(cohort, _) => cohort
     :sale(sale) => if sale.product == :meat { sale.cohort } else { none }
     :hatch(_, _) | :treatment(_) => none
+  }
+}
+
+pub spec fn is_updated(
+  before: Emptyings,
+  after: Emptyings,
+  event: Event,
+  counts: Map<Name, Int>,
+) -> Bool {
+  opaque
+
+  every cohort: Name, day: Int {
+    lists(after, cohort, day)
+      == if day != event.date.day_number() {
+        lists(before, cohort, day)
+      } else {
+        gain(event.action, cohort) < 0 and (counts.get(cohort) else 0) == 0
+          or gain(event.action, cohort) <= 0 and lists(before, cohort, day)
+      }
+  }
+}
+
+pub proof fn keep_up(
+  timeline: [Event],
+  at: Int,
+  before: Emptyings,
+  after: Emptyings,
+  counts: Map<Name, Int>,
+) {
+  require 0 <= at < timeline.size, lemmas.is_in_date_order(timeline)
+  require are_emptyings_of(before, timeline[..at]), is_updated(before, after, timeline[at], counts)
+  require every cohort: Name { head_count(timeline[..at], cohort) >= 0 }
+  require every cohort: Name { head_count(timeline[..at + 1], cohort) >= 0 }
+  require every cohort: Name {
+    (counts.get(cohort) else 0) == head_count(timeline[..at + 1], cohort)
+  }
+
+  claim are_emptyings_of(after, timeline[..at + 1])
+
+  prove every cohort: Name, day: Int {
+    lists(after, cohort, day) == is_emptied(timeline[..at + 1], cohort, day)
+  } by {
+    emptied_after_next(timeline, at, cohort, day)
+  }
+}
+
+proof fn emptied_after_next(timeline: [Event], at: Int, cohort: Name, day: Int) {
+  require 0 <= at < timeline.size, lemmas.is_in_date_order(timeline)
+  require head_count(timeline[..at], cohort) >= 0, head_count(timeline[..at + 1], cohort) >= 0
+
+  spec gained = gain(timeline[at].action, cohort)
+
+  claim is_emptied(timeline[..at + 1], cohort, day)
+    == if day != timeline[at].date.day_number() {
+      is_emptied(timeline[..at], cohort, day)
+    } else {
+      gained < 0 and head_count(timeline[..at + 1], cohort) == 0
+        or gained <= 0 and is_emptied(timeline[..at], cohort, day)
+    }
+
+  spec today = timeline[at].date.day_number()
+  prove head_count(timeline[..at + 1], cohort) == head_count(timeline[..at], cohort) + gained
+  prove birds_on(timeline[..at + 1], cohort, day)
+    == birds_on(timeline[..at], cohort, day) + if today <= day { gained } else { 0 }
+  prove loses_birds(timeline[..at + 1], cohort, day)
+    == (loses_birds(timeline[..at], cohort, day) or today == day and gained < 0)
+  if day == today {
+    prove birds_on(timeline[..at], cohort, day) == head_count(timeline[..at], cohort)
+  } else if day > today {
+    prove not loses_birds(timeline[..at], cohort, day)
   }
 }

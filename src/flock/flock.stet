@@ -16,6 +16,7 @@ import ./rules {
   all_possible, are_changes, tells_of_each_new_recall, came_first, corrected, covers, farm_total,
   has_had_birds, has_reached, has_unique_ids, head_count, ids_fit, is_first_conflict, is_justified,
   is_timeline_of, lasts_through, up_to, has_right_restriction, is_for, is_listed, needs_recall,
+  names_the_first,
 }
 
 pub type Restriction = restrictions.Restriction
@@ -33,6 +34,7 @@ pub type History {
   claim has_unique_ids(@events)
   claim is_timeline_of(@timeline, @events)
   claim all_possible(@timeline)
+  claim emptyings.are_emptyings_of(@emptied, @timeline)
 
 pub History is Equal
 
@@ -117,7 +119,7 @@ pub fn History.on(self, date: Date, product: Product? = none) -> Map<Name, Statu
   // No transfer makes or loses a bird.
   claim result.values().sum(status => status.birds) == farm_total(up_to(@events, date))
 
-  // No withdrawal period that has reached a cohort is missed or cut short.
+  // No withdrawal period that has reached a cohort's flock is missed or cut short.
   claim every dose: Event, cohort: Name {
     if has_reached(@events, dose, cohort, date.day_number())
         and lasts_through(dose, date.day_number(), product) {
@@ -133,25 +135,23 @@ pub fn History.on(self, date: Date, product: Product? = none) -> Map<Name, Statu
     }
   }
 
-  // Of treatments that end on the same day, none reached the cohort before the one that's named.
+  // Of treatments that end on the same day, none reached the flock before the one that's named.
   claim every cohort, status in result {
     if status.restriction is some(held) {
-      came_first(up_to(@timeline, date), cohort, held, product)
+      came_first(@timeline, cohort, held, date.day_number(), product)
     }
   }
 
   past = @timeline_through(date)
   proof lemmas.order_does_not_affect_counts(@timeline, @events, date)
   proof lemmas.never_negative(@timeline, past.size)
-  proof routes.also_reaches(@events, date.day_number(), past, date.day_number())
-  proof routes.also_reaches(past, date.day_number(), @events, date.day_number())
-  prove lemmas.ends_day(past, past.size, date.day_number())
+  proof routes.also_reaches(@timeline, @events)
 
   // Only cohorts that have had birds are listed, and that leaves out none that's restricted.
   prove every dose: Event, cohort: Name {
-    if has_reached(past, dose, cohort, date.day_number()) { has_had_birds(past, cohort) }
+    if has_reached(@timeline, dose, cohort, date.day_number()) { has_had_birds(past, cohort) }
   } by {
-    lemmas.treated_cohort_has_had_birds(@timeline, date, past.size, cohort)
+    lemmas.reached_cohort_has_had_birds(@timeline, date, past.size, dose, cohort)
   }
 
   latest = restrictions.restrictions_on(@timeline, @emptied, date, product)
@@ -169,11 +169,9 @@ pub fn History.recalls(self) -> List<Recall> {
     any event in @events { is_for(recall, event) }
   }
 
-  // It has the latest end date, and of treatments that end then, none reached the cohort earlier.
+  // It has the latest end date, and of treatments that end then, none reached the flock earlier.
   claim every recall in result { has_right_restriction(@events, recall) }
-  claim every recall in result {
-    came_first(@timeline, recall.sale.cohort, recall.restriction, recall.sale.product)
-  }
+  claim every recall in result { names_the_first(@timeline, recall) }
 
   // They're in order, and none is listed twice.
   claim recalls.has_no_repeats(result)
@@ -182,13 +180,7 @@ pub fn History.recalls(self) -> List<Recall> {
       < (result[i].date.day_number(), result[i].id[..])
   }
 
-  prove every dose: Event, cohort: Name, day: Int {
-    has_reached(@timeline, dose, cohort, day) == has_reached(@events, dose, cohort, day)
-  } by {
-    routes.also_reaches(@events, day, @timeline, day)
-    routes.also_reaches(@timeline, day, @events, day)
-  }
-
+  proof routes.also_reaches(@timeline, @events)
   prove has_unique_ids(@timeline)
   recalls.recalls_in(@timeline, @emptied)
 }

@@ -5,8 +5,8 @@ import ./restrictions { Restriction }
 import ./routes
 import ./rules {
   Route, all_possible, came_first, cause_has_arrived, covers, describes, farm_total, gain,
-  has_arrived, has_had_birds, has_reached, head_count, is_justified, is_possible, is_route,
-  lasts_through, treats, up_to,
+  has_arrived, has_had_birds, has_reached, head_count, is_emptied, is_justified, is_possible,
+  is_route, is_same_flock, lasts_through, treats, up_to,
 }
 
 pub proof fn order_does_not_affect_counts(a: [Event], b: [Event], date: Date) {
@@ -32,7 +32,30 @@ pub proof fn never_negative(timeline: [Event], size: Int) {
 }
 
 // This is why a restriction can't be on a cohort that the day's statuses leave out.
-pub proof fn treated_cohort_has_had_birds(timeline: [Event], date: Date, size: Int, cohort: Name) {
+pub proof fn reached_cohort_has_had_birds(
+  timeline: [Event],
+  date: Date,
+  size: Int,
+  dose: Event,
+  cohort: Name,
+) {
+  require all_possible(timeline), 0 <= size <= timeline.size
+  require timeline[..size] == up_to(timeline, date)
+  require has_reached(timeline, dose, cohort, date.day_number())
+
+  claim has_had_birds(timeline[..size], cohort)
+
+  treated_cohort_has_had_birds(timeline, date, size, cohort)
+  prove every route: Route {
+    if is_route(timeline, dose, route.transfers, cohort, date.day_number()) {
+      has_had_birds(timeline[..size], cohort)
+    }
+  } by {
+    prove timeline[..size].has(route.transfers.last() else dose)
+  }
+}
+
+proof fn treated_cohort_has_had_birds(timeline: [Event], date: Date, size: Int, cohort: Name) {
   require all_possible(timeline),
     0 <= size <= timeline.size,
     timeline[..size] == up_to(timeline, date)
@@ -72,14 +95,15 @@ pub spec fn are_justified(
 pub spec fn all_came_first(
   latest: Map<Name, Restriction>,
   timeline: [Event],
+  day: Int,
   product: Product?,
 ) -> Bool {
   every cohort: Name {
-    if latest.get(cohort) is some(held) { came_first(timeline, cohort, held, product) }
+    if latest.get(cohort) is some(held) { came_first(timeline, cohort, held, day, product) }
   }
 }
 
-// Each cohort holds the latest-ending restriction that has reached it by the end of `day`.
+// Each cohort holds the latest-ending restriction that has reached its flock by the end of `day`.
 pub spec fn are_restrictions_on(
   latest: Map<Name, Restriction>,
   timeline: [Event],
@@ -91,7 +115,20 @@ pub spec fn are_restrictions_on(
   }
 }
 
-// The events before `start` are whole days, and each cohort holds what those have brought it.
+// What each cohort holds as `day` begins.
+pub spec fn is_morning(
+  latest: Map<Name, Restriction>,
+  timeline: [Event],
+  day: Int,
+  product: Product?,
+) -> Bool {
+  opaque
+
+  are_restrictions_so_far(latest, timeline, day, 0, product)
+    and all_came_first(latest, timeline, day, product)
+}
+
+// The events before `start` are whole days, and each cohort holds what those have left it with.
 pub spec fn is_between_days(
   latest: Map<Name, Restriction>,
   timeline: [Event],
@@ -100,10 +137,25 @@ pub spec fn is_between_days(
 ) -> Bool {
   0 <= start <= timeline.size
     and (start == timeline.size or ends_day(timeline, start, timeline[start].date.day_number() - 1))
-    and all_came_first(latest, timeline, product)
     and every day: Int {
-      if ends_day(timeline, start, day) { are_restrictions_on(latest, timeline, day, product) }
+      if ends_day(timeline, start, day - 1) { is_morning(latest, timeline, day, product) }
     }
+}
+
+// The cohorts that were emptied on `day` lose their restrictions, and the others keep theirs.
+pub spec fn is_started_afresh(
+  before: Map<Name, Restriction>,
+  after: Map<Name, Restriction>,
+  timeline: [Event],
+  day: Int,
+) -> Bool {
+  every cohort: Name {
+    if is_emptied(timeline, cohort, day) {
+      not after.has(cohort)
+    } else {
+      after.get(cohort) == before.get(cohort)
+    }
+  }
 }
 
 // What each cohort holds partway through `day`, when the first `size` events have been applied in
@@ -175,6 +227,24 @@ pub spec fn is_applied(
     })
 }
 
+pub proof fn nothing_is_restricted_at_first(
+  latest: Map<Name, Restriction>,
+  timeline: [Event],
+  product: Product?,
+) {
+  require latest.is_empty(), is_in_date_order(timeline)
+
+  claim is_between_days(latest, timeline, 0, product)
+
+  prove every day: Int {
+    if ends_day(timeline, 0, day - 1) { is_morning(latest, timeline, day, product) }
+  } by {
+    prove every dose: Event, cohort: Name, route: Route {
+      not is_route(timeline, dose, route.transfers, cohort, day - 1)
+    }
+  }
+}
+
 pub proof fn day_begins(
   latest: Map<Name, Restriction>,
   timeline: [Event],
@@ -183,12 +253,13 @@ pub proof fn day_begins(
   product: Product?,
 ) {
   require 0 <= start <= timeline.size, ends_day(timeline, start, day - 1)
-  require are_restrictions_on(latest, timeline, day - 1, product)
+  require is_morning(latest, timeline, day, product)
 
   claim are_restrictions_so_far(latest, timeline, day, start, product)
+  claim all_came_first(latest, timeline, day, product)
 
   prove every dose: Event, cohort: Name {
-    has_arrived(timeline, dose, cohort, day, start) == has_reached(timeline, dose, cohort, day - 1)
+    has_arrived(timeline, dose, cohort, day, start) == has_arrived(timeline, dose, cohort, day, 0)
   } by {
     routes.stays_arrived(timeline, dose, cohort, day, 0, start)
   }
@@ -204,11 +275,11 @@ pub proof fn restrictions_keep_up(
 ) {
   require 0 <= at < timeline.size, timeline[at].date.day_number() == day
   require are_restrictions_so_far(before, timeline, day, at, product),
-    all_came_first(before, timeline, product)
+    all_came_first(before, timeline, day, product)
   require is_applied(timeline[at], before, after, product)
 
   claim are_restrictions_so_far(after, timeline, day, at + 1, product)
-  claim all_came_first(after, timeline, product)
+  claim all_came_first(after, timeline, day, product)
 
   // A dose either had arrived in the cohort already, or comes with this event.
   prove every dose: Event, cohort: Name {
@@ -222,7 +293,7 @@ pub proof fn restrictions_keep_up(
   }
 
   prove every cohort: Name {
-    if after.get(cohort) is some(held) { came_first(timeline, cohort, held, product) }
+    if after.get(cohort) is some(held) { came_first(timeline, cohort, held, day, product) }
   } by {
     if after.get(cohort) is some(held) and before.get(cohort) != held {
       first_to_arrive(timeline, cohort, held, day, at, product)
@@ -283,12 +354,12 @@ pub proof fn day_ends(
 ) {
   require 0 <= end <= timeline.size, ends_day(timeline, end, day)
   require are_restrictions_so_far(before, timeline, day, end, product),
-    all_came_first(before, timeline, product)
+    all_came_first(before, timeline, day, product)
   require only_extends(before, after), are_justified(after, timeline, day, product)
   require all_passed_on(after, timeline, day)
 
   claim are_restrictions_on(after, timeline, day, product)
-  claim all_came_first(after, timeline, product)
+  claim all_came_first(after, timeline, day, product)
 
   prove every dose: Event, cohort: Name, route: Route {
     if is_route(timeline, dose, route.transfers, cohort, day) {
@@ -299,7 +370,7 @@ pub proof fn day_ends(
   }
 
   prove every cohort: Name {
-    if after.get(cohort) is some(held) { came_first(timeline, cohort, held, product) }
+    if after.get(cohort) is some(held) { came_first(timeline, cohort, held, day, product) }
   } by {
     if after.get(cohort) is some(held) and before.get(cohort) != held {
       first_to_arrive(timeline, cohort, held, day, end, product)
@@ -334,7 +405,8 @@ proof fn route_is_covered(
   claim covers(latest.get(cohort), dose, product)
   decreases route.size
 
-  if is_route(timeline, dose, route, cohort, day - 1) {
+  if is_route(timeline, dose, route, cohort, day - 1)
+      and not is_emptied(timeline, cohort, day - 1) {
     routes.arrives_that_day(timeline, dose, cohort, day, end)
   } else if route.last() is some(last) and last.action is :transfer(moved) {
     route_is_covered(latest, timeline, day, end, dose, route[..route.size - 1], moved.from, product)
@@ -343,20 +415,105 @@ proof fn route_is_covered(
   }
 }
 
-// Nothing changes on the days that have no events.
-pub proof fn quiet_days_pass(
-  latest: Map<Name, Restriction>,
+// Once the day's emptied cohorts have started afresh, nothing changes until the next event.
+pub proof fn night_passes(
+  before: Map<Name, Restriction>,
+  after: Map<Name, Restriction>,
   timeline: [Event],
   size: Int,
   day: Int,
   product: Product?,
 ) {
-  require ends_day(timeline, size, day), are_restrictions_on(latest, timeline, day, product)
+  require is_in_date_order(timeline), 0 < size <= timeline.size, ends_day(timeline, size, day)
+  require timeline[size - 1].date.day_number() == day
+  require are_restrictions_on(before, timeline, day, product)
+  require all_came_first(before, timeline, day, product)
+  require is_started_afresh(before, after, timeline, day)
 
-  claim every other: Int {
-    if ends_day(timeline, size, other) { are_restrictions_on(latest, timeline, other, product) }
+  claim is_between_days(after, timeline, size, product)
+
+  prove every later: Int {
+    if ends_day(timeline, size, later - 1) { is_morning(after, timeline, later, product) }
   } by {
-    routes.also_reaches(timeline, day, timeline, other)
+    morning_comes(before, after, timeline, day, later, product)
+  }
+}
+
+proof fn morning_comes(
+  before: Map<Name, Restriction>,
+  after: Map<Name, Restriction>,
+  timeline: [Event],
+  day: Int,
+  later: Int,
+  product: Product?,
+) {
+  require day < later, every event in timeline { not (day < event.date.day_number() < later) }
+  require are_restrictions_on(before, timeline, day, product)
+  require all_came_first(before, timeline, day, product)
+  require is_started_afresh(before, after, timeline, day)
+
+  claim is_morning(after, timeline, later, product)
+
+  prove every cohort: Name, other: Int {
+    if day < other < later { not is_emptied(timeline, cohort, other) }
+  }
+
+  prove every dose: Event, cohort: Name {
+    has_arrived(timeline, dose, cohort, later, 0)
+      == (has_reached(timeline, dose, cohort, day) and not is_emptied(timeline, cohort, day))
+  } by {
+    routes.nothing_new_arrives(timeline, dose, cohort, day, later - 1)
+    if not is_emptied(timeline, cohort, day) {
+      routes.is_there_next_morning(timeline, dose, cohort, day, later, 0)
+    }
+  }
+
+  prove are_restrictions_so_far(after, timeline, later, 0, product)
+  prove every cohort: Name {
+    if after.get(cohort) is some(held) { came_first(timeline, cohort, held, later, product) }
+  } by {
+    if after.get(cohort) is some(held) {
+      still_came_first(timeline, cohort, held, day, later, product)
+    }
+  }
+}
+
+proof fn still_came_first(
+  timeline: [Event],
+  cohort: Name,
+  held: Restriction,
+  day: Int,
+  later: Int,
+  product: Product?,
+) {
+  require came_first(timeline, cohort, held, day, product)
+  require is_same_flock(timeline, cohort, day, later)
+
+  claim came_first(timeline, cohort, held, later, product)
+
+  prove every other: Int {
+    if is_same_flock(timeline, cohort, other, later) { is_same_flock(timeline, cohort, other, day) }
+  }
+}
+
+// A day that has no events ends as it began.
+pub proof fn quiet_day_passes(
+  latest: Map<Name, Restriction>,
+  timeline: [Event],
+  day: Int,
+  product: Product?,
+) {
+  require is_morning(latest, timeline, day, product)
+  require every event in timeline { event.date.day_number() != day }
+
+  claim are_restrictions_on(latest, timeline, day, product)
+  claim all_came_first(latest, timeline, day, product)
+
+  prove every dose: Event, cohort: Name {
+    has_arrived(timeline, dose, cohort, day, 0) == has_reached(timeline, dose, cohort, day)
+  } by {
+    routes.nothing_new_arrives(timeline, dose, cohort, day - 1, day)
+    routes.arrives_that_day(timeline, dose, cohort, day, 0)
   }
 }
 
@@ -378,7 +535,7 @@ proof fn first_to_arrive(
       and lasts_through(dose, held.last_day.day_number(), product))
   }
 
-  claim came_first(timeline, cohort, held, product)
+  claim came_first(timeline, cohort, held, day, product)
 
   prove is_justified(timeline, cohort, held, day, product) by {
     if at < timeline.size {
@@ -393,21 +550,22 @@ proof fn first_to_arrive(
   }
 
   prove every size in 0..=timeline.size, other: Int, dose: Event {
-    if has_arrived(timeline, dose, cohort, other, size)
+    if is_same_flock(timeline, cohort, other, day)
+        and has_arrived(timeline, dose, cohort, other, size)
         and lasts_through(dose, held.last_day.day_number(), product) {
       cause_has_arrived(timeline, cohort, held, other, size, product)
     }
   } by {
     if other < day {
       routes.arrives_that_day(timeline, dose, cohort, other, size)
-      routes.arrives_that_day(timeline, dose, cohort, day, at)
+      routes.is_there_next_morning(timeline, dose, cohort, other, day, at)
     } else if other > day {
       prove every cause: Event {
         if has_reached(timeline, cause, cohort, day) {
           has_arrived(timeline, cause, cohort, other, size)
         }
       } by {
-        routes.arrives_that_day(timeline, cause, cohort, other, size)
+        routes.is_there_next_morning(timeline, cause, cohort, day, other, size)
       }
     } else if size <= at {
       routes.stays_arrived(timeline, dose, cohort, day, size, at)

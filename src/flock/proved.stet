@@ -5,7 +5,7 @@ import unicode
 import ./events { Event, Name, Product }
 import ./flock { History, Status }
 import ./routes
-import ./rules { has_reached, is_listed, lasts_through, treats }
+import ./rules { birds_on, has_reached, is_listed, lasts_through, treats }
 
 // Where a bird ends up if it starts in `start`, and goes along with each of `rides` that leaves the
 // cohort that it's in.
@@ -15,13 +15,27 @@ spec fn whereabouts(start: Name, rides: [Event]) -> Name {
   if last.action is :transfer(moved) and moved.from == was { moved.to } else { was }
 }
 
-// Whether these could have happened in this order, from the day of `dose` to the end of `day`.
-// Records have no time of day, so a day's can come in any order.
-spec fn could_follow(events: [Event], dose: Event, rides: [Event], day: Int) -> Bool {
-  last = rides.last() else return dose.date.day_number() <= day
+// Whether a bird could have stayed in the cohort from one day until another. It can't have spent a
+// night in one that was empty.
+spec fn could_stay(events: [Event], cohort: Name, from: Int, until: Int) -> Bool {
+  from <= until and every day: Int {
+    if from <= day < until { birds_on(events, cohort, day) > 0 }
+  }
+}
+
+// Whether a bird that was given `dose` in `treated` could have met these in this order, and lived
+// until `day`. Records have no time of day, so a day's can come in any order.
+spec fn could_follow(
+  events: [Event],
+  dose: Event,
+  treated: Name,
+  rides: [Event],
+  day: Int,
+) -> Bool {
+  last = rides.last() else return could_stay(events, treated, dose.date.day_number(), day)
   events.has(last)
-    and last.date.day_number() <= day
-    and could_follow(events, dose, rides[..rides.size - 1], last.date.day_number())
+    and could_stay(events, whereabouts(treated, rides), last.date.day_number(), day)
+    and could_follow(events, dose, treated, rides[..rides.size - 1], last.date.day_number())
 }
 
 spec fn is_restricted(statuses: Map<Name, Status>, cohort: Name) -> Bool {
@@ -46,15 +60,15 @@ pub proof fn treated_bird_is_never_clear(
   require history.events.has(dose),
     treats(dose, treated),
     lasts_through(dose, date.day_number(), product)
-  require could_follow(history.events, dose, rides, date.day_number())
+  require could_follow(history.events, dose, treated, rides, date.day_number())
 
   claim is_restricted(history.on(date, product), whereabouts(treated, rides))
 
   dose_follows_bird(history.events, dose, treated, rides, date.day_number())
 }
 
-// Birds that leave on the day of a treatment, or later, are restricted, whichever was recorded
-// first.
+// Birds of a treated flock that leave on the day of the treatment, or later, are restricted,
+// whichever was recorded first.
 pub proof fn birds_moved_out_are_never_clear(
   history: History,
   date: Date,
@@ -63,7 +77,11 @@ pub proof fn birds_moved_out_are_never_clear(
   product: Product?,
 ) {
   require history.events.has(dose), history.events.has(move)
-  require dose.date.day_number() <= move.date.day_number() <= date.day_number()
+  require if move.action is :transfer(moved) {
+    could_stay(history.events, moved.from, dose.date.day_number(), move.date.day_number())
+      and could_stay(history.events, moved.to, move.date.day_number(), date.day_number())
+  }
+
   require lasts_through(dose, date.day_number(), product)
 
   claim if move.action is :transfer(moved) and treats(dose, moved.from) {
@@ -71,6 +89,8 @@ pub proof fn birds_moved_out_are_never_clear(
   }
 
   if move.action is :transfer(moved) and treats(dose, moved.from) {
+    stays_in_same_flock(history.events, moved.from, dose.date.day_number(), move.date.day_number())
+    stays_in_same_flock(history.events, moved.to, move.date.day_number(), date.day_number())
     routes.reaches_treated_cohort(history.events, dose, moved.from, move.date.day_number())
     routes.goes_with_transfer(history.events, dose, move, date.day_number())
   }
@@ -126,8 +146,7 @@ pub proof fn order_never_changes_a_recall(a: History, b: History, event: Event) 
 
   claim is_listed(a.recalls(), event.id) == is_listed(b.recalls(), event.id)
 
-  routes.also_reaches(a.events, event.date.day_number(), b.events, event.date.day_number())
-  routes.also_reaches(b.events, event.date.day_number(), a.events, event.date.day_number())
+  routes.also_reaches(a.events, b.events)
 }
 
 // One group of birds can't be listed twice, restricted under one spelling and clear under another.
@@ -153,20 +172,20 @@ proof fn is_restricted_as_long(
   cohort: Name,
   product: Product?,
 ) {
-  require every event in a.events { b.events.has(event) }
+  require is_permutation(a.events, b.events)
 
   claim if last_restricted_day(a.on(date, product), cohort) is some(day) {
     last_restricted_day(b.on(date, product), cohort) is some(other) and day <= other
   }
 
-  routes.also_reaches(a.events, date.day_number(), b.events, date.day_number())
+  routes.also_reaches(a.events, b.events)
   if a.on(date, product).get(cohort) is some(status) and status.restriction is some(held) {
     prove rules.is_justified(b.events, cohort, held, date.day_number(), product)
   }
 }
 
 proof fn dose_follows_bird(events: [Event], dose: Event, treated: Name, rides: [Event], day: Int) {
-  require events.has(dose), treats(dose, treated), could_follow(events, dose, rides, day)
+  require events.has(dose), treats(dose, treated), could_follow(events, dose, treated, rides, day)
 
   claim has_reached(events, dose, whereabouts(treated, rides), day)
   decreases rides.size
@@ -174,8 +193,17 @@ proof fn dose_follows_bird(events: [Event], dose: Event, treated: Name, rides: [
   if rides.last() is some(last) {
     spec earlier = rides[..rides.size - 1]
     dose_follows_bird(events, dose, treated, earlier, last.date.day_number())
+    stays_in_same_flock(events, whereabouts(treated, rides), last.date.day_number(), day)
     routes.goes_with_transfer(events, dose, last, day)
+    routes.stays_with_flock(events, dose, whereabouts(treated, rides), last.date.day_number(), day)
   } else {
+    stays_in_same_flock(events, treated, dose.date.day_number(), day)
     routes.reaches_treated_cohort(events, dose, treated, day)
   }
+}
+
+proof fn stays_in_same_flock(events: [Event], cohort: Name, from: Int, until: Int) {
+  require could_stay(events, cohort, from, until)
+
+  claim rules.is_same_flock(events, cohort, from, until)
 }

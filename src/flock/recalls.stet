@@ -9,7 +9,8 @@ import ./flock { Restriction }
 import ./lemmas
 import ./restrictions
 import ./rules {
-  are_changes, came_first, has_right_restriction, has_unique_ids, is_for, is_listed, needs_recall,
+  are_changes, has_right_restriction, has_unique_ids, is_for, is_listed, names_the_first,
+  needs_recall,
 }
 
 // A sale whose cohort was restricted for that product at the end of its date.
@@ -67,7 +68,7 @@ fn is_same_row(a: Recall, b: Recall) -> Bool {
 
 // Returns the sales to recall by date, and then by the id's bytes.
 internal fn recalls_in(timeline: [Event], emptied: Emptyings) -> List<Recall> {
-  proved require lemmas.is_in_date_order(timeline)
+  proved require lemmas.is_in_date_order(timeline), emptyings.are_emptyings_of(emptied, timeline)
 
   claim never panics
   claim every recall in result { is_right(timeline, recall) }
@@ -89,7 +90,7 @@ internal fn recalls_in(timeline: [Event], emptied: Emptyings) -> List<Recall> {
 }
 
 fn restricted_sales(timeline: [Event], emptied: Emptyings, product: Product) -> List<Recall> {
-  proved require lemmas.is_in_date_order(timeline)
+  proved require lemmas.is_in_date_order(timeline), emptyings.are_emptyings_of(emptied, timeline)
 
   claim never panics
   claim every recall in result {
@@ -107,6 +108,7 @@ fn restricted_sales(timeline: [Event], emptied: Emptyings, product: Product) -> 
   }
 
   var found = List<Recall>(), latest = Map<Name, Restriction>(), start = 0
+  proof lemmas.nothing_is_restricted_at_first(latest, timeline, product)
   while start < timeline.size {
     invariant lemmas.is_between_days(latest, timeline, start, product)
 
@@ -120,7 +122,7 @@ fn restricted_sales(timeline: [Event], emptied: Emptyings, product: Product) -> 
       }
     }
 
-    restrictions.start_afresh(edit latest, emptied, timeline[start].date.day_number())
+    restrictions.start_afresh(edit latest, emptied, timeline, end, proof_only(product))
     start = end
   }
 
@@ -133,7 +135,8 @@ fn recall_of(
   product: Product,
   timeline: ProofOnly<List<Event>>,
 ) -> Recall? {
-  proved require timeline.has(event), lemmas.all_came_first(latest, timeline, product)
+  proved require timeline.has(event)
+  proved require lemmas.all_came_first(latest, timeline, event.date.day_number(), product)
   proved require lemmas.are_restrictions_on(latest, timeline, event.date.day_number(), product)
 
   claim never panics
@@ -157,7 +160,7 @@ internal spec fn is_right(timeline: [Event], recall: Recall) -> Bool {
 
   (any event in timeline { is_for(recall, event) and needs_recall(timeline, event) })
     and has_right_restriction(timeline, recall)
-    and came_first(timeline, recall.sale.cohort, recall.restriction, recall.sale.product)
+    and names_the_first(timeline, recall)
 }
 
 internal spec fn has_no_repeats(recalls: [Recall]) -> Bool {

@@ -18,26 +18,26 @@ pub fn restrictions_on(
   date: Date,
   product: Product?,
 ) -> Map<Name, Restriction> {
-  proved require lemmas.is_in_date_order(timeline)
+  proved require lemmas.is_in_date_order(timeline), emptyings.are_emptyings_of(emptied, timeline)
 
   claim never panics
-  claim lemmas.all_came_first(result, timeline, product)
-  claim every day: Int {
-    if lemmas.ends_day(timeline, timeline.size, day) {
-      lemmas.are_restrictions_on(result, timeline, day, product)
-    }
-  }
+  claim lemmas.are_restrictions_on(result, timeline, date.day_number(), product)
+  claim lemmas.all_came_first(result, timeline, date.day_number(), product)
 
   var restrictions = Map<Name, Restriction>(), start = 0
+  proof lemmas.nothing_is_restricted_at_first(restrictions, timeline, product)
   while start < timeline.size and timeline[start].date.day_number() <= date.day_number() {
     invariant lemmas.is_between_days(restrictions, timeline, start, product)
+    invariant every at in 0..start { timeline[at].date.day_number() < date.day_number() }
 
     day = timeline[start].date.day_number()
     start = run_next_day(edit restrictions, timeline, start, product)
     if day == date.day_number() { return restrictions }
-    start_afresh(edit restrictions, emptied, day)
+    start_afresh(edit restrictions, emptied, timeline, start, proof_only(product))
   }
 
+  prove lemmas.ends_day(timeline, start, date.day_number() - 1)
+  proof lemmas.quiet_day_passes(restrictions, timeline, date.day_number(), product)
   restrictions
 }
 
@@ -50,29 +50,52 @@ pub fn run_next_day(
 ) -> Int {
   proved require start < timeline.size, lemmas.is_in_date_order(timeline)
   proved require lemmas.is_between_days(restrictions, timeline, start, product)
+  spec day = timeline[start].date.day_number()
 
   claim never panics
-  claim start < result and lemmas.is_between_days(restrictions, timeline, result, product)
-  claim every at in start..result {
-    lemmas.ends_day(timeline, result, timeline[at].date.day_number())
-  }
+  claim start < result <= timeline.size and lemmas.ends_day(timeline, result, day)
+  claim every at in start..result { timeline[at].date.day_number() == day }
+  claim lemmas.are_restrictions_on(restrictions, timeline, day, product)
+  claim lemmas.all_came_first(restrictions, timeline, day, product)
 
   end = end_of_day(timeline, start)
   run_day(edit restrictions, timeline, start, end, product)
-  proof lemmas.quiet_days_pass(
-    restrictions,
-    timeline,
-    end,
-    timeline[start].date.day_number(),
-    product,
-  )
   end
 }
 
-// Lifts the restrictions of the cohorts that were emptied on `day`. That waits until the day is
-// over, since its sales were still of the old flock.
-pub fn start_afresh(edit restrictions: Map<Name, Restriction>, emptied: Emptyings, day: Int) {
-  cohorts = emptied.get(day) else return
+// Lifts the restrictions of the cohorts that were emptied on the day whose events stop at `end`.
+// That waits until the day is over, since its sales were still of the old flock.
+pub fn start_afresh(
+  edit restrictions: Map<Name, Restriction>,
+  emptied: Emptyings,
+  timeline: [Event],
+  end: Int,
+  product: ProofOnly<Product?>,
+) {
+  proved require 0 < end <= timeline.size, lemmas.is_in_date_order(timeline)
+  spec day = timeline[end - 1].date.day_number()
+
+  proved require lemmas.ends_day(timeline, end, day), emptyings.are_emptyings_of(emptied, timeline)
+  proved require lemmas.are_restrictions_on(restrictions, timeline, day, product)
+  proved require lemmas.all_came_first(restrictions, timeline, day, product)
+
+  claim never panics
+  claim lemmas.is_between_days(restrictions, timeline, end, product)
+
+  if emptied.get(timeline[end - 1].date.day_number()) is some(cohorts) {
+    lift(edit restrictions, cohorts)
+  }
+
+  proof lemmas.night_passes(old restrictions, restrictions, timeline, end, day, product)
+}
+
+fn lift(edit restrictions: Map<Name, Restriction>, cohorts: Set<Name>) {
+  claim never panics
+  claim every cohort: Name {
+    restrictions.get(cohort)
+      == if cohorts.has(cohort) { none } else { (old restrictions).get(cohort) }
+  }
+
   for cohort in cohorts { restrictions.swap_remove(cohort) }
 }
 
@@ -92,8 +115,6 @@ fn end_of_day(timeline: [Event], start: Int) -> Int {
 
   claim start < result <= timeline.size
   claim lemmas.ends_day(timeline, result, timeline[start].date.day_number())
-  claim result == timeline.size
-    or lemmas.ends_day(timeline, result, timeline[result].date.day_number() - 1)
 
   day = timeline[start].date.day_number()
   var end = start + 1
@@ -113,17 +134,17 @@ fn run_day(
   spec day = timeline[start].date.day_number()
 
   proved require lemmas.ends_day(timeline, start, day - 1), lemmas.ends_day(timeline, end, day)
-  proved require lemmas.are_restrictions_on(restrictions, timeline, day - 1, product)
-  proved require lemmas.all_came_first(restrictions, timeline, product)
+  proved require lemmas.is_morning(restrictions, timeline, day, product)
 
   claim never panics
   claim lemmas.are_restrictions_on(restrictions, timeline, day, product)
-  claim lemmas.all_came_first(restrictions, timeline, product)
+  claim lemmas.all_came_first(restrictions, timeline, day, product)
 
   proof lemmas.day_begins(restrictions, timeline, day, start, product)
   for at in start..end {
     // So far, each cohort has just what the file's order brings it.
     invariant lemmas.are_restrictions_so_far(restrictions, timeline, day, at, product)
+    invariant lemmas.all_came_first(restrictions, timeline, day, product)
 
     spec before = restrictions
     apply(edit restrictions, timeline[at], product)

@@ -1,6 +1,9 @@
 // Facts about which cohorts a treatment reaches, and when it arrives in them.
 import ./events { Event, Name }
-import ./rules { Route, has_arrived, has_reached, is_route, treats }
+import ./rules {
+  Route, birds_on, has_arrived, has_reached, is_emptied, is_route, is_same_flock, loses_birds,
+  still_counts, treats,
+}
 
 pub proof fn route_reaches(events: [Event], dose: Event, route: [Event], cohort: Name, day: Int) {
   require is_route(events, dose, route, cohort, day)
@@ -9,7 +12,7 @@ pub proof fn route_reaches(events: [Event], dose: Event, route: [Event], cohort:
 }
 
 pub proof fn reaches_treated_cohort(events: [Event], dose: Event, cohort: Name, day: Int) {
-  require events.has(dose), treats(dose, cohort), dose.date.day_number() <= day
+  require treats(dose, cohort), still_counts(events, dose, cohort, day)
 
   claim has_reached(events, dose, cohort, day)
 
@@ -20,11 +23,13 @@ pub proof fn goes_with_transfer(events: [Event], dose: Event, move: Event, day: 
   require events.has(move), move.date.day_number() <= day
 
   claim if move.action is :transfer(moved)
+      and is_same_flock(events, moved.to, move.date.day_number(), day)
       and has_reached(events, dose, moved.from, move.date.day_number()) {
     has_reached(events, dose, moved.to, day)
   }
 
-  if move.action is :transfer(moved) {
+  if move.action is :transfer(moved)
+      and is_same_flock(events, moved.to, move.date.day_number(), day) {
     prove every route: Route {
       if is_route(events, dose, route.transfers, moved.from, move.date.day_number()) {
         has_reached(events, dose, moved.to, day)
@@ -35,54 +40,107 @@ pub proof fn goes_with_transfer(events: [Event], dose: Event, move: Event, day: 
   }
 }
 
-// What a dose has reached by `day` in `a`, it has reached by `other_day` in any events that hold
-// the same ones by then.
-pub proof fn also_reaches(a: [Event], day: Int, b: [Event], other_day: Int) {
-  require every event in a {
-    if event.date.day_number() <= day { b.has(event) and event.date.day_number() <= other_day }
-  }
+// A dose stays in a cohort for as long as its flock does.
+pub proof fn stays_with_flock(events: [Event], dose: Event, cohort: Name, day: Int, later: Int) {
+  require day <= later, is_same_flock(events, cohort, day, later)
 
-  claim every dose: Event, cohort: Name {
-    if has_reached(a, dose, cohort, day) { has_reached(b, dose, cohort, other_day) }
-  }
+  claim if has_reached(events, dose, cohort, day) { has_reached(events, dose, cohort, later) }
 
-  prove every dose: Event, cohort: Name, route: Route {
-    if is_route(a, dose, route.transfers, cohort, day) {
-      is_route(b, dose, route.transfers, cohort, other_day)
+  prove every route: Route {
+    if is_route(events, dose, route.transfers, cohort, day) {
+      is_route(events, dose, route.transfers, cohort, later)
     }
+  }
+}
+
+// It's there on the morning of each later day, too.
+pub proof fn is_there_next_morning(
+  timeline: [Event],
+  dose: Event,
+  cohort: Name,
+  day: Int,
+  later: Int,
+  size: Int,
+) {
+  require day < later, is_same_flock(timeline, cohort, day, later), 0 <= size <= timeline.size
+
+  claim if has_reached(timeline, dose, cohort, day) {
+    has_arrived(timeline, dose, cohort, later, size)
+  }
+
+  stays_with_flock(timeline, dose, cohort, day, later - 1)
+  stays_arrived(timeline, dose, cohort, later, 0, size)
+}
+
+// If nothing happens after `day`, what's in a cohort later was there then, and stayed the night.
+pub proof fn nothing_new_arrives(events: [Event], dose: Event, cohort: Name, day: Int, later: Int) {
+  require day <= later
+  require every event in events { not (day < event.date.day_number() <= later) }
+
+  claim if has_reached(events, dose, cohort, later) {
+    has_reached(events, dose, cohort, day) and is_same_flock(events, cohort, day, later)
+  }
+
+  prove every route: Route {
+    if is_route(events, dose, route.transfers, cohort, later) {
+      is_route(events, dose, route.transfers, cohort, day)
+        and is_same_flock(events, cohort, day, later)
+    }
+  }
+}
+
+// The order of the events has no part in what a dose reaches.
+pub proof fn also_reaches(a: [Event], b: [Event]) {
+  require is_permutation(a, b)
+
+  claim every dose: Event, cohort: Name, day: Int {
+    has_reached(a, dose, cohort, day) == has_reached(b, dose, cohort, day)
+  }
+
+  prove every dose: Event, cohort: Name, day: Int, route: Route {
+    is_route(a, dose, route.transfers, cohort, day)
+      == is_route(b, dose, route.transfers, cohort, day)
   } by {
-    is_also_route(a, day, b, other_day, dose, route.transfers, cohort)
+    is_also_route(a, b, dose, route.transfers, cohort, day)
   }
 }
 
 proof fn is_also_route(
   a: [Event],
-  day: Int,
   b: [Event],
-  other_day: Int,
   dose: Event,
   route: [Event],
   cohort: Name,
+  day: Int,
 ) {
-  require is_route(a, dose, route, cohort, day)
-  require every event in a {
-    if event.date.day_number() <= day { b.has(event) and event.date.day_number() <= other_day }
-  }
+  require is_permutation(a, b)
 
-  claim is_route(b, dose, route, cohort, other_day)
+  claim is_route(a, dose, route, cohort, day) == is_route(b, dose, route, cohort, day)
   decreases route.size
 
-  if route.last() is some(last) and last.action is :transfer(moved) {
-    spec moved_on = last.date.day_number()
-    is_also_route(a, moved_on, b, moved_on, dose, route[..route.size - 1], moved.from)
+  prove every other: Int { is_emptied(a, cohort, other) == is_emptied(b, cohort, other) } by {
+    is_also_emptied(a, b, cohort, other)
   }
+
+  if route.last() is some(last) and last.action is :transfer(moved) {
+    is_also_route(a, b, dose, route[..route.size - 1], moved.from, last.date.day_number())
+  }
+}
+
+proof fn is_also_emptied(a: [Event], b: [Event], cohort: Name, day: Int) {
+  require is_permutation(a, b)
+
+  claim is_emptied(a, cohort, day) == is_emptied(b, cohort, day)
+
+  prove birds_on(a, cohort, day) == birds_on(b, cohort, day)
+  prove loses_birds(a, cohort, day) == loses_birds(b, cohort, day)
 }
 
 // A dose arrives partway through the day on which it reaches a cohort, if not at the end.
 pub proof fn arrives_that_day(timeline: [Event], dose: Event, cohort: Name, day: Int, size: Int) {
   require 0 <= size <= timeline.size
 
-  claim if has_reached(timeline, dose, cohort, day - 1) {
+  claim if has_arrived(timeline, dose, cohort, day, 0) {
     has_arrived(timeline, dose, cohort, day, size)
   }
 
@@ -102,6 +160,8 @@ pub proof fn arrives_that_day(timeline: [Event], dose: Event, cohort: Name, day:
         goes_with_transfer(timeline, dose, last, day)
       }
     }
+  } else if not is_emptied(timeline, cohort, day - 1) {
+    stays_with_flock(timeline, dose, cohort, day - 1, day)
   }
 }
 

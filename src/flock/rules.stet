@@ -142,34 +142,66 @@ pub spec fn treats(event: Event, cohort: Name) -> Bool {
   event.action is :treatment(given) and given.cohort == cohort
 }
 
-// Whether birds that were given `dose` could be in the cohort by the end of `day`, if they went by
-// the transfers in `route`. Only dates count, and not the order of `events`.
+// How many birds a cohort has at the end of the day with this number.
+pub spec fn birds_on(events: [Event], cohort: Name, day: Int) -> Int {
+  events.sum(event => if event.date.day_number() <= day { gain(event.action, cohort) } else { 0 })
+}
+
+pub spec fn loses_birds(events: [Event], cohort: Name, day: Int) -> Bool {
+  any event in events {
+    event.date.day_number() == day and gain(event.action, cohort) < 0
+  }
+}
+
+// Whether birds leave the cohort on `day`, and it ends that day with none.
+pub spec fn is_emptied(events: [Event], cohort: Name, day: Int) -> Bool {
+  opaque
+
+  loses_birds(events, cohort, day) and birds_on(events, cohort, day) == 0
+}
+
+// Whether the cohort doesn't start afresh between these two days. It does so in the night after
+// it's emptied.
+pub spec fn is_same_flock(events: [Event], cohort: Name, one: Int, other: Int) -> Bool {
+  every day: Int {
+    if one <= day < other or other <= day < one { not is_emptied(events, cohort, day) }
+  }
+}
+
+// Whether `event` has happened by `day`, and the cohort hasn't started afresh since.
+pub spec fn still_counts(events: [Event], event: Event, cohort: Name, day: Int) -> Bool {
+  events.has(event)
+    and event.date.day_number() <= day
+    and is_same_flock(events, cohort, event.date.day_number(), day)
+}
+
+// Whether birds that were given `dose`, or have mixed with those, could be in the cohort on `day`,
+// if they went by the transfers in `route`. Only dates count, and not the order of `events`.
 pub spec fn is_route(events: [Event], dose: Event, route: [Event], cohort: Name, day: Int) -> Bool {
-  last = route.last()
-    else return events.has(dose) and treats(dose, cohort) and dose.date.day_number() <= day
+  last = route.last() else return treats(dose, cohort) and still_counts(events, dose, cohort, day)
 
   last.action is :transfer(moved)
-    and events.has(last)
     and moved.to == cohort
-    and last.date.day_number() <= day
+    and still_counts(events, last, cohort, day)
     and is_route(events, dose, route[..route.size - 1], moved.from, last.date.day_number())
 }
 
 pub spec data Route { transfers: List<Event> }
 
-// Whether a cohort was given `dose` by the end of `day`, or some chain of transfers has brought it.
+// Whether the flock that a cohort has on `day` was given `dose` by the end of it, or some chain of
+// transfers has brought it.
 pub spec fn has_reached(events: [Event], dose: Event, cohort: Name, day: Int) -> Bool {
-  claim if result {
-    has_had_birds(events, cohort) or any event in events { treats(event, cohort) }
-  }
-
   any route: Route { is_route(events, dose, route.transfers, cohort, day) }
 }
 
-// The order of arrival, which only settles ties. This is whether `dose` reached the cohort before
-// `day`, or is brought by that day's events among the first `size`, taken in their order.
+// The order of arrival, which only settles ties. This is whether `dose` is in the cohort as `day`
+// begins, or is brought by that day's events among the first `size`, taken in their order.
 pub spec fn has_arrived(timeline: [Event], dose: Event, cohort: Name, day: Int, size: Int) -> Bool {
-  if size <= 0 or size > timeline.size { return has_reached(timeline, dose, cohort, day - 1) }
+  if size <= 0 or size > timeline.size {
+    return has_reached(timeline, dose, cohort, day - 1)
+      and not is_emptied(timeline, cohort, day - 1)
+  }
+
   last = timeline[size - 1]
   has_arrived(timeline, dose, cohort, day, size - 1)
     or last.date.day_number() == day and match last.action {
@@ -238,20 +270,22 @@ pub spec fn cause_has_arrived(
   }
 }
 
-// Whether the cause of `restriction` arrived in the cohort no later than any other treatment whose
-// period lasts as long.
+// Whether the cause of `restriction` arrived in the flock that the cohort has on `day` no later
+// than any other treatment whose period lasts as long.
 pub spec fn came_first(
   timeline: [Event],
   cohort: Name,
   restriction: Restriction,
+  day: Int,
   product: Product?,
 ) -> Bool {
   opaque
 
-  every size in 0..=timeline.size, day: Int, dose: Event {
-    if has_arrived(timeline, dose, cohort, day, size)
+  every size in 0..=timeline.size, other: Int, dose: Event {
+    if is_same_flock(timeline, cohort, other, day)
+        and has_arrived(timeline, dose, cohort, other, size)
         and lasts_through(dose, restriction.last_day.day_number(), product) {
-      cause_has_arrived(timeline, cohort, restriction, day, size, product)
+      cause_has_arrived(timeline, cohort, restriction, other, size, product)
     }
   }
 }
@@ -262,8 +296,8 @@ pub spec fn covers(restriction: Restriction?, dose: Event, product: Product?) ->
   restriction is some(held) and end <= held.last_day.day_number()
 }
 
-// Whether `event` is a sale, and a treatment that had reached its cohort by the end of its date
-// still restricted that product.
+// Whether `event` is a sale, and a treatment that had reached its cohort's flock by the end of its
+// date still restricted that product.
 pub spec fn needs_recall(events: [Event], event: Event) -> Bool {
   event.action is :sale(sold) and any dose: Event {
     has_reached(events, dose, sold.cohort, event.date.day_number())
@@ -286,6 +320,11 @@ pub spec fn has_right_restriction(events: [Event], recall: Recall) -> Bool {
         covers(recall.restriction, dose, recall.sale.product)
       }
     }
+}
+
+pub spec fn names_the_first(timeline: [Event], recall: Recall) -> Bool {
+  sale = recall.sale
+  came_first(timeline, sale.cohort, recall.restriction, recall.date.day_number(), sale.product)
 }
 
 pub spec fn is_listed(recalls: [Recall], id: Name) -> Bool {
