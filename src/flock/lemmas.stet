@@ -4,7 +4,7 @@ import ./events { Event, Name, Product, Transfer }
 import ./restrictions { Restriction }
 import ./routes
 import ./rules {
-  Route, all_possible, came_first, cause_has_arrived, covers, describes, farm_total, gain,
+  Route, all_possible, birds_on, came_first, cause_has_arrived, covers, describes, farm_total, gain,
   has_arrived, has_had_birds, has_reached, head_count, is_emptied, is_justified, is_possible,
   is_route, is_same_flock, lasts_through, treats, up_to,
 }
@@ -68,6 +68,100 @@ proof fn treated_cohort_has_had_birds(timeline: [Event], date: Date, size: Int, 
     prove is_possible(timeline, at)
     prove timeline[at].date.day_number() <= date.day_number()
   }
+}
+
+pub proof fn birds_on_date(events: [Event], cohort: Name, date: Date) {
+  claim birds_on(events, cohort, date.day_number()) == head_count(up_to(events, date), cohort)
+}
+
+// A cohort that's treated or gets birds, and later has none, has been emptied in between.
+pub proof fn is_emptied_since(timeline: [Event], cohort: Name, at: Int, day: Int) {
+  require all_possible(timeline), is_in_date_order(timeline), 0 <= at < timeline.size
+  require treats(timeline[at], cohort) or gain(timeline[at].action, cohort) > 0
+  require timeline[at].date.day_number() <= day, birds_on(timeline, cohort, day) == 0
+
+  spec since = timeline[at].date.day_number()
+
+  claim any other: Int {
+    since <= other <= day and is_emptied(timeline, cohort, other)
+  }
+
+  prove is_possible(timeline, at)
+  if head_count(timeline[..at], cohort) > 0 {
+    last_bird_leaves(timeline, cohort, since, at, timeline.size, day)
+  } else if timeline.find_where(
+    event => event.date.day_number() == since and gain(event.action, cohort) > 0
+  ) is some(arrival) {
+    never_negative(timeline, arrival)
+    prove head_count(timeline[..arrival + 1], cohort) > 0
+    last_bird_leaves(timeline, cohort, since, arrival + 1, timeline.size, day)
+  }
+}
+
+// This looks back from `end` for the last event that changed the cohort's count by `day`.
+proof fn last_bird_leaves(
+  timeline: [Event],
+  cohort: Name,
+  since: Int,
+  start: Int,
+  end: Int,
+  day: Int,
+) {
+  require all_possible(timeline), is_in_date_order(timeline), 0 <= start <= end <= timeline.size
+  require head_count(timeline[..start], cohort) > 0, birds_on(timeline[..end], cohort, day) == 0
+  require every at in 0..start { timeline[at].date.day_number() <= day }
+  require every at in start..end { since <= timeline[at].date.day_number() }
+  require every event in timeline[end..] {
+    day < event.date.day_number() or gain(event.action, cohort) == 0
+  }
+
+  claim any other: Int {
+    since <= other <= day and is_emptied(timeline, cohort, other)
+  }
+
+  decreases end
+
+  if start == end {
+    all_have_happened(timeline[..end], cohort, day)
+  } else {
+    spec last = timeline[end - 1]
+    spec left_on = last.date.day_number()
+    if day < left_on or gain(last.action, cohort) == 0 {
+      last_bird_leaves(timeline, cohort, since, start, end - 1, day)
+    } else {
+      all_have_happened(timeline[..end], cohort, day)
+      all_have_happened(timeline[..end], cohort, left_on)
+      never_negative(timeline, end - 1)
+      prove gain(last.action, cohort) < 0
+      prove birds_on(timeline[end..], cohort, left_on) == 0
+      prove birds_on(timeline, cohort, left_on) == 0
+      prove is_emptied(timeline, cohort, left_on)
+    }
+  }
+}
+
+proof fn all_have_happened(events: [Event], cohort: Name, day: Int) {
+  require every event in events { event.date.day_number() <= day }
+
+  claim birds_on(events, cohort, day) == head_count(events, cohort)
+}
+
+// A cohort that has no birds on `day` can't be treated until some come.
+pub proof fn empty_cohort_is_not_treated(timeline: [Event], cohort: Name, day: Int, at: Int) {
+  require all_possible(timeline), is_in_date_order(timeline), 0 <= at < timeline.size
+  require birds_on(timeline, cohort, day) == 0, day < timeline[at].date.day_number()
+  require every event in timeline {
+    if day < event.date.day_number() <= timeline[at].date.day_number() {
+      gain(event.action, cohort) <= 0
+    }
+  }
+
+  claim not treats(timeline[at], cohort)
+
+  prove is_possible(timeline, at)
+  prove birds_on(timeline[at..], cohort, day) == 0
+  prove birds_on(timeline[..at], cohort, day) == 0
+  prove head_count(timeline[..at], cohort) <= birds_on(timeline[..at], cohort, day)
 }
 
 pub spec fn is_in_date_order(timeline: [Event]) -> Bool {

@@ -3,9 +3,13 @@
 import time { Date }
 import unicode
 import ./events { Event, Name, Product }
-import ./flock { History, Status }
+import ./flock { History, Restriction, Status }
+import ./lemmas
 import ./routes
-import ./rules { birds_on, has_reached, is_listed, lasts_through, treats }
+import ./rules {
+  Route, birds_on, describes, gain, has_reached, is_justified, is_listed, is_route, lasts_through,
+  treats,
+}
 
 // Where a bird ends up if it starts in `start`, and goes along with each of `rides` that leaves the
 // cohort that it's in.
@@ -46,6 +50,21 @@ spec fn last_restricted_day(statuses: Map<Name, Status>, cohort: Name) -> Int? {
   status = try statuses.get(cohort)
   held = try status.restriction
   held.last_day.day_number()
+}
+
+// Whether `event` is the treatment that `held` names, or a transfer from a flock that it had
+// reached.
+spec fn is_given_or_brought(
+  events: [Event],
+  event: Event,
+  cohort: Name,
+  held: Restriction,
+  product: Product?,
+) -> Bool {
+  treats(event, cohort) and describes(held, event, product)
+    or event.action is :transfer(moved)
+      and moved.to == cohort
+      and is_justified(events, moved.from, held, event.date.day_number(), product)
 }
 
 // Whichever way a treated bird goes, its cohort is restricted until its withdrawal period is over.
@@ -94,6 +113,107 @@ pub proof fn birds_moved_out_are_never_clear(
     routes.reaches_treated_cohort(history.events, dose, moved.from, move.date.day_number())
     routes.goes_with_transfer(history.events, dose, move, date.day_number())
   }
+}
+
+// While even one bird is left, a restriction runs its course.
+pub proof fn restriction_stays_while_a_bird_is_left(
+  history: History,
+  date: Date,
+  later: Date,
+  cohort: Name,
+  product: Product?,
+) {
+  require could_stay(history.events, cohort, date.day_number(), later.day_number())
+
+  claim if last_restricted_day(history.on(date, product), cohort) is some(day)
+      and later.day_number() <= day {
+    last_restricted_day(history.on(later, product), cohort) is some(other) and day <= other
+  }
+
+  stays_in_same_flock(history.events, cohort, date.day_number(), later.day_number())
+  prove every dose: Event {
+    if has_reached(history.events, dose, cohort, date.day_number()) {
+      has_reached(history.events, dose, cohort, later.day_number())
+    }
+  } by {
+    routes.stays_with_flock(history.events, dose, cohort, date.day_number(), later.day_number())
+  }
+
+  if history.on(date, product).get(cohort) is some(status) and status.restriction is some(held) {
+    prove is_justified(history.events, cohort, held, date.day_number(), product)
+    prove is_justified(history.events, cohort, held, later.day_number(), product)
+  }
+}
+
+// Once a cohort has ended a day with no birds, it's only restricted by a later treatment of its
+// own, or by one that birds have brought since, from a cohort that it had reached when they left.
+pub proof fn new_flock_inherits_nothing(
+  history: History,
+  empty_on: Date,
+  date: Date,
+  cohort: Name,
+  product: Product?,
+) {
+  require history.on(empty_on, product).get(cohort) is some(was) and was.birds == 0
+  require empty_on.day_number() < date.day_number()
+
+  claim if history.on(date, product).get(cohort) is some(status)
+      and status.restriction is some(held) {
+    any event in history.events {
+      empty_on.day_number() < event.date.day_number() <= date.day_number()
+        and is_given_or_brought(history.events, event, cohort, held, product)
+    }
+  }
+
+  count_is_birds_on(history, empty_on, cohort, product)
+  if history.on(date, product).get(cohort) is some(status) and status.restriction is some(held) {
+    cause_is_recent(history, empty_on.day_number(), date.day_number(), cohort, held, product)
+  }
+}
+
+// From the day after it's emptied until birds next come, a cohort is listed with none, as clear.
+pub proof fn cohort_that_stands_empty_is_clear(
+  history: History,
+  empty_on: Date,
+  date: Date,
+  cohort: Name,
+  product: Product?,
+) {
+  require history.on(empty_on, product).get(cohort) is some(was) and was.birds == 0
+  require empty_on.day_number() < date.day_number()
+  require every event in history.events {
+    if empty_on.day_number() < event.date.day_number() <= date.day_number() {
+      gain(event.action, cohort) <= 0
+    }
+  }
+
+  claim history.on(date, product).get(cohort) is some(status)
+    and status.birds == 0
+    and status.restriction is none
+
+  count_is_birds_on(history, empty_on, cohort, product)
+  count_is_birds_on(history, date, cohort, product)
+  prove birds_on(history.events, cohort, date.day_number())
+    <= birds_on(history.events, cohort, empty_on.day_number())
+  prove history.on(date, product).has(cohort)
+  routes.is_also_emptied(history.events, history.timeline, cohort, empty_on.day_number())
+  new_flock_inherits_nothing(history, empty_on, date, cohort, product)
+  prove every at in 0..history.timeline.size {
+    if empty_on.day_number() < history.timeline[at].date.day_number() <= date.day_number() {
+      not treats(history.timeline[at], cohort)
+    }
+  } by {
+    lemmas.empty_cohort_is_not_treated(history.timeline, cohort, empty_on.day_number(), at)
+  }
+}
+
+// The count that decides when a cohort is emptied is the one that's shown.
+pub proof fn count_is_birds_on(history: History, date: Date, cohort: Name, product: Product?) {
+  claim if history.on(date, product).get(cohort) is some(status) {
+    status.birds == birds_on(history.events, cohort, date.day_number())
+  }
+
+  lemmas.birds_on_date(history.events, cohort, date)
 }
 
 // The order in which events were recorded, a day's transfers included, never decides whether a
@@ -180,7 +300,54 @@ proof fn is_restricted_as_long(
 
   routes.also_reaches(a.events, b.events)
   if a.on(date, product).get(cohort) is some(status) and status.restriction is some(held) {
-    prove rules.is_justified(b.events, cohort, held, date.day_number(), product)
+    prove is_justified(b.events, cohort, held, date.day_number(), product)
+  }
+}
+
+proof fn cause_is_recent(
+  history: History,
+  empty_on: Int,
+  day: Int,
+  cohort: Name,
+  held: Restriction,
+  product: Product?,
+) {
+  require birds_on(history.events, cohort, empty_on) == 0, empty_on < day
+  require is_justified(history.events, cohort, held, day, product)
+
+  spec is_recent = any event in history.events {
+    empty_on < event.date.day_number() <= day
+      and is_given_or_brought(history.events, event, cohort, held, product)
+  }
+
+  claim is_recent
+
+  prove every other: Int {
+    rules.is_emptied(history.events, cohort, other)
+      == rules.is_emptied(history.timeline, cohort, other)
+  } by {
+    routes.is_also_emptied(history.events, history.timeline, cohort, other)
+  }
+
+  routes.is_also_emptied(history.events, history.timeline, cohort, empty_on)
+  prove every dose: Event, route: Route {
+    if is_route(history.events, dose, route.transfers, cohort, day)
+        and describes(held, dose, product) {
+      is_recent
+    }
+  } by {
+    spec event = route.transfers.last() else dose
+    if event.date.day_number() <= empty_on and history.timeline.find(event) is some(at) {
+      lemmas.is_emptied_since(history.timeline, cohort, at, empty_on)
+    }
+
+    prove empty_on < event.date.day_number()
+    if route.transfers.size > 0 and event.action is :transfer(moved) {
+      spec earlier = route.transfers[..route.transfers.size - 1]
+      routes.route_reaches(history.events, dose, earlier, moved.from, event.date.day_number())
+    }
+
+    prove is_given_or_brought(history.events, event, cohort, held, product)
   }
 }
 

@@ -127,12 +127,12 @@ proof fn is_also_route(
   }
 }
 
-proof fn is_also_emptied(a: [Event], b: [Event], cohort: Name, day: Int) {
+pub proof fn is_also_emptied(a: [Event], b: [Event], cohort: Name, day: Int) {
   require is_permutation(a, b)
 
+  claim birds_on(a, cohort, day) == birds_on(b, cohort, day)
   claim is_emptied(a, cohort, day) == is_emptied(b, cohort, day)
 
-  prove birds_on(a, cohort, day) == birds_on(b, cohort, day)
   prove loses_birds(a, cohort, day) == loses_birds(b, cohort, day)
 }
 
