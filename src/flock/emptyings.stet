@@ -95,6 +95,7 @@ pub proof fn keep_up(
 
   claim are_emptyings_of(after, timeline[..at + 1])
 
+  // An event can only change whether a cohort is emptied on its own day, as `update` does.
   prove every cohort: Name, day: Int {
     lists(after, cohort, day) == is_emptied(timeline[..at + 1], cohort, day)
   } by {

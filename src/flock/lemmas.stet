@@ -86,14 +86,12 @@ pub proof fn is_emptied_since(timeline: [Event], cohort: Name, at: Int, day: Int
     since <= other <= day and is_emptied(timeline, cohort, other)
   }
 
-  prove is_possible(timeline, at)
   if head_count(timeline[..at], cohort) > 0 {
     last_bird_leaves(timeline, cohort, since, at, timeline.size, day)
   } else if timeline.find_where(
     event => event.date.day_number() == since and gain(event.action, cohort) > 0
   ) is some(arrival) {
     never_negative(timeline, arrival)
-    prove head_count(timeline[..arrival + 1], cohort) > 0
     last_bird_leaves(timeline, cohort, since, arrival + 1, timeline.size, day)
   }
 }
@@ -129,12 +127,8 @@ proof fn last_bird_leaves(
     if day < left_on or gain(last.action, cohort) == 0 {
       last_bird_leaves(timeline, cohort, since, start, end - 1, day)
     } else {
-      all_have_happened(timeline[..end], cohort, day)
-      all_have_happened(timeline[..end], cohort, left_on)
       never_negative(timeline, end - 1)
-      prove gain(last.action, cohort) < 0
       prove birds_on(timeline[end..], cohort, left_on) == 0
-      prove birds_on(timeline, cohort, left_on) == 0
       prove is_emptied(timeline, cohort, left_on)
     }
   }
@@ -158,9 +152,6 @@ pub proof fn empty_cohort_is_not_treated(timeline: [Event], cohort: Name, day: I
 
   claim not treats(timeline[at], cohort)
 
-  prove is_possible(timeline, at)
-  prove birds_on(timeline[at..], cohort, day) == 0
-  prove birds_on(timeline[..at], cohort, day) == 0
   prove head_count(timeline[..at], cohort) <= birds_on(timeline[..at], cohort, day)
 }
 
@@ -329,14 +320,6 @@ pub proof fn nothing_is_restricted_at_first(
   require latest.is_empty(), is_in_date_order(timeline)
 
   claim is_between_days(latest, timeline, 0, product)
-
-  prove every day: Int {
-    if ends_day(timeline, 0, day - 1) { is_morning(latest, timeline, day, product) }
-  } by {
-    prove every dose: Event, cohort: Name, route: Route {
-      not is_route(timeline, dose, route.transfers, cohort, day - 1)
-    }
-  }
 }
 
 pub proof fn day_begins(
@@ -557,12 +540,8 @@ proof fn morning_comes(
       == (has_reached(timeline, dose, cohort, day) and not is_emptied(timeline, cohort, day))
   } by {
     routes.nothing_new_arrives(timeline, dose, cohort, day, later - 1)
-    if not is_emptied(timeline, cohort, day) {
-      routes.is_there_next_morning(timeline, dose, cohort, day, later, 0)
-    }
   }
 
-  prove are_restrictions_so_far(after, timeline, later, 0, product)
   prove every cohort: Name {
     if after.get(cohort) is some(held) { came_first(timeline, cohort, held, later, product) }
   } by {
@@ -584,10 +563,6 @@ proof fn still_came_first(
   require is_same_flock(timeline, cohort, day, later)
 
   claim came_first(timeline, cohort, held, later, product)
-
-  prove every other: Int {
-    if is_same_flock(timeline, cohort, other, later) { is_same_flock(timeline, cohort, other, day) }
-  }
 }
 
 // A day that has no events ends as it began.
@@ -605,9 +580,6 @@ pub proof fn quiet_day_passes(
 
   prove every dose: Event, cohort: Name {
     has_arrived(timeline, dose, cohort, day, 0) == has_reached(timeline, dose, cohort, day)
-  } by {
-    routes.nothing_new_arrives(timeline, dose, cohort, day - 1, day)
-    routes.arrives_that_day(timeline, dose, cohort, day, 0)
   }
 }
 

@@ -108,7 +108,6 @@ pub proof fn birds_moved_out_are_never_clear(
   }
 
   if move.action is :transfer(moved) and treats(dose, moved.from) {
-    stays_in_same_flock(history.events, moved.from, dose.date.day_number(), move.date.day_number())
     stays_in_same_flock(history.events, moved.to, move.date.day_number(), date.day_number())
     routes.reaches_treated_cohort(history.events, dose, moved.from, move.date.day_number())
     routes.goes_with_transfer(history.events, dose, move, date.day_number())
@@ -135,12 +134,9 @@ pub proof fn restriction_stays_while_a_bird_is_left(
     if has_reached(history.events, dose, cohort, date.day_number()) {
       has_reached(history.events, dose, cohort, later.day_number())
     }
-  } by {
-    routes.stays_with_flock(history.events, dose, cohort, date.day_number(), later.day_number())
   }
 
   if history.on(date, product).get(cohort) is some(status) and status.restriction is some(held) {
-    prove is_justified(history.events, cohort, held, date.day_number(), product)
     prove is_justified(history.events, cohort, held, later.day_number(), product)
   }
 }
@@ -192,7 +188,6 @@ pub proof fn cohort_that_stands_empty_is_clear(
     and status.restriction is none
 
   count_is_birds_on(history, empty_on, cohort, product)
-  count_is_birds_on(history, date, cohort, product)
   prove birds_on(history.events, cohort, date.day_number())
     <= birds_on(history.events, cohort, empty_on.day_number())
   prove history.on(date, product).has(cohort)
@@ -230,6 +225,7 @@ pub proof fn order_never_changes_a_restriction(
   claim last_restricted_day(a.on(date, product), cohort)
     == last_restricted_day(b.on(date, product), cohort)
 
+  // Neither history restricts it for longer than the other.
   is_restricted_as_long(a, b, date, cohort, product)
   is_restricted_as_long(b, a, date, cohort, product)
 }
@@ -342,12 +338,6 @@ proof fn cause_is_recent(
     }
 
     prove empty_on < event.date.day_number()
-    if route.transfers.size > 0 and event.action is :transfer(moved) {
-      spec earlier = route.transfers[..route.transfers.size - 1]
-      routes.route_reaches(history.events, dose, earlier, moved.from, event.date.day_number())
-    }
-
-    prove is_given_or_brought(history.events, event, cohort, held, product)
   }
 }
 
@@ -362,9 +352,7 @@ proof fn dose_follows_bird(events: [Event], dose: Event, treated: Name, rides: [
     dose_follows_bird(events, dose, treated, earlier, last.date.day_number())
     stays_in_same_flock(events, whereabouts(treated, rides), last.date.day_number(), day)
     routes.goes_with_transfer(events, dose, last, day)
-    routes.stays_with_flock(events, dose, whereabouts(treated, rides), last.date.day_number(), day)
   } else {
-    stays_in_same_flock(events, treated, dose.date.day_number(), day)
     routes.reaches_treated_cohort(events, dose, treated, day)
   }
 }

@@ -110,6 +110,7 @@ fn restricted_sales(timeline: [Event], emptied: Emptyings, product: Product) -> 
   var found = List<Recall>(), latest = Map<Name, Restriction>(), start = 0
   proof lemmas.nothing_is_restricted_at_first(latest, timeline, product)
   while start < timeline.size {
+    // Each pass begins with what the night before has left.
     invariant lemmas.is_between_days(latest, timeline, start, product)
 
     // The whole day runs first, since its transfers may bring a restriction after an egg sale.

@@ -27,6 +27,7 @@ pub fn restrictions_on(
   var restrictions = Map<Name, Restriction>(), start = 0
   proof lemmas.nothing_is_restricted_at_first(restrictions, timeline, product)
   while start < timeline.size and timeline[start].date.day_number() <= date.day_number() {
+    // Each pass begins with what the night before has left.
     invariant lemmas.is_between_days(restrictions, timeline, start, product)
     invariant every at in 0..start { timeline[at].date.day_number() < date.day_number() }
 
@@ -36,7 +37,6 @@ pub fn restrictions_on(
     start_afresh(edit restrictions, emptied, timeline, start, proof_only(product))
   }
 
-  prove lemmas.ends_day(timeline, start, date.day_number() - 1)
   proof lemmas.quiet_day_passes(restrictions, timeline, date.day_number(), product)
   restrictions
 }
@@ -144,7 +144,6 @@ fn run_day(
   for at in start..end {
     // So far, each cohort has just what the file's order brings it.
     invariant lemmas.are_restrictions_so_far(restrictions, timeline, day, at, product)
-    invariant lemmas.all_came_first(restrictions, timeline, day, product)
 
     spec before = restrictions
     apply(edit restrictions, timeline[at], product)

@@ -45,12 +45,6 @@ pub proof fn stays_with_flock(events: [Event], dose: Event, cohort: Name, day: I
   require day <= later, is_same_flock(events, cohort, day, later)
 
   claim if has_reached(events, dose, cohort, day) { has_reached(events, dose, cohort, later) }
-
-  prove every route: Route {
-    if is_route(events, dose, route.transfers, cohort, day) {
-      is_route(events, dose, route.transfers, cohort, later)
-    }
-  }
 }
 
 // It's there on the morning of each later day, too.
@@ -68,8 +62,8 @@ pub proof fn is_there_next_morning(
     has_arrived(timeline, dose, cohort, later, size)
   }
 
+  // It's there on the evening before, and the cohort doesn't start afresh that night.
   stays_with_flock(timeline, dose, cohort, day, later - 1)
-  stays_arrived(timeline, dose, cohort, later, 0, size)
 }
 
 // If nothing happens after `day`, what's in a cohort later was there then, and stayed the night.
@@ -79,13 +73,6 @@ pub proof fn nothing_new_arrives(events: [Event], dose: Event, cohort: Name, day
 
   claim if has_reached(events, dose, cohort, later) {
     has_reached(events, dose, cohort, day) and is_same_flock(events, cohort, day, later)
-  }
-
-  prove every route: Route {
-    if is_route(events, dose, route.transfers, cohort, later) {
-      is_route(events, dose, route.transfers, cohort, day)
-        and is_same_flock(events, cohort, day, later)
-    }
   }
 }
 
@@ -118,9 +105,7 @@ proof fn is_also_route(
   claim is_route(a, dose, route, cohort, day) == is_route(b, dose, route, cohort, day)
   decreases route.size
 
-  prove every other: Int { is_emptied(a, cohort, other) == is_emptied(b, cohort, other) } by {
-    is_also_emptied(a, b, cohort, other)
-  }
+  prove every other: Int { is_emptied(a, cohort, other) == is_emptied(b, cohort, other) }
 
   if route.last() is some(last) and last.action is :transfer(moved) {
     is_also_route(a, b, dose, route[..route.size - 1], moved.from, last.date.day_number())
@@ -160,8 +145,6 @@ pub proof fn arrives_that_day(timeline: [Event], dose: Event, cohort: Name, day:
         goes_with_transfer(timeline, dose, last, day)
       }
     }
-  } else if not is_emptied(timeline, cohort, day - 1) {
-    stays_with_flock(timeline, dose, cohort, day - 1, day)
   }
 }
 
