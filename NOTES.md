@@ -49,8 +49,7 @@
 - An `egg_days` is saved as it was given, so one that equals `withdrawal_days` still needs the
   longer header. `none` is written in lower case.
 - `--product` can only be given once.
-- A cohort that ends a day with no birds starts afresh the next day, for meat and eggs, however its
-  last birds left. That goes for one that birds only passed through, too.
+- A cohort that birds only pass through is restricted that day, and starts afresh on the next.
 - A treatment covers its whole cohort, and chicks that hatch into a restricted cohort are restricted.
 - If two treatments end on the same day, a cohort names the one that reached it first since it last
   started afresh. If one transfer brings both, it names the one that the birds' last cohort did.

@@ -98,6 +98,17 @@ reaches its source that day. It passes only the way that the birds go, and never
 on an earlier day. So birds that really left before the treated ones came that day are held too,
 unless the newcomers go into a cohort with a new name.
 
+**A cohort starts afresh once it has ended a day with no birds,** whether the last ones were moved,
+died, were culled or were sold. From the next day its old restrictions are gone, for meat and eggs.
+It's listed with 0 birds as `clear` while it stands empty, and a new flock is restricted only by
+what it brings, is given or mixes with. Birds that were moved out still carry theirs.
+- On the day that the last birds leave, it shows 0 birds and still has their restriction, so that
+  day's sales are recalled as usual.
+- A cohort that's restocked on the day that its last birds leave doesn't start afresh, in whatever
+  order the rows are, since the two flocks may have met. Restocking it the next day is enough.
+- While even one bird is left, the restriction stays. So record every loss, if need be by a late
+  correction, which can empty a cohort or undo that.
+
 A history is refused if a count would go below zero, if a treatment or an egg sale is for a cohort
 that has no birds that day, or if two cohorts' names differ only in case, as `east` and `East` do.
 That goes for any alphabet, by Unicode's simple case folding, and for emptied cohorts too. The
@@ -152,7 +163,7 @@ spelling or says what's wrong with it. Do that before you look a cohort up in wh
 too, since another spelling finds nothing.
 
 Each call of `on`, `recalls` or `correct` replays the events. The command takes a few seconds and up
-to 1.4 GB for two million of them in a million cohorts, or about 1 GB for a million of which half
+to 1.6 GB for two million of them in a million cohorts, or about 1 GB for a million of which half
 are sales to recall.
 
 ## What's proved and what's tested
@@ -165,15 +176,23 @@ What they say of restrictions holds for meat, for eggs, and for the longer of th
 - A cohort's count on a date is what hatched or moved in by then, less what moved out, died, was
   culled or was sold for meat. Every cohort that has had birds is listed, and the counts add up to
   all that hatched less all that died, were culled or were sold.
+- A history is accepted exactly when its ids are unique and it has none of the conflicts above. So
+  starting afresh has no part in that, or in the counts.
 - A cohort that a treatment has reached, through any chain of transfers, is restricted until at
-  least the end of that treatment's period. Wherever a treated bird goes, it's never shown as clear
-  before then, in whatever order a day's transfers happened or are listed.
+  least the end of that treatment's period, unless it starts afresh first. A chain doesn't go on
+  from a cohort that has started afresh since the treatment reached it. Wherever a treated bird
+  goes, it's never shown as clear before its period ends, in whatever order a day's transfers
+  happened or are listed.
+- While a cohort ends each day with at least one bird, its restriction is never lifted early.
+- After a day that it ends with no birds, a cohort is listed with 0 as clear until birds next come.
+  Any later restriction names a treatment that it was given after that day, or one that had reached
+  the flock from which a transfer came after that day.
 - Two possible histories with the same events, in any order, restrict the same cohorts through the
   same dates.
-- A restriction names a treatment that reached the cohort, by transfers whose dates never go back,
-  and ends when that one's period does. If several end on that day, none of the others reached the
-  cohort before it. For that, a day's transfers count in the file's order, and a treatment that only
-  comes against that order arrives after the day's others.
+- A restriction names a treatment that reached the cohort since it last started afresh, by transfers
+  whose dates never go back, and ends when that one's period does. If several end on that day, none
+  of the others reached that flock before it. For that, a day's transfers count in the file's order,
+  and a treatment that only comes against that order arrives after the day's others.
 - With no product, a cohort is clear exactly when both its meat and its eggs are.
 - A sale is listed for recall exactly when its cohort is restricted for that product at the end of
   its date, whatever the order of the records. It's listed once, in order of date and id, with the
@@ -221,7 +240,8 @@ and at the bytes that are handed over to be saved. These are only tested:
 
 The library and the command are also compared with a slow model, through random corrections. That
 covers every field of every status and recall, the saved file and what each command prints, and
-includes files that are impossible, names in the wrong case, and days of chains, rings and ties.
+includes files that are impossible, names in the wrong case, days of chains, rings and ties, and
+cohorts that are often emptied and restocked.
 
 The forms of names, numbers of birds or eggs and end dates are checked at run time, when an event is
 made. The CSV reader reports a bad one with its line, and a caller's code that builds one panics.

@@ -29,13 +29,14 @@ pub data Status { birds: Int, restriction: Restriction? }
 pub type History {
   pub readonly events: List<Event>,    // In the order that they were recorded.
   pub readonly timeline: List<Event>,  // The same events, in the order that they take effect.
-  emptied: Emptyings,
+  emptied: Emptyings,                  // Found anew whenever the timeline is checked.
 }
   claim has_unique_ids(@events)
   claim is_timeline_of(@timeline, @events)
   claim all_possible(@timeline)
   claim emptyings.are_emptyings_of(@emptied, @timeline)
 
+// Callers can compare histories, though one field is private.
 pub History is Equal
 
 // The events can be in any order of dates.
