@@ -176,8 +176,8 @@ What they say of restrictions holds for meat, for eggs, and for the longer of th
 - A cohort's count on a date is what hatched or moved in by then, less what moved out, died, was
   culled or was sold for meat. Every cohort that has had birds is listed, and the counts add up to
   all that hatched less all that died, were culled or were sold.
-- A history is accepted exactly when its ids are unique and it has none of the conflicts above. So
-  starting afresh has no part in that, or in the counts.
+- A history is accepted exactly when its ids are unique, its counts fit in 64 bits, and it has none
+  of the conflicts above. So starting afresh has no part in that, or in the counts.
 - A cohort that a treatment has reached, through any chain of transfers, is restricted until at
   least the end of that treatment's period, unless it starts afresh first. A chain doesn't go on
   from a cohort that has started afresh since the treatment reached it. Wherever a treated bird
