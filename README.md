@@ -169,43 +169,45 @@ are sales to recall.
 ## What's proved and what's tested
 
 These are proved of the library's `History`, for all inputs, in the terms of src/flock/rules.stet.
-What they say of restrictions holds for meat, for eggs, and for the longer of the two periods.
+What they say of restrictions holds for meat, for eggs, and for the longer of the two periods. They
+go by the records, so they can't catch a move that's left out or a cohort that's misspelled.
 - Events take effect in the order above, and no count is below zero after any of them.
-- No two cohorts have names that differ only in case. That takes Unicode's folding from Stet's
-  `unicode` library.
+- No two cohorts have names that differ only in case. Which letters pair up is taken on trust from
+  Stet's `unicode` library, and `Straße` and `STRASSE` count as different names.
 - A cohort's count on a date is what hatched or moved in by then, less what moved out, died, was
   culled or was sold for meat. Every cohort that has had birds is listed, and the counts add up to
   all that hatched less all that died, were culled or were sold.
 - A history is accepted exactly when its ids are unique, its counts fit in 64 bits, and it has none
   of the conflicts above. So starting afresh has no part in that, or in the counts.
-- A cohort that a treatment has reached, through any chain of transfers, is restricted until at
-  least the end of that treatment's period, unless it starts afresh first. A chain doesn't go on
-  from a cohort that has started afresh since the treatment reached it. Wherever a treated bird
-  goes, it's never shown as clear before its period ends, in whatever order a day's transfers
-  happened or are listed.
+- A treatment restricts its cohort until its period ends, and each transfer out carries that
+  restriction to the next cohort, through any chain of them. It only leaves a cohort early if that
+  cohort starts afresh.
+- Wherever a treated bird goes, it's never shown as clear before its period ends, in whatever order
+  a day's transfers happened or are listed.
 - While a cohort ends each day with at least one bird, its restriction is never lifted early.
 - After a day that it ends with no birds, a cohort is listed with 0 as clear until birds next come.
-  Any later restriction names a treatment that it was given after that day, or one that had reached
-  the flock from which a transfer came after that day.
+  Any later restriction comes from a treatment that it was given after that day, or that a transfer
+  has brought since.
 - Two possible histories with the same events, in any order, restrict the same cohorts through the
   same dates.
-- A restriction names a treatment that reached the cohort since it last started afresh, by transfers
-  whose dates never go back, and ends when that one's period does. If several end on that day, none
-  of the others reached that flock before it. For that, a day's transfers count in the file's order,
-  and a treatment that only comes against that order arrives after the day's others.
+- A restriction names a treatment that was given or brought to the cohort since it last started
+  afresh, and ends when that one's period does.
+- If several treatments end on that day, none of the others reached the flock before the one that's
+  named. To say which came first, a day's transfers are taken in the file's order, and a treatment
+  that could only have come in another order counts as arriving last that day.
 - With no product, a cohort is clear exactly when both its meat and its eggs are.
 - A sale is listed for recall exactly when its cohort is restricted for that product at the end of
   its date, whatever the order of the records. It's listed once, in order of date and id, with the
-  end date that `on` gives, and a treatment that meets the rule above for naming one.
-- A correction returns exactly the rows of that list that are new or differ, and the ids that have
-  left it. So it tells of every sale that it puts on the list. The same goes for
-  `recall_changes_since`, for which impossible records had an empty list.
+  end date that `on` gives, and a treatment that's chosen as above.
+- A correction returns exactly the rows of the recall list that are new or differ, and the ids that
+  have left it. So it tells of every sale that it puts on the list. So does `recall_changes_since`,
+  which counts impossible records as having had an empty list.
 - An accepted correction makes exactly its changes, and leaves the very history that the corrected
   records would have made from the start.
-- A refused correction leaves the history as it was. If its ids are right, it's only refused for a
-  conflict, and the first conflicting event is named.
-- `History.new_corrected` gives the history of the corrected records, whatever conflicts they had.
-  If the ids are right, it only refuses for one that's left, and names the first.
+- A refused correction leaves the history as it was. It's only refused for an unknown or repeated
+  id, or else for a conflict, and then the first conflicting event is named.
+- `History.new_corrected` gives the history of the corrected records, whatever conflicts they had
+  before. It only refuses for such an id, or for a conflict that's left, and names the first.
 - Making a history, correcting it and asking about a date or the recalls never panic, unless memory
   runs out.
 
@@ -218,20 +220,20 @@ These are proved of the command:
 - `correct` writes only the event file, and replaces it at most once. What it saves is the events
   that it read, in their order, with exactly the correction's changes, and they make a possible
   history. So a correction with a conflict or a wrong id is never saved.
-- `correct` only prints once it has saved, and only succeeds if it has printed the library's changes
-  to the recall list, with one row for each sale that's new or differs.
+- `correct` saves before it prints the sales to recall. It only succeeds if it has printed a row for
+  each sale that's new to the list or differs.
 - Once the command line has been parsed, that command is run, with its files and its date. The exit
   code is 0 if it succeeds, and never if it fails.
 
-The proofs of the command take the CSV reader and writer as they are, and stop at the table's cells
-and at the bytes that are handed over to be saved. These are only tested:
+The command's proofs don't show that a file is read rightly, that the saved file reads back as the
+same events, or that it gets to the disk. These are only tested:
 - Reading and writing CSV, keeping the header, and which spellings make the same name.
 - Parsing the command line, whether a failure exits with 1 or 2, and the table's headings and
   alignment.
 - That the command takes every file and correction that the library would.
-- What a refusal says beyond its event, and which of two tied treatments is named if one transfer
-  brings both, or both come against the file's order.
-- That `recall` and `show` name the same treatment in those ties.
+- What a refusal says beyond its event.
+- Which of two treatments that end on the same day is named, if one transfer brings both or both
+  count as arriving last, and that `recall` and `show` then name the same one.
 - The lines that say `no longer to recall`, and the advice to run `recall` if saving or printing
   fails.
 - That following a day's transfers comes to an end, and is quick for a chain of 100,000.
