@@ -682,6 +682,47 @@ test "a refused correction names the event, and leaves the file's bytes alone" w
   })
 }
 
+const two_houses = """
+  id,date,event,cohort,birds,to,medicine,withdrawal_days,eggs,egg_days
+  h1,2027-03-01,hatch,A,900,,,,,
+  h2,2027-03-01,hatch,B,500,,,,,
+  t1,2027-03-02,treatment,A,,,tylosin,3,,28
+  t2,2027-03-02,treatment,B,,,amoxicillin,5,,
+  d1,2027-03-03,death,A,2,,,,,
+  e1,2027-03-09,egg_sale,A,,packer,,,800,
+  s1,2027-03-09,meat_sale,B,100,plant,,,,
+
+  """
+
+fn expect_refusal(saved: Str, correction: Str, reason: Str) {
+  with_farm(() => {
+    write_file("farm.csv", saved)
+    write_file("fix.csv", correction)
+    expect run_command("correct farm.csv fix.csv") == complaint(1, "correction refused: {reason}")
+    expect read_file("farm.csv") == saved
+  })
+}
+
+fn other_kind(id: Str, was: Str, now: Str) -> Text {
+  "replace can't change event {id} from {was} to {now}; if you mean that, remove it and add it"
+}
+
+test "a replace with the id of another kind of event is refused" with scenarios {
+  (row, reason) = each(
+    ("replace,t1,2027-03-03,death,A,1,,,,,", other_kind("t1", "treatment", "death")),
+    ("replace,e1,2027-03-09,meat_sale,A,800,packer,,,,", other_kind("e1", "egg_sale", "meat_sale")),
+  )
+
+  right = "replace,t2,2027-03-02,treatment,B,,,amoxicillin,7,,\n"
+  expect_refusal(two_houses, "change,{long_header}{right}{row}\n", reason)
+}
+
+test "a replace can't change an event's kind to mend an impossible file" with scenarios {
+  impossible = two_houses.replace("death,A,2,", "death,A,4000,")
+  as_cull = "change,{header}replace,d1,2027-03-03,cull,A,4,,,\n"
+  expect_refusal(impossible, as_cull, other_kind("d1", "death", "cull"))
+}
+
 test "correct reports a bad file, and writes nothing" with scenarios {
   with_farm(() => {
     expect run_command("correct gone.csv cull.csv")
