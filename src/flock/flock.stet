@@ -16,7 +16,7 @@ import ./rules {
   all_possible, are_changes, tells_of_each_new_recall, came_first, corrected, covers, farm_total,
   has_had_birds, has_reached, has_unique_ids, head_count, ids_fit, is_first_conflict, is_justified,
   is_timeline_of, lasts_through, up_to, has_right_restriction, is_for, is_listed, needs_recall,
-  names_the_first,
+  names_the_first, keeps_kinds,
 }
 
 pub type Restriction = restrictions.Restriction
@@ -64,6 +64,7 @@ pub fn History.new_corrected(recorded: [Event], changes: [Change]) -> History fa
 
   claim never panics
   claim if succeeds { has_right_ids and result.events == wanted }
+  claim if succeeds { keeps_kinds(recorded, changes, result.events) }
   claim if succeeds { identical(result, History.new(result.events)) }
 
   // Apart from a wrong id, the only reason to refuse is a conflict that's left after the changes.
@@ -86,6 +87,7 @@ pub fn History.correct(edit self, changes: [Change]) -> ignorable RecallChanges 
   claim never panics
   claim if succeeds { @events == wanted } else { identical(self, old self) }
   claim if succeeds { ids_fit(old @events, changes) }
+  claim if succeeds { keeps_kinds(old @events, changes, @events) }
 
   // Nothing is left over, so every answer is what it would be if the records had always been right.
   claim if succeeds { identical(self, History.new(@events)) }

@@ -396,3 +396,23 @@ pub spec fn corrected(events: [Event], changes: [Change]) -> [Event] {
 pub spec fn ids_fit(events: [Event], changes: [Change]) -> Bool {
   every at in 0..changes.size { can_change(corrected(events, changes[..at]), changes[at]) }
 }
+
+pub spec fn is_same_kind(a: Action, b: Action) -> Bool {
+  match a {
+    :hatch(_, _) => b is :hatch(_, _)
+    :transfer(_) => b is :transfer(_)
+    :death(_, _) => b is :death(_, _)
+    :cull(_, _) => b is :cull(_, _)
+    :treatment(_) => b is :treatment(_)
+    :sale(sold) => b is :sale(other) and other.product == sold.product
+  }
+}
+
+// Whether each event is still there, as the same kind of event, unless a change says to remove it.
+pub spec fn keeps_kinds(before: [Event], changes: [Change], after: [Event]) -> Bool {
+  every was in before {
+    changes.has(:remove(was.id)) or any event in after {
+      event.id == was.id and is_same_kind(was.action, event.action)
+    }
+  }
+}
