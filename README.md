@@ -86,6 +86,11 @@ that `show` refuses for a conflict.
     replace,m1,2027-03-04,transfer,north,120,east,,
     remove,c1
 
+**A `replace` has to keep the kind of event,** so that a wrong id can't turn a treatment into a
+death. All seven kinds differ: a death isn't a cull, and a meat sale isn't an egg sale. To change
+the kind, `remove` the event and `add` it, which one correction can do. **A wrong id of the same
+kind isn't caught,** so one treatment can still be written over another.
+
 **Events on the same day** take effect in this order: hatches; treatments and egg sales; transfers;
 and then deaths, culls and meat sales. So birds that move on the day of a treatment always carry it.
 Within each of those groups, counts go by the file's order, so list a transfer after any that brings

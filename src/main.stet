@@ -159,7 +159,7 @@ fn corrected_file(path: Path, text: Str, changes: [Change]) -> Corrected fails F
   // The notice has what that changed among the sales to recall.
   claim if succeeds {
     event_file.read_events(text) returns recorded and any kept: List<Event> {
-      rules.ids_fit(recorded, changes)
+      rules.changes_fit(recorded, changes)
         and kept == rules.corrected(recorded, changes)
         and History.new(kept) returns history
         and result.text == event_file.write_events(kept, event_file.has_egg_columns(text))

@@ -832,7 +832,7 @@ test "the file and the table agree with the model through corrections" (seed: u6
   scenarios.run(main, autostart: false, files: [("farm.csv", long_header)], () => {
     var rng = random.new(seed), records = List<Event>()
     for _ in 0..60 {
-      records = expect_correction(records, model.random_correction(edit rng))
+      records = expect_correction(records, model.random_correction(edit rng, records))
       expect read_file("farm.csv") == long_header + records.map(event_row).join("")
     }
 
@@ -858,8 +858,8 @@ test "correct agrees with the model on a file that may be impossible" (seed: u64
       damaged = records + [slip]
       write_file("farm.csv", long_header + damaged.map(event_row).join(""))
 
-      mend: Change = :replace(model.random_event(edit rng, "slip"))
-      saved = expect_correction(damaged, [mend] + model.random_correction(edit rng))
+      mend: Change = :replace(model.random_replacement(edit rng, damaged, "slip"))
+      saved = expect_correction(damaged, [mend] + model.random_correction(edit rng, records))
       expect read_file("farm.csv") == long_header + saved.map(event_row).join("")
       records = saved.filter(event => event.id != "slip")
     }

@@ -4,11 +4,11 @@ pub module
 
 import ./events { Event, Name }
 import ./refusals { Refusal }
-import ./rules { can_change, changed, corrected, has_id, has_unique_ids, ids_fit }
+import ./rules { can_change, changed, corrected, has_id, has_unique_ids, changes_fit, keeps_kinds }
 
 pub type Change =
   | add(Event)      // It goes after all the others.
-  | replace(Event)  // It takes the place of the event that has its id.
+  | replace(Event)  // It takes the place of the event with its id, which has to be of its kind.
   | remove(id: Name)
 
 // The events partway through a correction. A removal leaves its slot empty, so that the others
@@ -28,7 +28,8 @@ type Draft { slots: List<Event?> = [], slot_of: Map<Name, Int> = Map() }
 internal fn with_changes(recorded: [Event], changes: [Change]) -> List<Event> fails Refusal {
   proved require has_unique_ids(recorded)
 
-  claim succeeds == ids_fit(recorded, changes)
+  claim succeeds == changes_fit(recorded, changes)
+  claim if succeeds { keeps_kinds(recorded, changes, result) }
   claim if succeeds {
     result == corrected(recorded, changes) and has_unique_ids(result)
   }
@@ -46,6 +47,7 @@ internal fn with_changes(recorded: [Event], changes: [Change]) -> List<Event> fa
     draft.apply(change)
   }
 
+  proof kinds_are_kept(recorded, changes)
   proof filled_has_unique_ids(draft.slots)
   draft.slots.filter_map(slot => slot)
 }
@@ -62,6 +64,8 @@ fn Draft.apply(edit self, take change: Change) fails Refusal {
     }
     :replace(event) => {
       at = @slot_of.get(event.id) else fail :unknown_id(event.id)
+      was = @slots[at] else panic("an id's slot is filled")
+      check_same_kind(was, event)
       proof editing_one_slot(@slots, at, change)
       @slots[at] = event
     }
@@ -71,6 +75,12 @@ fn Draft.apply(edit self, take change: Change) fails Refusal {
       @slots[at] = none
     }
   }
+}
+
+// Otherwise a wrong id could wipe out a treatment.
+fn check_same_kind(was: Event, replacement: Event) fails Refusal {
+  (recorded, wanted) = (was.action.kind(), replacement.action.kind())
+  if recorded != wanted { fail :other_kind(was.id, recorded, wanted) }
 }
 
 spec fn filled(slots: [Event?]) -> [Event] {
@@ -104,4 +114,13 @@ proof fn filled_has_unique_ids(slots: [Event?]) {
   claim has_unique_ids(filled(slots))
 
   if slots.size > 0 { filled_has_unique_ids(slots[..slots.size - 1]) }
+}
+
+proof fn kinds_are_kept(recorded: [Event], changes: [Change]) {
+  require has_unique_ids(recorded), changes_fit(recorded, changes)
+
+  claim has_unique_ids(corrected(recorded, changes))
+  claim keeps_kinds(recorded, changes, corrected(recorded, changes))
+
+  if changes.size > 0 { kinds_are_kept(recorded, changes[..changes.size - 1]) }
 }

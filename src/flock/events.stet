@@ -35,6 +35,20 @@ pub type Action =
   | treatment(Treatment)
   | sale(Sale)  // Eggs are dated by the day that they were laid.
 
+// These are named as in an event file.
+pub type Kind = hatch | transfer | death | cull | treatment | meat_sale | egg_sale
+
+pub fn Action.kind(self) -> Kind {
+  match self {
+    :hatch(_, _) => :hatch
+    :transfer(_) => :transfer
+    :death(_, _) => :death
+    :cull(_, _) => :cull
+    :treatment(_) => :treatment
+    :sale(sale) => if sale.product == :meat { :meat_sale } else { :egg_sale }
+  }
+}
+
 // Corrections and refusals refer to an event by its id, which the caller chooses.
 pub data Event { id: Name, date: Date, action: Action } where fits_calendar(date, action)
 

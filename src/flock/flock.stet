@@ -14,9 +14,9 @@ import ./restrictions
 import ./routes
 import ./rules {
   all_possible, are_changes, tells_of_each_new_recall, came_first, corrected, covers, farm_total,
-  has_had_birds, has_reached, has_unique_ids, head_count, ids_fit, is_first_conflict, is_justified,
-  is_timeline_of, lasts_through, up_to, has_right_restriction, is_for, is_listed, needs_recall,
-  names_the_first, keeps_kinds,
+  has_had_birds, has_reached, has_unique_ids, head_count, changes_fit, is_first_conflict,
+  is_justified, is_timeline_of, lasts_through, up_to, has_right_restriction, is_for, is_listed,
+  needs_recall, names_the_first, keeps_kinds,
 }
 
 pub type Restriction = restrictions.Restriction
@@ -60,15 +60,15 @@ pub fn History.new(take recorded: List<Event>) -> History fails Refusal {
 // beforehand, so this can mend records that `new` refuses, unless they use an id twice.
 pub fn History.new_corrected(recorded: [Event], changes: [Change]) -> History fails Refusal {
   spec wanted = corrected(recorded, changes)
-  spec has_right_ids = has_unique_ids(recorded) and ids_fit(recorded, changes)
+  spec all_fit = has_unique_ids(recorded) and changes_fit(recorded, changes)
 
   claim never panics
-  claim if succeeds { has_right_ids and result.events == wanted }
+  claim if succeeds { all_fit and result.events == wanted }
   claim if succeeds { keeps_kinds(recorded, changes, result.events) }
   claim if succeeds { identical(result, History.new(result.events)) }
 
-  // Apart from a wrong id, the only reason to refuse is a conflict that's left after the changes.
-  claim if fails Refusal(refusal) and has_right_ids {
+  // If the changes fit, the only reason to refuse is a conflict that's left after them.
+  claim if fails Refusal(refusal) and all_fit {
     refusal is :conflict(event, _) and any timeline: [Event] {
       is_timeline_of(timeline, wanted) and is_first_conflict(timeline, event)
     }
@@ -86,14 +86,14 @@ pub fn History.correct(edit self, changes: [Change]) -> ignorable RecallChanges 
 
   claim never panics
   claim if succeeds { @events == wanted } else { identical(self, old self) }
-  claim if succeeds { ids_fit(old @events, changes) }
+  claim if succeeds { changes_fit(old @events, changes) }
   claim if succeeds { keeps_kinds(old @events, changes, @events) }
 
   // Nothing is left over, so every answer is what it would be if the records had always been right.
   claim if succeeds { identical(self, History.new(@events)) }
 
-  // Apart from a wrong id, the only reason to refuse is a conflict, and the first one is named.
-  claim if fails Refusal(refusal) and ids_fit(old @events, changes) {
+  // If the changes fit, the only reason to refuse is a conflict, and the first one is named.
+  claim if fails Refusal(refusal) and changes_fit(old @events, changes) {
     refusal is :conflict(event, _) and any timeline: [Event] {
       is_timeline_of(timeline, wanted) and is_first_conflict(timeline, event)
     }

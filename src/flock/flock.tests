@@ -104,6 +104,52 @@ test "a change has to name an event that exists, and an addition one that doesn'
   expect history == farm()
 }
 
+const one_of_each_kind: List<(events.Kind, Event)> = [
+  (:hatch, hatch("x", 3, "A", 1)),
+  (:transfer, transfer("x", 3, "A", "B", 1)),
+  (:death, death("x", 3, "A", 1)),
+  (:cull, cull("x", 3, "A", 1)),
+  (:treatment, treatment("x", 3, "A", 1)),
+  (:meat_sale, meat_sale("x", 3, "A", 1)),
+  (:egg_sale, egg_sale("x", 3, "A", 1)),
+]
+
+test "a replace has to keep the kind of event, but a remove and an add needn't" {
+  (old_kind, was) = each(one_of_each_kind)
+  (new_kind, sample) = each(one_of_each_kind)
+  event = Event { ..sample, date: march(4) }
+  start = hatch("h", 1, "A", 10)
+  var history = History.new([start, was])
+  if new_kind == old_kind {
+    history.correct([:replace(event)])
+  } else {
+    expect history.correct([:replace(event)]) fails :other_kind("x", old_kind, new_kind)
+    expect history == History.new([start, was])
+    history.correct([:remove("x"), :add(event)])
+  }
+
+  expect history.events == [start, event]
+}
+
+test "a replace goes by the kind that the earlier changes left" {
+  var history = farm()
+  as_cull: List<Change> = [:remove("d"), :add(cull("d", 11, "C", 55))]
+  as_death: Change = :replace(death("d", 11, "C", 1))
+  expect history.correct(as_cull + [as_death]) fails :other_kind("d", :cull, :death)
+
+  history.correct(as_cull + [:replace(cull("d", 11, "C", 1))])
+  expect history.summary(11) == "A 80 t, B 10 t, C 59 t"
+}
+
+test "the first wrong change is named, ahead of any conflict, and even if it's undone" {
+  var history = farm()
+  slip: Change = :replace(death("t", 5, "A", 1))
+  later: Change = each(:remove("x"), :remove("t"), :replace(treatment("t", 5, "A", 10)))
+  expect history.correct([:remove("h1"), slip, later]) fails :other_kind("t", :treatment, :death)
+  expect history.correct([:remove("x"), slip]) fails :unknown_id("x")
+  expect history == farm()
+}
+
 test "removing a transfer and adding it again puts it last in its day" {
   var history = farm()
   onward = transfer("m2", 9, "B", "C", 71)

@@ -177,6 +177,7 @@ pub fn corrected(records: [Event], changes: [Change]) -> List<Event> fails Impos
       }
       :replace(event) => {
         at = place_of(edited, event.id)
+        if kind_of(edited[at]) != kind_of(event) { fail Impossible { id: event.id } }
         edited[at] = event
       }
       :remove(id) => {
@@ -194,19 +195,39 @@ fn place_of(records: [Event], id: Str) -> Int fails Impossible {
   records.find_where(event => event.id == id) else fail Impossible { id }
 }
 
-pub fn random_correction(edit rng: random.Rng) -> List<Change> {
+fn kind_of(event: Event) -> Text {
+  match event.action {
+    :hatch(_, _) => "hatch"
+    :transfer(_) => "transfer"
+    :death(_, _) => "death"
+    :cull(_, _) => "cull"
+    :treatment(_) => "treatment"
+    :sale(sale) => "sale of {sale.product.name}"
+  }
+}
+
+pub fn random_correction(edit rng: random.Rng, records: [Event]) -> List<Change> {
   var changes = List<Change>()
-  for _ in 0..=rng.below(2) { changes.push(random_change(edit rng)) }
+  for _ in 0..=rng.below(2) { changes.push(random_change(edit rng, records)) }
   changes
 }
 
-fn random_change(edit rng: random.Rng) -> Change {
+fn random_change(edit rng: random.Rng, records: [Event]) -> Change {
   event = random_event(edit rng, "e{rng.below(30)}")
   match rng.below(6) {
     0 => :remove(event.id)
-    1 | 2 => :replace(event)
+    1 | 2 => :replace(random_replacement(edit rng, records, event.id))
     else => :add(event)
   }
+}
+
+// It's usually of the recorded event's kind, since few corrections would be taken otherwise.
+pub fn random_replacement(edit rng: random.Rng, records: [Event], id: Name) -> Event {
+  var event = random_event(edit rng, id)
+  was = records.first_where(other => other.id == id) else return event
+  if rng.below(5) == 0 { return event }
+  while kind_of(event) != kind_of(was) { event = random_event(edit rng, id) }
+  event
 }
 
 pub fn random_event(edit rng: random.Rng, id: Name) -> Event {
@@ -247,7 +268,7 @@ fn refused_id(edit history: History, changes: [Change]) -> Text? {
   history.correct(changes) catch refusal {
     return match refusal {
       :conflict(event, _) => event.id
-      :duplicate_id(id) | :unknown_id(id) => id
+      :duplicate_id(id) | :unknown_id(id) | :other_kind(id, _, _) => id
     }
   }
 
@@ -266,7 +287,7 @@ fn expect_agreement(history: History, records: [Event]) {
 test "a history agrees with the model through a run of corrections" (seed: u64) {
   var rng = random.new(seed), history = History.new([]), records = List<Event>()
   for round in 1..=120 {
-    changes = random_correction(edit rng)
+    changes = random_correction(edit rng, records)
     var expected_id: Text? = none
     records = corrected(records, changes) catch impossible {
       expected_id = impossible.id

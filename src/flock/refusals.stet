@@ -2,12 +2,13 @@
 
 pub module
 
-import ./events { Birds, Event, Name }
+import ./events { Birds, Event, Kind, Name }
 
 pub type Refusal =
   | conflict(event: Event, problem: Problem)  // The first event in time that can't have happened.
   | duplicate_id(Name)
   | unknown_id(Name)
+  | other_kind(id: Name, recorded: Kind, replacement: Kind)
 
 pub type Problem =
   | too_few_birds(cohort: Name, present: Int, needed: Birds)
@@ -22,6 +23,9 @@ Refusal is Shown {
       :conflict(event, problem) => "event {event.id} on {event.date} {describe(problem)}"
       :duplicate_id(id) => "two events have the id {id}"
       :unknown_id(id) => "no event has the id {id}"
+      :other_kind(id, recorded, replacement) =>
+        "replace can't change event {id} from {recorded.name} to {replacement.name}; "
+          + "if you mean that, remove it and add it"
     }
   }
 }

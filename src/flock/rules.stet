@@ -382,7 +382,9 @@ pub spec fn changed(events: [Event], change: Change) -> [Event] {
 pub spec fn can_change(events: [Event], change: Change) -> Bool {
   match change {
     :add(added) => not has_id(events, added.id)
-    :replace(replacement) => has_id(events, replacement.id)
+    :replace(replacement) => any was in events {
+      was.id == replacement.id and is_same_kind(was.action, replacement.action)
+    }
     :remove(id) => has_id(events, id)
   }
 }
@@ -392,8 +394,8 @@ pub spec fn corrected(events: [Event], changes: [Change]) -> [Event] {
   changed(corrected(events, changes[..changes.size - 1]), last)
 }
 
-// Each change finds the id that it needs, or finds its new id free, when its turn comes.
-pub spec fn ids_fit(events: [Event], changes: [Change]) -> Bool {
+// Each change finds an event that it may change, or finds its new id free, when its turn comes.
+pub spec fn changes_fit(events: [Event], changes: [Change]) -> Bool {
   every at in 0..changes.size { can_change(corrected(events, changes[..at]), changes[at]) }
 }
 
