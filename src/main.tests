@@ -723,6 +723,16 @@ test "a replace can't change an event's kind to mend an impossible file" with sc
   expect_refusal(impossible, as_cull, other_kind("d1", "death", "cull"))
 }
 
+fn needs_egg_days(id: Str) -> Text {
+  "treatment {id} has its own egg period; to replace it, use the header with egg_days"
+}
+
+test "a file without the egg columns can't replace a treatment that has egg_days" with scenarios {
+  saved = two_houses.replace("tylosin,3,,28", "tylosin,3,,{each("28", "none", "0", "3", "4")}")
+  meat_only = "change,{header}replace,t1,2027-03-02,treatment,A,,,tylosin,4\n"
+  expect_refusal(saved, meat_only, needs_egg_days("t1"))
+}
+
 test "correct reports a bad file, and writes nothing" with scenarios {
   with_farm(() => {
     expect run_command("correct gone.csv cull.csv")
