@@ -2,6 +2,7 @@
 // passed from one cohort to another.
 import time { Date }
 import unicode
+import ./event_file
 import ./events { Event, Name, Product }
 import ./flock { History, Restriction, Status }
 import ./lemmas
@@ -279,6 +280,17 @@ pub proof fn no_two_cohorts_differ_only_in_case(
 
   prove rules.mentions(history.timeline, a) and rules.mentions(history.timeline, b)
   prove rules.is_possible(history.timeline, history.timeline.size - 1)
+}
+
+// A correction file that says nothing of eggs leaves each treatment's `egg_days` as it was, unless
+// it says to remove that treatment.
+pub proof fn short_header_keeps_egg_periods(recorded: [Event], correction: Str) {
+  require not event_file.has_egg_columns(correction)
+
+  claim if event_file.read_correction(correction) returns changes
+      and History.new_corrected(recorded, changes) returns history {
+    rules.keeps_egg_days(recorded, changes, history.events)
+  }
 }
 
 proof fn is_restricted_as_long(

@@ -5,7 +5,7 @@ pub module
 import time { Date }
 import unicode
 import ./corrections { Change }
-import ./events { Action, Event, Name, Product }
+import ./events { Action, EggDays, Event, Name, Product }
 import ./flock { Restriction }
 import ./recalls { Recall, RecallChanges }
 
@@ -415,6 +415,18 @@ pub spec fn keeps_kinds(before: [Event], changes: [Change], after: [Event]) -> B
   every was in before {
     changes.has(:remove(was.id)) or any event in after {
       event.id == was.id and is_same_kind(was.action, event.action)
+    }
+  }
+}
+
+spec fn egg_days_of(event: Event) -> EggDays? {
+  if event.action is :treatment(given) { given.egg_days } else { none }
+}
+
+pub spec fn keeps_egg_days(before: [Event], changes: [Change], after: [Event]) -> Bool {
+  every was in before {
+    changes.has(:remove(was.id)) or any event in after {
+      event.id == was.id and egg_days_of(event) == egg_days_of(was)
     }
   }
 }
