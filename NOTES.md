@@ -30,7 +30,8 @@
 13. A new flock in a cohort that stood empty is restricted only by what it brought, was given or has
     since mixed with.
 14. Starting afresh never changes a count, or whether a history is accepted.
-15. A `replace` never changes an event's kind.
+15. A `replace` never changes an event's kind, or an egg period that its file has no column for. (An
+    empty `egg_days` stays empty, and so goes on following the meat period.)
 
 ## Other rules
 - Ids, medicines and buyers are compared exactly, so the id `T1` isn't `t1`.

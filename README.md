@@ -91,6 +91,15 @@ death. All seven kinds differ: a death isn't a cull, and a meat sale isn't an eg
 the kind, `remove` the event and `add` it, which one correction can do. **A wrong id of the same
 kind isn't caught,** so one treatment can still be written over another.
 
+**A correction file without the egg columns can't `replace` a treatment that has any `egg_days`,**
+even `none` or one that equals its meat period. Use the longer header, where an empty or left-off
+`egg_days` means the same as meat. The shorter file can still remove that treatment, and replace any
+other event.
+
+Like an unknown id, either of those refuses the whole correction, ahead of any conflict, and even if
+the event file is impossible. Each goes by the event as the earlier changes left it. The first wrong
+change is named, and if it breaks both rules, the refusal gives the kinds.
+
 **Events on the same day** take effect in this order: hatches; treatments and egg sales; transfers;
 and then deaths, culls and meat sales. So birds that move on the day of a treatment always carry it.
 Within each of those groups, counts go by the file's order, so list a transfer after any that brings

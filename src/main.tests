@@ -733,6 +733,59 @@ test "a file without the egg columns can't replace a treatment that has egg_days
   expect_refusal(saved, meat_only, needs_egg_days("t1"))
 }
 
+test "the first wrong change is named, and a wrong kind ahead of an egg period" with scenarios {
+  meat_only = "replace,t1,2027-03-02,treatment,A,,,tylosin,4\n"
+  (rows, reason) = each(
+    ("{meat_only}remove,x9", needs_egg_days("t1")),
+    ("{meat_only}remove,t1", needs_egg_days("t1")),
+    ("{meat_only}replace,d1,2027-03-03,cull,A,1", needs_egg_days("t1")),
+    ("remove,x9\n{meat_only}", "no event has the id x9"),
+    ("remove,t1\n{meat_only}", "no event has the id t1"),
+    ("replace,t1,2027-03-03,death,A,1", other_kind("t1", "treatment", "death")),
+  )
+
+  saved = two_houses.replace("death,A,2,", each("death,A,2,", "death,A,4000,"))
+  expect_refusal(saved, "change,{header}{rows}", reason)
+}
+
+test "a file without the egg columns can replace any other event" with scenarios {
+  others = """
+    replace,t2,2027-03-02,treatment,B,,,amoxicillin,7
+    remove,d1
+    add,d1,2027-03-03,cull,A,2,,,
+    replace,d1,2027-03-03,cull,A,1,,,
+    """
+
+  listed = """
+    sale  date        cohort  product  number  buyer  through     treatment
+    s1    2027-03-09  B       meat        100  plant  2027-03-09  t2: amoxicillin given to B on 2027-03-02
+
+    """
+
+  with_farm(() => {
+    write_file("farm.csv", two_houses)
+    write_file("fix.csv", "change,{header}{others}")
+    expect run_command("correct farm.csv fix.csv") == CommandResult { stdout: listed }
+  })
+}
+
+test "an egg period can be dropped with the longer header, or by a remove" with scenarios {
+  dose = "t1,2027-03-02,treatment,A,,,tylosin,4"
+  correction = each(
+    "{long_header}replace,{dose},,",
+    "{long_header}replace,{dose}",
+    "{header}remove,t1",
+    "{header}remove,t1\nadd,{dose}\nreplace,{dose}",
+  )
+
+  with_farm(() => {
+    write_file("farm.csv", two_houses)
+    write_file("fix.csv", "change,{correction}")
+    expect run_command("correct farm.csv fix.csv")
+      == CommandResult { stdout: "no longer to recall: e1\n" }
+  })
+}
+
 test "correct reports a bad file, and writes nothing" with scenarios {
   with_farm(() => {
     expect run_command("correct gone.csv cull.csv")
@@ -776,6 +829,7 @@ fn change_row(change: Change) -> Text {
   match change {
     :add(event) => "add,{event_row(event)}"
     :replace(event) => "replace,{event_row(event)}"
+    :replace_short(event) => "replace,{event_row(event)}"
     :remove(id) => "remove,{id}\n"
   }
 }
@@ -826,7 +880,8 @@ fn expected_notice(records: [Event], corrected: [Event]) -> List<Text> {
 
 // Runs `correct`, and returns the records that the file should then hold.
 fn expect_correction(records: [Event], changes: [Change]) -> List<Event> {
-  write_file("fix.csv", "change,{long_header}" + changes.map(change_row).join(""))
+  columns = if changes.any(change => change is :replace_short(_)) { header } else { long_header }
+  write_file("fix.csv", "change,{columns}" + changes.map(change_row).join(""))
   outcome = run_command("correct farm.csv fix.csv")
   wanted = model.corrected(records, changes) catch impossible {
     expect outcome.exit_code == 1 and outcome.stdout == ""
@@ -842,7 +897,8 @@ test "the file and the table agree with the model through corrections" (seed: u6
   scenarios.run(main, autostart: false, files: [("farm.csv", long_header)], () => {
     var rng = random.new(seed), records = List<Event>()
     for _ in 0..60 {
-      records = expect_correction(records, model.random_correction(edit rng, records))
+      changes = model.random_correction(edit rng, records)
+      records = expect_correction(records, model.sometimes_shortened(edit rng, changes))
       expect read_file("farm.csv") == long_header + records.map(event_row).join("")
     }
 
@@ -869,7 +925,8 @@ test "correct agrees with the model on a file that may be impossible" (seed: u64
       write_file("farm.csv", long_header + damaged.map(event_row).join(""))
 
       mend: Change = :replace(model.random_replacement(edit rng, damaged, "slip"))
-      saved = expect_correction(damaged, [mend] + model.random_correction(edit rng, records))
+      changes = [mend] + model.random_correction(edit rng, records)
+      saved = expect_correction(damaged, model.sometimes_shortened(edit rng, changes))
       expect read_file("farm.csv") == long_header + saved.map(event_row).join("")
       records = saved.filter(event => event.id != "slip")
     }

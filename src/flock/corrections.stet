@@ -7,9 +7,13 @@ import ./refusals { Refusal }
 import ./rules { can_change, changed, corrected, has_id, has_unique_ids, changes_fit, keeps_kinds }
 
 pub type Change =
-  | add(Event)      // It goes after all the others.
+  | add(Event)  // It goes after all the others.
   | replace(Event)  // It takes the place of the event with its id, which has to be of its kind.
+  | replace_short(ShortEvent)  // The same, but it's refused for a treatment that has `egg_days`.
   | remove(id: Name)
+
+// An event from a file without the egg columns, which has no way to give an egg period.
+pub type ShortEvent = Event where not it.action.has_egg_days()
 
 // The events partway through a correction. A removal leaves its slot empty, so that the others
 // don't move.
@@ -62,13 +66,8 @@ fn Draft.apply(edit self, take change: Change) fails Refusal {
       @slot_of[event.id] = @slots.size
       @slots.push(event)
     }
-    :replace(event) => {
-      at = @slot_of.get(event.id) else fail :unknown_id(event.id)
-      was = @slots[at] else panic("an id's slot is filled")
-      check_same_kind(was, event)
-      proof editing_one_slot(@slots, at, change)
-      @slots[at] = event
-    }
+    :replace(event) => @replace(event, is_short: false)
+    :replace_short(event) => @replace(event, is_short: true)
     :remove(id) => {
       at = @slot_of.swap_remove(id) else fail :unknown_id(id)
       proof editing_one_slot(@slots, at, change)
@@ -77,10 +76,16 @@ fn Draft.apply(edit self, take change: Change) fails Refusal {
   }
 }
 
-// Otherwise a wrong id could wipe out a treatment.
-fn check_same_kind(was: Event, replacement: Event) fails Refusal {
-  (recorded, wanted) = (was.action.kind(), replacement.action.kind())
-  if recorded != wanted { fail :other_kind(was.id, recorded, wanted) }
+// The checks keep a wrong id, or a missing column, from wiping out a withdrawal period.
+fn Draft.replace(edit self, take event: Event, is_short: Bool) fails Refusal {
+  at = @slot_of.get(event.id) else fail :unknown_id(event.id)
+  was = @slots[at] else panic("an id's slot is filled")
+  (recorded, wanted) = (was.action.kind(), event.action.kind())
+  if recorded != wanted { fail :other_kind(event.id, recorded, wanted) }
+  if is_short and was.action.has_egg_days() { fail :needs_egg_days(event.id) }
+
+  proof editing_one_slot(@slots, at, :replace(event))
+  @slots[at] = event
 }
 
 spec fn filled(slots: [Event?]) -> [Event] {

@@ -53,9 +53,15 @@ pub fn read_events(text: Str) -> List<Event> fails BadLine {
   recorded
 }
 
+// In a file without the egg columns, each `replace` is read as a `:replace_short`.
 pub fn read_correction(text: Str) -> List<Change> fails BadLine {
+  claim if succeeds and not has_egg_columns(text) {
+    every change in result { change is not :replace(_) }
+  }
+
+  is_long = has_egg_columns(text)
   var changes = List<Change>()
-  each_row(text, correction_columns, (edit row) => changes.push(row.take_change()))
+  each_row(text, correction_columns, (edit row) => changes.push(row.take_change(is_long)))
   changes
 }
 
@@ -153,10 +159,11 @@ fn next_cells(edit reader: csv.Reader) -> List<Text>? fails BadLine {
 
 fn Row.error(self, take reason: Text) -> BadLine { BadLine { line: @line, reason } }
 
-fn Row.take_change(edit self) -> Change fails BadLine {
+fn Row.take_change(edit self, is_long: Bool) -> Change fails BadLine {
   match @take_cell(:change) {
     "add" => :add(@take_event())
-    "replace" => :replace(@take_event())
+    "replace" if is_long => :replace(@take_event())
+    "replace" => :replace_short(@take_event())
     "remove" => :remove(@take_name(:id))
     else => fail @error("change has to be add, replace or remove")
   }

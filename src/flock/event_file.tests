@@ -152,6 +152,8 @@ test "a damaged file is read or refused, and never panics" (position: u16, new_b
 test "a correction has a change in each row" {
   rows = "add,h,2027-03-01,hatch,A,5\nreplace,c,2027-03-02,cull,A,1\nremove,t\n"
   expect read_correction("change,{header}\n{rows}")
+    == [:add(hatch("h", 1, "A", 5)), :replace_short(cull("c", 2, "A", 1)), :remove("t")]
+  expect read_correction("change,{long_header}\n{rows}")
     == [:add(hatch("h", 1, "A", 5)), :replace(cull("c", 2, "A", 1)), :remove("t")]
 }
 
@@ -160,13 +162,21 @@ fn change_row(change: Change) -> Text {
   match change {
     :add(event) => "add,{write_events([event]).lines()[1]}\n"
     :replace(event) => "replace,{write_events([event]).lines()[1]}\n"
+    :replace_short(event) => "replace,{write_events([event]).lines()[1]}\n"
     :remove(id) => "remove,\"{id.replace("\"", "\"\"")}\"\n"
   }
 }
 
 test "any changes are read in their order, even if they repeat" (changes: List<Change>) {
   twice = changes + changes
-  expect read_correction("change,{long_header}\n" + twice.map(change_row).join("")) == twice
+
+  // It's the header that decides which sort of replacement a row is.
+  expect read_correction("change,{long_header}\n" + twice.map(change_row).join(""))
+    == twice.map(change => if change is :replace_short(event) {
+      Change.replace(event)
+    } else {
+      change
+    })
 }
 
 test "a bad change is refused with its line and the reason" {

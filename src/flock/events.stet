@@ -49,6 +49,10 @@ pub fn Action.kind(self) -> Kind {
   }
 }
 
+pub fn Action.has_egg_days(self) -> Bool {
+  self is :treatment(treatment) and treatment.egg_days != :as_meat
+}
+
 // Corrections and refusals refer to an event by its id, which the caller chooses.
 pub data Event { id: Name, date: Date, action: Action } where fits_calendar(date, action)
 

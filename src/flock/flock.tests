@@ -141,6 +141,17 @@ test "a replace goes by the kind that the earlier changes left" {
   expect history.summary(11) == "A 80 t, B 10 t, C 59 t"
 }
 
+test "a short replacement goes by the egg period that the earlier changes left" {
+  var history = farm()
+  with_eggs: Change = :replace(treatment("t", 5, "A", 10, :days(20)))
+  short: Change = :replace_short(treatment("t", 5, "A", 11))
+  expect history.correct([with_eggs, short]) fails :needs_egg_days("t")
+  expect history == farm()
+
+  history.correct([with_eggs, :replace(treatment("t", 5, "A", 10)), short])
+  expect history.summary(16) == "A 80 t, B 10 t, C 5 t"
+}
+
 test "the first wrong change is named, ahead of any conflict, and even if it's undone" {
   var history = farm()
   slip: Change = :replace(death("t", 5, "A", 1))

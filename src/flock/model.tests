@@ -175,10 +175,10 @@ pub fn corrected(records: [Event], changes: [Change]) -> List<Event> fails Impos
         if edited.any(other => other.id == event.id) { fail Impossible { id: event.id } }
         edited.push(event)
       }
-      :replace(event) => {
-        at = place_of(edited, event.id)
-        if kind_of(edited[at]) != kind_of(event) { fail Impossible { id: event.id } }
-        edited[at] = event
+      :replace(event) => put_in_place(edit edited, event)
+      :replace_short(event) => {
+        if gives_egg_days(edited[place_of(edited, event.id)]) { fail Impossible { id: event.id } }
+        put_in_place(edit edited, event)
       }
       :remove(id) => {
         at = place_of(edited, id)
@@ -189,6 +189,12 @@ pub fn corrected(records: [Event], changes: [Change]) -> List<Event> fails Impos
 
   _ = pens_on(edited, last_event_day, none)
   edited
+}
+
+fn put_in_place(edit records: List<Event>, event: Event) fails Impossible {
+  at = place_of(records, event.id)
+  if kind_of(records[at]) != kind_of(event) { fail Impossible { id: event.id } }
+  records[at] = event
 }
 
 fn place_of(records: [Event], id: Str) -> Int fails Impossible {
@@ -206,10 +212,33 @@ fn kind_of(event: Event) -> Text {
   }
 }
 
+fn gives_egg_days(event: Event) -> Bool {
+  event.action is :treatment(given) and given.egg_days is :days(_) | :unrestricted
+}
+
+// Returns as much of a change as a file without the egg columns can hold.
+fn shortened(change: Change) -> Change? {
+  match change {
+    :add(event) => :add(try without_eggs(event))
+    :replace(event) => :replace_short(try without_eggs(event))
+    :replace_short(_) | :remove(_) => change
+  }
+}
+
+fn without_eggs(event: Event) -> Event? {
+  if event.action is :sale(sale) and sale.product == :eggs { return none }
+  :treatment(given) = event.action else return event
+  Event { ..event, action: :treatment(Treatment { ..given, egg_days: :as_meat }) }
+}
+
 pub fn random_correction(edit rng: random.Rng, records: [Event]) -> List<Change> {
   var changes = List<Change>()
   for _ in 0..=rng.below(2) { changes.push(random_change(edit rng, records)) }
   changes
+}
+
+pub fn sometimes_shortened(edit rng: random.Rng, take changes: List<Change>) -> List<Change> {
+  if rng.below(3) == 0 { changes.filter_map(shortened) } else { changes }
 }
 
 fn random_change(edit rng: random.Rng, records: [Event]) -> Change {
@@ -268,7 +297,7 @@ fn refused_id(edit history: History, changes: [Change]) -> Text? {
   history.correct(changes) catch refusal {
     return match refusal {
       :conflict(event, _) => event.id
-      :duplicate_id(id) | :unknown_id(id) | :other_kind(id, _, _) => id
+      :duplicate_id(id) | :unknown_id(id) | :other_kind(id, _, _) | :needs_egg_days(id) => id
     }
   }
 
@@ -287,7 +316,8 @@ fn expect_agreement(history: History, records: [Event]) {
 test "a history agrees with the model through a run of corrections" (seed: u64) {
   var rng = random.new(seed), history = History.new([]), records = List<Event>()
   for round in 1..=120 {
-    changes = random_correction(edit rng, records)
+    drawn = random_correction(edit rng, records)
+    changes = sometimes_shortened(edit rng, drawn)
     var expected_id: Text? = none
     records = corrected(records, changes) catch impossible {
       expected_id = impossible.id

@@ -2,6 +2,7 @@
 // passed from one cohort to another.
 import time { Date }
 import unicode
+import ./corrections { Change }
 import ./event_file
 import ./events { Event, Name, Product }
 import ./flock { History, Restriction, Status }
@@ -291,6 +292,21 @@ pub proof fn short_header_keeps_egg_periods(recorded: [Event], correction: Str) 
       and History.new_corrected(recorded, changes) returns history {
     rules.keeps_egg_days(recorded, changes, history.events)
   }
+
+  if event_file.read_correction(correction) returns changes
+      and History.new_corrected(recorded, changes) returns _ {
+    egg_days_are_kept(recorded, changes)
+  }
+}
+
+proof fn egg_days_are_kept(recorded: [Event], changes: [Change]) {
+  require rules.has_unique_ids(recorded), rules.changes_fit(recorded, changes)
+  require every change in changes { change is not :replace(_) }
+
+  claim rules.has_unique_ids(rules.corrected(recorded, changes))
+  claim rules.keeps_egg_days(recorded, changes, rules.corrected(recorded, changes))
+
+  if changes.size > 0 { egg_days_are_kept(recorded, changes[..changes.size - 1]) }
 }
 
 proof fn is_restricted_as_long(

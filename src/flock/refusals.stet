@@ -9,6 +9,7 @@ pub type Refusal =
   | duplicate_id(Name)
   | unknown_id(Name)
   | other_kind(id: Name, recorded: Kind, replacement: Kind)
+  | needs_egg_days(Name)  // A `replace_short` would drop this treatment's egg period.
 
 pub type Problem =
   | too_few_birds(cohort: Name, present: Int, needed: Birds)
@@ -26,6 +27,8 @@ Refusal is Shown {
       :other_kind(id, recorded, replacement) =>
         "replace can't change event {id} from {recorded.name} to {replacement.name}; "
           + "if you mean that, remove it and add it"
+      :needs_egg_days(id) =>
+        "treatment {id} has its own egg period; to replace it, use the header with egg_days"
     }
   }
 }

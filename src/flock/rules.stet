@@ -373,10 +373,14 @@ pub spec fn has_id(events: [Event], id: Name) -> Bool {
 pub spec fn changed(events: [Event], change: Change) -> [Event] {
   match change {
     :add(added) => events + [added]
-    :replace(replacement) =>
-      events.map(event => if event.id == replacement.id { replacement } else { event })
+    :replace(replacement) => replaced(events, replacement)
+    :replace_short(replacement) => replaced(events, replacement)
     :remove(id) => events.filter(event => event.id != id)
   }
+}
+
+spec fn replaced(events: [Event], replacement: Event) -> [Event] {
+  events.map(event => if event.id == replacement.id { replacement } else { event })
 }
 
 pub spec fn can_change(events: [Event], change: Change) -> Bool {
@@ -384,6 +388,11 @@ pub spec fn can_change(events: [Event], change: Change) -> Bool {
     :add(added) => not has_id(events, added.id)
     :replace(replacement) => any was in events {
       was.id == replacement.id and is_same_kind(was.action, replacement.action)
+    }
+    :replace_short(replacement) => any was in events {
+      was.id == replacement.id
+        and is_same_kind(was.action, replacement.action)
+        and egg_days_of(was) is none | some(:as_meat)
     }
     :remove(id) => has_id(events, id)
   }
