@@ -337,6 +337,22 @@ test "a correction can't reuse an emptied cohort's name in another case" with sc
   })
 }
 
+test "a Greek name with an accent and an iota subscript is refused in capitals" with scenarios {
+  (small, capitals) = ("Θρ\u{1fb4}κη", "ΘΡ\u{386}\u{345}ΚΗ")
+  rows = """
+    h1,2027-03-01,hatch,A,9,,,
+    h2,2027-03-01,hatch,{small},9,,,
+    t1,2027-03-02,treatment,A,,,tylosin,28
+    m1,2027-03-05,transfer,A,4,{capitals},,
+    """
+
+  with_farm(() => {
+    write_file("farm.csv", header + rows)
+    reason = "event m1 on 2027-03-05 names {capitals}, which differs from {small} only in case"
+    expect run_command("show farm.csv 2027-03-10") == complaint(1, "farm.csv: {reason}")
+  })
+}
+
 test "both commands refuse a file that uses an id twice" with scenarios {
   arguments = each("show bad.csv 2027-03-01", "correct bad.csv fix.csv")
   with_farm(() => {
