@@ -196,6 +196,39 @@ test "no history has a letter of any alphabet in two cases as two cohorts" {
   }
 }
 
+// Returns each run of accents that some composed character has.
+fn accent_runs() -> Set<Text> {
+  var runs = Set<Text>()
+  for code in 0..=0x10ffff {
+    char = Char.of(u32(code)) else continue  // The surrogates aren't characters.
+    accents = unicode.nfd("{char}").char_list()[1..]
+    if accents.all(is_accent) { runs.add(accents.map(accent => "{accent}").join("")) }
+  }
+
+  runs
+}
+
+fn is_accent(char: Char) -> Bool { unicode.category(char).label == "Mn" }
+
+// NFC may compose the accents with a letter in one case, and not in the other.
+test "no history has a letter in two cases as two cohorts, whatever accents it has" {
+  set_time_limit(120s)
+  runs = accent_runs()
+  expect runs.has("\u{301}\u{345}")
+  for pair in unicode.case_pairs().chunks(2) {
+    [one, other] = pair.filter_map(code => Char.of(u32(code))) else panic("those are characters")
+    if one > other or is_accent(one) { continue }
+    for accents in runs {
+      (first, second) = (names.parse("{one}{accents}"), names.parse("{other}{accents}"))
+      if first == second { continue }         // NFC gives the two one spelling.
+      if first.starts_with("İ") { continue }  // This is README's exception for Turkish.
+
+      records = [hatch("h1", 1, first, 1), hatch("h2", 2, second, 1)]
+      expect History.new(records) fails :conflict(_, :second_spelling(first, second))
+    }
+  }
+}
+
 test "any kind of event can bring a second spelling, and that's named ahead of a shortfall" {
   event = each(
     hatch("x", 3, "a", 1),
