@@ -35,8 +35,8 @@
 
 ## Other rules
 - Ids, medicines and buyers are compared exactly, so the id `T1` isn't `t1`.
-- Two cohorts' names differ only in case even if just one has a composed form, as with Greek `ΐ` and
-  its capital.
+- Two cohorts' names differ only in case even if just one has a composed form, as with Greek `ΐ` or
+  `ᾴ` and its capital. But `ᾴ` isn't `άι` or `ΆΙ`, with a whole iota, just as `ß` isn't `ss`.
 - If an event has a second spelling and another conflict too, the refusal gives the spellings.
 - An id or a name can't be empty, or hold control, invisible, private or unassigned characters. That
   includes the joiners that some Persian and Indic words and some emoji use.

@@ -187,7 +187,9 @@ What they say of restrictions holds for meat, for eggs, and for the longer of th
 go by the records, so they can't catch a move that's left out or a cohort that's misspelled.
 - Events take effect in the order above, and no count is below zero after any of them.
 - No two cohorts have names that differ only in case. Which letters pair up is taken on trust from
-  Stet's `unicode` library, and `Straße` and `STRASSE` count as different names.
+  Stet's `unicode` library, and `Straße` and `STRASSE` count as different names. That a letter with
+  accents matches its capital where only one of them has a composed form, as `ᾴ` does, is only
+  tested.
 - A cohort's count on a date is what hatched or moved in by then, less what moved out, died, was
   culled or was sold for meat. Every cohort that has had birds is listed, and the counts add up to
   all that hatched less all that died, were culled or were sold.

@@ -264,6 +264,10 @@ test "case is as Unicode's simple folding has it" {
     ("straße", "STRAẞE", true),
     ("\u{390}", "\u{3aa}\u{301}", true),
     ("\u{1f0}", "J\u{30c}", true),
+    ("\u{1fb4}", "\u{386}\u{345}", true),
+    ("\u{3ac}\u{3b9}", "\u{386}\u{345}", true),
+    ("\u{1fb4}", "\u{3ac}\u{3b9}", false),
+    ("\u{1fb3}", "\u{3b1}\u{3b9}", false),
     ("straße", "strasse", false),
     ("ılık", "ILIK", false),
     ("İ", "i", false),

@@ -33,6 +33,15 @@ pub fn parse(typed: Str) -> Name fails BadName {
   Name.of(spelling) else panic("respelling visible text gives a name")
 }
 
+// Folding a name's case turns a Greek iota subscript into a whole iota, unless it's composed with
+// its letter. It is in ᾴ, but can't be in that letter's capital, so the two wouldn't match. This
+// folds all but the loose subscripts, or returns none if the name hasn't any.
+internal fn fold_around_subscripts(name: Name) -> Text? {
+  subscript = "\u{345}"
+  if not name.contains(subscript) { return none }
+  name.split_text(subscript).map(unicode.fold_simple).join(subscript)
+}
+
 fn is_name(text: Str) -> Bool { is_plain_latin(text) or is_well_spelled(text) }
 
 // Most names are like this, and can be accepted without Unicode's tables.

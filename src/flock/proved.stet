@@ -281,6 +281,7 @@ pub proof fn no_two_cohorts_differ_only_in_case(
 
   prove rules.mentions(history.timeline, a) and rules.mentions(history.timeline, b)
   prove rules.is_possible(history.timeline, history.timeline.size - 1)
+  prove rules.folds_to(a, unicode.nfc(unicode.fold_simple(a)))
 }
 
 // A correction file that says nothing of eggs leaves each treatment's `egg_days` as it was, unless

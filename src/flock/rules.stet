@@ -7,6 +7,7 @@ import unicode
 import ./corrections { Change }
 import ./events { Action, EggDays, Event, Name, Product }
 import ./flock { Restriction }
+import ./names
 import ./recalls { Recall, RecallChanges }
 
 // Within a day, hatches come first, then treatments and egg sales, then transfers, then losses and
@@ -98,12 +99,17 @@ pub spec fn mentions(events: [Event], cohort: Name) -> Bool {
   any event in events { is_about(event.action, cohort) }
 }
 
-// What's left of a name without its case.
-pub spec fn caseless(cohort: Name) -> Text { unicode.nfc(unicode.fold_simple(cohort)) }
+// Whether `folded` is what's left of a name without its case. The foldings are taken as given.
+pub spec fn folds_to(cohort: Name, folded: Text) -> Bool {
+  folded == unicode.nfc(unicode.fold_simple(cohort))
+    or names.fold_around_subscripts(cohort) is some(other) and folded == unicode.nfc(other)
+}
 
 pub spec fn has_one_spelling_each(events: [Event]) -> Bool {
-  every a: Name, b: Name {
-    if mentions(events, a) and mentions(events, b) and caseless(a) == caseless(b) { a == b }
+  every a: Name, b: Name, folded: Text {
+    if mentions(events, a) and mentions(events, b) and folds_to(a, folded) and folds_to(b, folded) {
+      a == b
+    }
   }
 }
 

@@ -2,20 +2,21 @@
 
 import unicode
 import ./events { Event, Name }
+import ./names
 import ./refusals { Problem }
-import ./rules { caseless, has_one_spelling_each, mentions }
+import ./rules { folds_to, has_one_spelling_each, mentions }
 
-// Each cohort's name as it was first used, by its `key`.
+// Each cohort's name as it was first used, by each way of folding its case.
 pub type Spellings = Map<Text, Name>
 
 // Whether these are just the cohorts that the events mention.
 pub spec fn are_spellings_of(spellings: Spellings, events: [Event]) -> Bool {
-  (every cohort: Name {
-    if mentions(events, cohort) { spellings.get(caseless(cohort)) == cohort }
+  (every cohort: Name, folded: Text {
+    if mentions(events, cohort) and folds_to(cohort, folded) { spellings.get(folded) == cohort }
   })
     and every folded: Text {
       if spellings.get(folded) is some(cohort) {
-        mentions(events, cohort) and caseless(cohort) == folded
+        mentions(events, cohort) and folds_to(cohort, folded)
       }
     }
 }
@@ -44,15 +45,16 @@ pub fn add_cohorts(edit spellings: Spellings, timeline: [Event], at: Int) fails 
   }
 }
 
+// `unicode.name_key` would match too much, such as ß with ss and ᾳ with αι.
 fn add(edit spellings: Spellings, cohort: Name) fails Problem {
-  first = spellings.get_or_insert_by(key(cohort), () => cohort)
-  if first != cohort { fail :second_spelling(first, cohort) }
+  add_folded(edit spellings, cohort, unicode.fold_simple(cohort))
+  folded = names.fold_around_subscripts(cohort) else return
+  add_folded(edit spellings, cohort, folded)
 }
 
 // Accents are composed again after folding, since some letters, such as ǰ and ΐ, only have a
 // composed form in lower case.
-fn key(cohort: Name) -> Text {
-  claim result == caseless(cohort)
-
-  unicode.nfc(unicode.fold_simple(cohort))
+fn add_folded(edit spellings: Spellings, cohort: Name, folded: Str) fails Problem {
+  first = spellings.get_or_insert_by(unicode.nfc(folded), () => cohort)
+  if first != cohort { fail :second_spelling(first, cohort) }
 }
