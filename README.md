@@ -50,6 +50,12 @@ then a line for each sale that has left it. A file that was impossible counts as
 list. **If `correct` is killed or the power fails, run `recall`,** since it may have saved without
 telling you.
 
+**Nothing else may write to the event file, or hold it open for writing, while `correct` runs.**
+`correct` replaces the whole file, so rows that another program writes meanwhile, or later through
+the file that it held open, can be lost with no error. A lost treatment or transfer can show treated
+birds and their eggs as clear. Other software should add its rows through `correct`, whose runs take
+turns.
+
 The exit code is 1 if a history or a correction is refused, and 2 for a wrong command line or a file
 that can't be read or written.
 
@@ -99,6 +105,12 @@ other event.
 Like an unknown id, either of those refuses the whole correction, ahead of any conflict, and even if
 the event file is impossible. Each goes by the event as the earlier changes left it. The first wrong
 change is named, and if it breaks both rules, the refusal gives the kinds.
+
+**A file that's cut short can be read as whole,** whether it's an event file or a correction file. A
+last line needs no line end, so a whole file can look just the same. With its last row cut from
+`…,28` to `…,2`, a file shows treated birds as clear 26 days early, with no warning. Cells or rows
+that are lost from the end can go unnoticed too, and `correct` saves what it read. So make sure that
+a file has been fully written or copied before you use it.
 
 **Events on the same day** take effect in this order: hatches; treatments and egg sales; transfers;
 and then deaths, culls and meat sales. So birds that move on the day of a treatment always carry it.
