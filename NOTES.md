@@ -1,12 +1,7 @@
 # Notes
 
 ## Open questions
-- **Does a cohort start afresh if it's emptied and restocked on the same day?** Taken as no: it has
-  to end a day with no birds. Records have no time of day, so the two flocks may have met (rule 3),
-  and the order of the day's transfers mustn't decide it (rule 8).
-- **Is a cohort clear on the day that its last birds leave?** Taken as no: it shows 0 birds and that
-  day's restriction, and stands empty from the next day. Otherwise the sale of those birds, and of
-  their last eggs, would drop off the recall list (rule 10).
+None.
 
 ## Rules that must always hold
 1. No cohort ever has fewer than zero birds, even partway through a day.
@@ -61,7 +56,6 @@
 - An emptied cohort stays in the report with 0 birds. The report is sorted by the names' bytes.
 - Blank rows are skipped, and a row can leave off its last cells if they're empty. A value in a
   column that doesn't apply is refused, since saving would lose it.
-- A file's last line needs no line end.
 - `show` refuses an event file that's impossible at any date, even a later one than is asked about.
 - `correct` takes any correction that ends with a possible history, whatever conflicts the file had.
   If one remains, it names the first conflicting event of the corrected records. A file that can't
