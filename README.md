@@ -182,7 +182,9 @@ and `recall_changes_since(events)`, on the mended history, says what that change
 
 `farm/flock/corrections` has the type `Change`, `farm/flock/refusals` has `Refusal`,
 `farm/flock/recalls` has `Recall` and `RecallChanges`, and `farm/flock/event_file` reads and writes
-the CSV.
+the CSV. It reads a `replace` in a file without the egg columns as `:replace_short`, which is
+refused with `:needs_egg_days` for a treatment that has any. That and `:replace` are both refused
+with `:other_kind` if they'd change an event's kind.
 
 Pass a name or an id that a person typed through `parse` in `farm/flock/names`, which gives its one
 spelling or says what's wrong with it. Do that before you look a cohort up in what `on` returns,
@@ -232,10 +234,16 @@ go by the records, so they can't catch a move that's left out or a cohort that's
   which counts impossible records as having had an empty list.
 - An accepted correction makes exactly its changes, and leaves the very history that the corrected
   records would have made from the start.
+- A `replace` never changes an event's kind. After a correction, every event that it didn't `remove`
+  is still there, as the same kind.
+- A correction that's read from a file without the egg columns leaves the `egg_days` of every
+  treatment that it didn't `remove` as it was. Telling which header a file has is only tested.
 - A refused correction leaves the history as it was. It's only refused for an unknown or repeated
-  id, or else for a conflict, and then the first conflicting event is named.
+  id, for a `replace` that breaks one of those two rules, or else for a conflict, and then the first
+  conflicting event is named.
 - `History.new_corrected` gives the history of the corrected records, whatever conflicts they had
-  before. It only refuses for such an id, or for a conflict that's left, and names the first.
+  before. It only refuses for such an id or `replace`, or for a conflict that's left, and then names
+  the first conflict.
 - Making a history, correcting it and asking about a date or the recalls never panic, unless memory
   runs out.
 
@@ -247,7 +255,7 @@ These are proved of the command:
   for each sale.
 - `correct` writes only the event file, and replaces it at most once. What it saves is the events
   that it read, in their order, with exactly the correction's changes, and they make a possible
-  history. So a correction with a conflict or a wrong id is never saved.
+  history. So a correction that the library refuses is never saved.
 - `correct` saves before it prints the sales to recall. It only succeeds if it has printed a row for
   each sale that's new to the list or differs.
 - Once the command line has been parsed, that command is run, with its files and its date. The exit
@@ -259,7 +267,8 @@ same events, or that it gets to the disk. These are only tested:
 - Parsing the command line, whether a failure exits with 1 or 2, and the table's headings and
   alignment.
 - That the command takes every file and correction that the library would.
-- What a refusal says beyond its event.
+- What a refusal says beyond a conflict's event, that the first of several wrong changes is named,
+  and that it's named ahead of a conflict.
 - Which of two treatments that end on the same day is named, if one transfer brings both or both
   count as arriving last, and that `recall` and `show` then name the same one.
 - The lines that say `no longer to recall`, and the advice to run `recall` if saving or printing
@@ -274,4 +283,5 @@ includes files that are impossible, names in the wrong case, days of chains, rin
 cohorts that are often emptied and restocked.
 
 The forms of names, numbers of birds or eggs and end dates are checked at run time, when an event is
-made. The CSV reader reports a bad one with its line, and a caller's code that builds one panics.
+made. The CSV reader reports a bad one with its line, and a caller's code that builds one panics. So
+does code that gives `:replace_short` a treatment with `egg_days`.
