@@ -52,7 +52,6 @@ internal fn with_changes(recorded: [Event], changes: [Change]) -> List<Event> fa
   }
 
   proof kinds_are_kept(recorded, changes)
-  proof filled_has_unique_ids(draft.slots)
   draft.slots.filter_map(slot => slot)
 }
 
@@ -111,14 +110,6 @@ proof fn editing_one_slot(slots: [Event?], at: Int, change: Change) {
   }
 
   if at < slots.size - 1 { editing_one_slot(slots[..slots.size - 1], at, change) }
-}
-
-proof fn filled_has_unique_ids(slots: [Event?]) {
-  require every i in 0..slots.size, j in 0..i { slots[i] is none or slots[i]?.id != slots[j]?.id }
-
-  claim has_unique_ids(filled(slots))
-
-  if slots.size > 0 { filled_has_unique_ids(slots[..slots.size - 1]) }
 }
 
 proof fn kinds_are_kept(recorded: [Event], changes: [Change]) {

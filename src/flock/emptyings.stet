@@ -99,6 +99,7 @@ pub proof fn keep_up(
   prove every cohort: Name, day: Int {
     lists(after, cohort, day) == is_emptied(timeline[..at + 1], cohort, day)
   } by {
+    // A loss that leaves no birds empties it, and an arrival undoes that.
     emptied_after_next(timeline, at, cohort, day)
   }
 }

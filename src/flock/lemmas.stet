@@ -120,6 +120,7 @@ proof fn last_bird_leaves(
   decreases end
 
   if start == end {
+    // Every event so far is dated by `day`, so that day's count is the count of them all.
     all_have_happened(timeline[..end], cohort, day)
   } else {
     spec last = timeline[end - 1]

@@ -25,6 +25,8 @@ pub fn restrictions_on(
   claim lemmas.all_came_first(result, timeline, date.day_number(), product)
 
   var restrictions = Map<Name, Restriction>(), start = 0
+
+  // The invariants hold before the first day, when no treatment has reached any cohort.
   proof lemmas.nothing_is_restricted_at_first(restrictions, timeline, product)
   while start < timeline.size and timeline[start].date.day_number() <= date.day_number() {
     // Each pass begins with what the night before has left.
