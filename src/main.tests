@@ -40,16 +40,23 @@ const laying_farm = """
 
   """
 
-fn with_farm(scene: fn()) {
-  // Either of these corrections fits the farm, but east hasn't enough birds for both.
-  cull = "change,{header}add,c1,2027-03-12,cull,east,30\n"
-  move = "change,{header}replace,m2,2027-03-09,transfer,east,380,range\n"
-  scenarios.run(
-    main,
-    autostart: false,
-    files: [("farm.csv", farm), ("cull.csv", cull), ("move.csv", move)],
-    scene,
-  )
+fn with_files(files: [(Str, [u8])], scene: fn()) {
+  scenarios.run(main, autostart: false, files: files, scene)
+}
+
+// The machine's only file is farm.csv, which holds `saved`.
+fn with_farm(saved: Str, scene: fn()) { with_files([("farm.csv", saved)], scene) }
+
+fn run_correction(correction: Str) -> CommandResult {
+  write_file("fix.csv", correction)
+  run_command("correct farm.csv fix.csv")
+}
+
+// The correction has to be refused for this reason, and leave farm.csv as it was.
+fn expect_refusal(correction: Str, reason: Str) {
+  before = read_file("farm.csv")
+  expect run_correction(correction) == complaint(1, "correction refused: {reason}")
+  expect read_file("farm.csv") == before
 }
 
 fn complaint(exit_code: u8, message: Str) -> CommandResult {
@@ -72,7 +79,7 @@ test "show gives each cohort's count, restriction and treatment" with scenarios 
 
     """
 
-  with_farm(() => {
+  with_farm(farm, () => {
     expect run_command("show farm.csv 2027-03-06") == CommandResult { stdout: before_mixing }
     expect run_command("show farm.csv 2027-03-15") == CommandResult { stdout: on_the_last_day }
     expect run_command("show farm.csv 2027-03-16").stdout.count("clear") == 3
@@ -106,8 +113,7 @@ test "show counts one product's periods, or else each treatment's longer one" wi
 
     """
 
-  with_farm(() => {
-    write_file("farm.csv", laying_farm)
+  with_farm(laying_farm, () => {
     expect run_command("show farm.csv 2027-03-11 --product eggs")
       == CommandResult { stdout: for_eggs }
     expect run_command("show farm.csv 2027-03-11 --product meat")
@@ -118,7 +124,7 @@ test "show counts one product's periods, or else each treatment's longer one" wi
 
 test "show refuses any other product, or two of them" with scenarios {
   product = each("milk", "Eggs", "''", "", "meat --product eggs")
-  with_farm(() => {
+  with_farm(farm, () => {
     outcome = run_command("show farm.csv 2027-03-11 --product {product}")
     expect outcome.exit_code == 2 and outcome.stdout == ""
   })
@@ -149,8 +155,7 @@ test "show restricts for a period of 0 days, and lists emptied cohorts" with sce
 
     """
 
-  with_farm(() => {
-    write_file("farm.csv", header + rows)
+  with_farm(header + rows, () => {
     expect run_command("show farm.csv 2027-03-02") == CommandResult { stdout: that_day }
     expect run_command("show farm.csv 2027-03-03") == CommandResult { stdout: next_day }
   })
@@ -174,10 +179,8 @@ test "a forgotten move passes its restriction on through that day's other moves"
 
     """
 
-  with_farm(() => {
-    write_file("farm.csv", header + rows)
-    write_file("fix.csv", "change,{header}add,m1,2027-03-07,transfer,A,40,B")
-    expect run_command("correct farm.csv fix.csv") == CommandResult {}
+  with_farm(header + rows, () => {
+    expect run_correction("change,{header}add,m1,2027-03-07,transfer,A,40,B") == CommandResult {}
     expect run_command("show farm.csv 2027-03-07") == CommandResult { stdout: shown }
   })
 }
@@ -211,16 +214,14 @@ test "a restriction goes round a day's ring of moves, and only the way birds go"
 
     """
 
-  with_farm(() => {
-    write_file("farm.csv", header + hatches.join("") + rows)
+  with_farm(header + hatches.join("") + rows, () => {
     expect run_command("show farm.csv 2027-03-08") == CommandResult { stdout: shown }
   })
 }
 
 test "show sorts the cohorts by their names' bytes" with scenarios {
   rows = ["é", "b2", "b10", "a", "Z"].map(name => "{name},2027-03-01,hatch,{name},1\n")
-  with_farm(() => {
-    write_file("farm.csv", header + rows.join(""))
+  with_farm(header + rows.join(""), () => {
     lines = run_command("show farm.csv 2027-03-01").stdout.lines()
     expect lines.map(line => line.cut(' ').0).join(" ") == "cohort Z a b10 b2 é"
   })
@@ -240,12 +241,10 @@ test "a name is one cohort or one id, however its accents and spaces are typed" 
 
     """
 
-  with_farm(() => {
-    write_file("farm.csv", header + rows)
+  with_farm(header + rows, () => {
     expect run_command("show farm.csv 2027-03-02") == CommandResult { stdout: shown }
 
-    write_file("fix.csv", "change,{header}remove,{other}")
-    expect run_command("correct farm.csv fix.csv") == CommandResult {}
+    expect run_correction("change,{header}remove,{other}") == CommandResult {}
     expect read_file("farm.csv")
       == "{header}h1,2027-03-01,hatch,{plain},5,,,\nh2,2027-03-01,hatch,{plain},7,,,\n"
   })
@@ -259,8 +258,7 @@ test "a period runs over the end of a month or a year, and counts a leap day" wi
     ("9999-12-01", 29, "9999-12-30", "9999-12-31"),
   )
 
-  with_farm(() => {
-    write_file("farm.csv", "{header}h,2027-01-31,hatch,A,1\nt,{given},treatment,A,,,iodine,{days}")
+  with_farm("{header}h,2027-01-31,hatch,A,1\nt,{given},treatment,A,,,iodine,{days}", () => {
     expect run_command("show farm.csv {last_day}").stdout.lines()[1]
       == "A           1  restricted  {last_day}  t: iodine given to A on {given}"
     expect run_command("show farm.csv {next_day}").stdout.lines()[1] == "A           1  clear"
@@ -268,9 +266,8 @@ test "a period runs over the end of a month or a year, and counts a leap day" wi
 }
 
 test "show refuses a file that's impossible, however late the conflict" with scenarios {
-  with_farm(() => {
-    impossible = farm + "c1,2027-04-01,cull,east,51\n"
-    write_file("bad.csv", impossible)
+  impossible = farm + "c1,2027-04-01,cull,east,51\n"
+  with_files([("bad.csv", impossible)], () => {
     reason = "event c1 on 2027-04-01 takes 51 birds from east, which would have 50"
     expect run_command("show bad.csv 2027-03-01") == complaint(1, "bad.csv: {reason}")
     expect read_file("bad.csv") == impossible
@@ -280,15 +277,11 @@ test "show refuses a file that's impossible, however late the conflict" with sce
 test "correct mends an impossible file, but only if no conflict is left" with scenarios {
   impossible = farm.replace("range,4,", "range,400,") + "c1,2027-04-01,cull,east,51\n"
   fewer_deaths = "change,{header}replace,d1,2027-03-11,death,range,4\n"
-  with_farm(() => {
-    write_file("farm.csv", impossible)
-    write_file("fix.csv", fewer_deaths)
+  with_farm(impossible, () => {
     reason = "event c1 on 2027-04-01 takes 51 birds from east, which would have 50"
-    expect run_command("correct farm.csv fix.csv") == complaint(1, "correction refused: {reason}")
-    expect read_file("farm.csv") == impossible
+    expect_refusal(fewer_deaths, reason)
 
-    write_file("fix.csv", fewer_deaths + "remove,c1\n")
-    expect run_command("correct farm.csv fix.csv") == CommandResult {}
+    expect run_correction(fewer_deaths + "remove,c1\n") == CommandResult {}
     expect read_file("farm.csv") == farm
   })
 }
@@ -310,30 +303,23 @@ test "a cohort's name in another case is refused, until a correction mends it" w
     """
 
   respell = "change,{header}replace,m1,2027-03-07,transfer,north,40,east\n"
-  with_farm(() => {
-    write_file("farm.csv", header + rows)
+  with_farm(header + rows, () => {
     reason = "event m1 on 2027-03-07 names East, which differs from east only in case"
     expect run_command("show farm.csv 2027-03-02") == complaint(1, "farm.csv: {reason}")
 
-    write_file("fix.csv", respell)
     left = "event d1 on 2027-03-09 takes 400 birds from north, which would have 60"
-    expect run_command("correct farm.csv fix.csv") == complaint(1, "correction refused: {left}")
-    expect read_file("farm.csv") == header + rows
+    expect_refusal(respell, left)
 
-    write_file("fix.csv", respell + "replace,d1,2027-03-09,death,north,4\n")
-    expect run_command("correct farm.csv fix.csv") == CommandResult {}
+    expect run_correction(respell + "replace,d1,2027-03-09,death,north,4\n") == CommandResult {}
     expect run_command("show farm.csv 2027-03-09") == CommandResult { stdout: shown }
   })
 }
 
 test "a correction can't reuse an emptied cohort's name in another case" with scenarios {
   emptied = "{header}h1,2027-03-01,hatch,étable,10\nc1,2027-03-02,cull,étable,10\n"
-  with_farm(() => {
-    write_file("farm.csv", emptied)
-    write_file("fix.csv", "change,{header}add,h2,2027-04-01,hatch,Étable,20")
+  with_farm(emptied, () => {
     reason = "event h2 on 2027-04-01 names Étable, which differs from étable only in case"
-    expect run_command("correct farm.csv fix.csv") == complaint(1, "correction refused: {reason}")
-    expect read_file("farm.csv") == emptied
+    expect_refusal("change,{header}add,h2,2027-04-01,hatch,Étable,20", reason)
   })
 }
 
@@ -346,8 +332,7 @@ test "a Greek name with an accent and an iota subscript is refused in capitals" 
     m1,2027-03-05,transfer,A,4,{capitals},,
     """
 
-  with_farm(() => {
-    write_file("farm.csv", header + rows)
+  with_farm(header + rows, () => {
     reason = "event m1 on 2027-03-05 names {capitals}, which differs from {small} only in case"
     expect run_command("show farm.csv 2027-03-10") == complaint(1, "farm.csv: {reason}")
   })
@@ -355,17 +340,15 @@ test "a Greek name with an accent and an iota subscript is refused in capitals" 
 
 test "both commands refuse a file that uses an id twice" with scenarios {
   arguments = each("show bad.csv 2027-03-01", "correct bad.csv fix.csv")
-  with_farm(() => {
-    doubled = farm + "d1,2027-04-01,cull,east,1\n"
-    write_file("bad.csv", doubled)
-    write_file("fix.csv", "change,{header}remove,d1\n")
+  doubled = farm + "d1,2027-04-01,cull,east,1\n"
+  with_files([("bad.csv", doubled), ("fix.csv", "change,{header}remove,d1\n")], () => {
     expect run_command(arguments) == complaint(1, "bad.csv: two events have the id d1")
     expect read_file("bad.csv") == doubled
   })
 }
 
 test "show reports a bad file or date" with scenarios {
-  with_farm(() => {
+  with_farm(farm, () => {
     write_file("bad.csv", header + "h1,2027-03-01,hatch\n")
     expect run_command("show bad.csv 2027-03-01")
       == complaint(2, "bad.csv: line 2: cohort is missing")
@@ -385,7 +368,7 @@ test "recall lists the sales that were restricted, and changes no file" with sce
 
     """
 
-  with_farm(() => {
+  with_farm(farm, () => {
     expect run_command("recall farm.csv") == CommandResult { stdout: "no sale needs recalling\n" }
 
     write_file("farm.csv", laying_farm)
@@ -402,8 +385,7 @@ test "recall refuses what show refuses" with scenarios {
     e2,2027-03-13,egg_sale,north,,packer,,,400,
     """
 
-  with_farm(() => {
-    write_file("empty.csv", long_header + rows)
+  with_files([("empty.csv", long_header + rows)], () => {
     reason = "event e2 on 2027-03-13 sells eggs from north, which would have no birds that day"
     expect run_command("recall empty.csv") == complaint(1, "empty.csv: {reason}")
 
@@ -450,20 +432,17 @@ test "correct tells what changed in the recall list, unless it's refused" with s
 
     """
 
-  with_farm(() => {
-    write_file("farm.csv", header + rows)
+  with_farm(header + rows, () => {
     expect run_command("recall farm.csv") == CommandResult { stdout: "no sale needs recalling\n" }
 
-    write_file("fix.csv", "change,{long_header}{late}")
-    expect run_command("correct farm.csv fix.csv") == CommandResult { stdout: after_late }
+    expect run_correction("change,{long_header}{late}") == CommandResult { stdout: after_late }
 
-    write_file("fix.csv", "change,{long_header}{earlier}")
-    expect run_command("correct farm.csv fix.csv") == CommandResult { stdout: after_earlier }
+    expect run_correction("change,{long_header}{earlier}")
+      == CommandResult { stdout: after_earlier }
     expect run_command("correct farm.csv fix.csv") == CommandResult {}
 
-    write_file("fix.csv", "change,{header}add,d1,2027-03-10,death,north,1,,,")
     reason = "event s2 on 2027-03-12 takes 400 birds from north, which would have 399"
-    expect run_command("correct farm.csv fix.csv") == complaint(1, "correction refused: {reason}")
+    expect_refusal("change,{header}add,d1,2027-03-10,death,north,1,,,", reason)
   })
 }
 
@@ -495,8 +474,7 @@ test "a house that stands empty is clear, and only its old flock is recalled" wi
 
     """
 
-  with_farm(() => {
-    write_file("farm.csv", restocked_farm)
+  with_farm(restocked_farm, () => {
     expect run_command("show farm.csv 2027-03-03") == CommandResult { stdout: shown }
     expect run_command("recall farm.csv") == CommandResult { stdout: listed }
   })
@@ -511,13 +489,12 @@ test "correct tells of the sales that an emptying, or its undoing, changes" with
     """
 
   it_died = "no longer to recall: e2\nno longer to recall: e3\n"
-  with_farm(() => {
-    write_file("farm.csv", restocked_farm)
-    write_file("fix.csv", "change,{header}replace,s1,2027-02-26,meat_sale,house1,3999,plant,,\n")
-    expect run_command("correct farm.csv fix.csv") == CommandResult { stdout: one_left }
+  with_farm(restocked_farm, () => {
+    expect run_correction("change,{header}replace,s1,2027-02-26,meat_sale,house1,3999,plant,,\n")
+      == CommandResult { stdout: one_left }
 
-    write_file("fix.csv", "change,{header}add,d1,2027-03-01,death,house1,1,,,\n")
-    expect run_command("correct farm.csv fix.csv") == CommandResult { stdout: it_died }
+    expect run_correction("change,{header}add,d1,2027-03-01,death,house1,1,,,\n")
+      == CommandResult { stdout: it_died }
   })
 }
 
@@ -543,8 +520,7 @@ test "chicks are clear in an emptied cohort, but not if one old bird is left" wi
 
     """
 
-  with_farm(() => {
-    write_file("farm.csv", header + rows)
+  with_farm(header + rows, () => {
     expect run_command("show farm.csv 2027-03-17") == CommandResult { stdout: shown }
   })
 }
@@ -575,8 +551,7 @@ test "a new flock shows what it brought, though that ends sooner or the same day
 
     """
 
-  with_farm(() => {
-    write_file("farm.csv", header + rows)
+  with_farm(header + rows, () => {
     expect run_command("show farm.csv 2027-03-12") == CommandResult { stdout: shown }
   })
 }
@@ -602,8 +577,7 @@ test "a new flock's own treatment decides both its meat and its eggs" with scena
 
     """
 
-  with_farm(() => {
-    write_file("farm.csv", long_header + rows)
+  with_farm(long_header + rows, () => {
     expect run_command("show farm.csv 2027-03-16 --product meat")
       == CommandResult { stdout: for_meat }
     expect run_command("show farm.csv 2027-03-16 --product eggs")
@@ -612,8 +586,9 @@ test "a new flock's own treatment decides both its meat and its eggs" with scena
 }
 
 test "correct saves the corrected events" with scenarios {
-  with_farm(() => {
-    expect run_command("correct farm.csv move.csv") == CommandResult {}
+  more_moved = "change,{header}replace,m2,2027-03-09,transfer,east,380,range\n"
+  with_farm(farm, () => {
+    expect run_correction(more_moved) == CommandResult {}
     expect read_file("farm.csv") == farm.replace("350", "380")
   })
 }
@@ -641,10 +616,8 @@ test "correct keeps the rows in the user's order, and saves them as plain CSV" w
 
     """
 
-  with_farm(() => {
-    write_file("farm.csv", header + rows.join("\r\n"))
-    write_file("fix.csv", "change,{header}{changes}")
-    expect run_command("correct farm.csv fix.csv") == CommandResult {}
+  with_farm(header + rows.join("\r\n"), () => {
+    expect run_correction("change,{header}{changes}") == CommandResult {}
     expect read_file("farm.csv") == header + saved
   })
 }
@@ -652,17 +625,14 @@ test "correct keeps the rows in the user's order, and saves them as plain CSV" w
 test "correct keeps the header, and only lengthens it for an event that it saves" with scenarios {
   dose = "t2,2027-03-12,treatment,east,,,iodine,2,,none\n"
   lengthened = long_header + farm.lines()[1..].map(row => "{row},,\n").join("")
-  with_farm(() => {
-    write_file("fix.csv", "change,{long_header}add,{dose}remove,t2")
-    expect run_command("correct farm.csv fix.csv") == CommandResult {}
+  with_farm(farm, () => {
+    expect run_correction("change,{long_header}add,{dose}remove,t2") == CommandResult {}
     expect read_file("farm.csv") == farm
 
-    write_file("fix.csv", "change,{long_header}add,{dose}")
-    expect run_command("correct farm.csv fix.csv") == CommandResult {}
+    expect run_correction("change,{long_header}add,{dose}") == CommandResult {}
     expect read_file("farm.csv") == lengthened + dose
 
-    write_file("fix.csv", "change,{header}remove,t2")
-    expect run_command("correct farm.csv fix.csv") == CommandResult {}
+    expect run_correction("change,{header}remove,t2") == CommandResult {}
     expect read_file("farm.csv") == lengthened
   })
 }
@@ -689,13 +659,8 @@ test "a refused correction names the event, and leaves the file's bytes alone" w
     ("add,h1,2027-03-01,hatch,east,1", "two events have the id h1"),
   )
 
-  with_farm(() => {
-    spaced = farm.replace(",", ", ")
-    write_file("farm.csv", spaced)
-    write_file("fix.csv", "change,{header}{rows}\n")
-    expect run_command("correct farm.csv fix.csv") == complaint(1, "correction refused: {reason}")
-    expect read_file("farm.csv") == spaced
-  })
+  spaced = farm.replace(",", ", ")
+  with_farm(spaced, () => expect_refusal("change,{header}{rows}\n", reason))
 }
 
 const two_houses = """
@@ -710,15 +675,6 @@ const two_houses = """
 
   """
 
-fn expect_refusal(saved: Str, correction: Str, reason: Str) {
-  with_farm(() => {
-    write_file("farm.csv", saved)
-    write_file("fix.csv", correction)
-    expect run_command("correct farm.csv fix.csv") == complaint(1, "correction refused: {reason}")
-    expect read_file("farm.csv") == saved
-  })
-}
-
 fn other_kind(id: Str, was: Str, now: Str) -> Text {
   "replace can't change event {id} from {was} to {now}; if you mean that, remove it and add it"
 }
@@ -730,13 +686,13 @@ test "a replace with the id of another kind of event is refused" with scenarios 
   )
 
   right = "replace,t2,2027-03-02,treatment,B,,,amoxicillin,7,,\n"
-  expect_refusal(two_houses, "change,{long_header}{right}{row}\n", reason)
+  with_farm(two_houses, () => expect_refusal("change,{long_header}{right}{row}\n", reason))
 }
 
 test "a replace can't change an event's kind to mend an impossible file" with scenarios {
   impossible = two_houses.replace("death,A,2,", "death,A,4000,")
   as_cull = "change,{header}replace,d1,2027-03-03,cull,A,4,,,\n"
-  expect_refusal(impossible, as_cull, other_kind("d1", "death", "cull"))
+  with_farm(impossible, () => expect_refusal(as_cull, other_kind("d1", "death", "cull")))
 }
 
 fn needs_egg_days(id: Str) -> Text {
@@ -746,7 +702,7 @@ fn needs_egg_days(id: Str) -> Text {
 test "a file without the egg columns can't replace a treatment that has egg_days" with scenarios {
   saved = two_houses.replace("tylosin,3,,28", "tylosin,3,,{each("28", "none", "0", "3", "4")}")
   meat_only = "change,{header}replace,t1,2027-03-02,treatment,A,,,tylosin,4\n"
-  expect_refusal(saved, meat_only, needs_egg_days("t1"))
+  with_farm(saved, () => expect_refusal(meat_only, needs_egg_days("t1")))
 }
 
 test "the first wrong change is named, and a wrong kind ahead of an egg period" with scenarios {
@@ -761,7 +717,7 @@ test "the first wrong change is named, and a wrong kind ahead of an egg period" 
   )
 
   saved = two_houses.replace("death,A,2,", each("death,A,2,", "death,A,4000,"))
-  expect_refusal(saved, "change,{header}{rows}", reason)
+  with_farm(saved, () => expect_refusal("change,{header}{rows}", reason))
 }
 
 test "a file without the egg columns can replace any other event" with scenarios {
@@ -778,10 +734,8 @@ test "a file without the egg columns can replace any other event" with scenarios
 
     """
 
-  with_farm(() => {
-    write_file("farm.csv", two_houses)
-    write_file("fix.csv", "change,{header}{others}")
-    expect run_command("correct farm.csv fix.csv") == CommandResult { stdout: listed }
+  with_farm(two_houses, () => {
+    expect run_correction("change,{header}{others}") == CommandResult { stdout: listed }
   })
 }
 
@@ -794,16 +748,15 @@ test "an egg period can be dropped with the longer header, or by a remove" with 
     "{header}remove,t1\nadd,{dose}\nreplace,{dose}",
   )
 
-  with_farm(() => {
-    write_file("farm.csv", two_houses)
-    write_file("fix.csv", "change,{correction}")
-    expect run_command("correct farm.csv fix.csv")
+  with_farm(two_houses, () => {
+    expect run_correction("change,{correction}")
       == CommandResult { stdout: "no longer to recall: e1\n" }
   })
 }
 
 test "correct reports a bad file, and writes nothing" with scenarios {
-  with_farm(() => {
+  cull = "change,{header}add,c1,2027-03-12,cull,east,30\n"
+  with_files([("farm.csv", farm), ("cull.csv", cull)], () => {
     expect run_command("correct gone.csv cull.csv")
       == complaint(2, "gone.csv: no such file or folder")
     expect read_file("gone.csv") is none
@@ -897,8 +850,7 @@ fn expected_notice(records: [Event], corrected: [Event]) -> List<Text> {
 // Runs `correct`, and returns the records that the file should then hold.
 fn expect_correction(records: [Event], changes: [Change]) -> List<Event> {
   columns = if changes.any(change => change is :replace_short(_)) { header } else { long_header }
-  write_file("fix.csv", "change,{columns}" + changes.map(change_row).join(""))
-  outcome = run_command("correct farm.csv fix.csv")
+  outcome = run_correction("change,{columns}" + changes.map(change_row).join(""))
   wanted = model.corrected(records, changes) catch impossible {
     expect outcome.exit_code == 1 and outcome.stdout == ""
     expect outcome.stderr.words().has(impossible.id)
@@ -910,7 +862,7 @@ fn expect_correction(records: [Event], changes: [Change]) -> List<Event> {
 }
 
 test "the file and the table agree with the model through corrections" (seed: u64) with scenarios {
-  scenarios.run(main, autostart: false, files: [("farm.csv", long_header)], () => {
+  with_farm(long_header, () => {
     var rng = random.new(seed), records = List<Event>()
     for _ in 0..60 {
       changes = model.random_correction(edit rng, records)
@@ -933,7 +885,7 @@ test "the file and the table agree with the model through corrections" (seed: u6
 }
 
 test "correct agrees with the model on a file that may be impossible" (seed: u64) with scenarios {
-  scenarios.run(main, autostart: false, () => {
+  with_files([], () => {
     var rng = random.new(seed), records = List<Event>()
     for _ in 0..30 {
       slip = model.random_event(edit rng, "slip")
@@ -949,6 +901,13 @@ test "correct agrees with the model on a file that may be impossible" (seed: u64
   })
 }
 
+// Either of these corrections fits the farm, but east hasn't enough birds for both.
+fn with_rival_corrections(scene: fn()) {
+  cull = "change,{header}add,c1,2027-03-12,cull,east,30\n"
+  move = "change,{header}replace,m2,2027-03-09,transfer,east,380,range\n"
+  with_files([("farm.csv", farm), ("cull.csv", cull), ("move.csv", move)], scene)
+}
+
 table Run | arguments: Str {
   cull    | "correct farm.csv cull.csv"
   move    | "correct farm.csv move.csv"
@@ -958,7 +917,7 @@ table Run | arguments: Str {
 test "two commands at once act as if one ran after the other" with scenarios {
   first = each(Run.all)
   second = each(Run.all)
-  with_farm(() => check_concurrent(first.arguments, second.arguments))
+  with_rival_corrections(() => check_concurrent(first.arguments, second.arguments))
 }
 
 // Each of these corrections puts sales on the list, and it takes both to put s3 there.
@@ -971,12 +930,7 @@ fn with_sales(scene: fn()) {
     add,s4,2027-03-06,meat_sale,north,1,plant
     """
 
-  scenarios.run(
-    main,
-    autostart: false,
-    files: [("farm.csv", farm + sales), ("dose.csv", dose), ("sale.csv", sale)],
-    scene,
-  )
+  with_files([("farm.csv", farm + sales), ("dose.csv", dose), ("sale.csv", sale)], scene)
 }
 
 test "two corrections at once tell of every sale that they put on the list" with scenarios {
@@ -1005,5 +959,5 @@ test "if a save fails, even after it has replaced the file, correct says to ask"
 }
 
 test "whatever fails, the file has the old history or the corrected one" with scenarios {
-  with_farm(() => check_all_or_nothing(Run.move.arguments))
+  with_rival_corrections(() => check_all_or_nothing(Run.move.arguments))
 }
