@@ -1,65 +1,27 @@
-// These tests run the real main on a simulated machine.
-import random
-import server/scenarios {
-  CommandResult, check_all_or_nothing, check_concurrent, read_file, run_command, write_file,
-}
-import ./flock/model
-import ./flock/samples { march }
+// Helpers that run the real main on a simulated machine, for the tests in command_tests/.
+import server/scenarios { CommandResult, read_file, run_command, write_file }
+import ./command_tests/farms { farm, header, laying_farm, long_header, restocked_farm, two_houses }
 
-const header = "id,date,event,cohort,birds,to,medicine,withdrawal_days\n"
-const long_header = "id,date,event,cohort,birds,to,medicine,withdrawal_days,eggs,egg_days\n"
-
-const farm = """
-  id,date,event,cohort,birds,to,medicine,withdrawal_days
-  h1,2027-03-01,hatch,north,500,,,
-  h2,2027-03-01,hatch,east,300,,,
-  t1,2027-03-05,treatment,north,,,tylosin,10
-  m1,2027-03-07,transfer,north,100,east,,
-  m2,2027-03-09,transfer,east,350,range,,
-  d1,2027-03-11,death,range,4,,,
-
-  """
-
-const laying_farm = """
-  id,date,event,cohort,birds,to,medicine,withdrawal_days,eggs,egg_days
-  h1,2027-03-01,hatch,north,500,,,,,
-  h2,2027-03-01,hatch,east,300,,,,,
-  h3,2027-03-01,hatch,west,200,,,,,
-  t1,2027-03-05,treatment,north,,,tylosin,10,,3
-  t2,2027-03-06,treatment,west,,,fenbendazole,6,,none
-  t3,2027-03-10,treatment,east,,,amoxicillin,2,,7
-  e1,2027-03-06,egg_sale,east,,packer,,,280,
-  e2,2027-03-07,egg_sale,east,,packer,,,270,
-  m1,2027-03-07,transfer,north,100,east,,,,
-  e3,2027-03-06,egg_sale,west,,packer,,,180,
-  e4,2027-03-09,egg_sale,north,,packer,,,360,
-  s1,2027-03-15,meat_sale,east,50,plant,,,,
-  s2,2027-03-16,meat_sale,east,50,plant,,,,
-  e5,2027-03-16,egg_sale,east,,West,,,240,
-  s3,2027-03-12,meat_sale,west,200,plant,,,,
-
-  """
-
-fn with_files(files: [(Str, [u8])], scene: fn()) {
+pub fn with_files(files: [(Str, [u8])], scene: fn()) {
   scenarios.run(main, autostart: false, files: files, scene)
 }
 
 // The machine's only file is farm.csv, which holds `saved`.
-fn with_farm(saved: Str, scene: fn()) { with_files([("farm.csv", saved)], scene) }
+pub fn with_farm(saved: Str, scene: fn()) { with_files([("farm.csv", saved)], scene) }
 
-fn run_correction(correction: Str) -> CommandResult {
+pub fn run_correction(correction: Str) -> CommandResult {
   write_file("fix.csv", correction)
   run_command("correct farm.csv fix.csv")
 }
 
 // The correction has to be refused for this reason, and leave farm.csv as it was.
-fn expect_refusal(correction: Str, reason: Str) {
+pub fn expect_refusal(correction: Str, reason: Str) {
   before = read_file("farm.csv")
   expect run_correction(correction) == complaint(1, "correction refused: {reason}")
   expect read_file("farm.csv") == before
 }
 
-fn complaint(exit_code: u8, message: Str) -> CommandResult {
+pub fn complaint(exit_code: u8, message: Str) -> CommandResult {
   CommandResult { exit_code, stderr: "flock: {message}\n" }
 }
 
@@ -446,20 +408,6 @@ test "correct tells what changed in the recall list, unless it's refused" with s
   })
 }
 
-const restocked_farm = """
-  id,date,event,cohort,birds,to,medicine,withdrawal_days,eggs,egg_days
-  h1,2025-10-01,hatch,house1,4000,,,,,
-  h2,2026-10-20,hatch,rearing,4200,,,,,
-  t1,2027-02-20,treatment,house1,,,amoxicillin,2,,28
-  e1,2027-02-22,egg_sale,house1,,packer,,,3100,
-  s1,2027-02-26,meat_sale,house1,4000,plant,,,,
-  m1,2027-03-08,transfer,rearing,4200,house1,,,,
-  e2,2027-03-09,egg_sale,house1,,packer,,,1800,
-  e3,2027-03-20,egg_sale,house1,,packer,,,2600,
-  e4,2027-03-21,egg_sale,house1,,packer,,,2700,
-
-  """
-
 test "a house that stands empty is clear, and only its old flock is recalled" with scenarios {
   shown = """
     cohort   birds  status  through  treatment
@@ -663,18 +611,6 @@ test "a refused correction names the event, and leaves the file's bytes alone" w
   with_farm(spaced, () => expect_refusal("change,{header}{rows}\n", reason))
 }
 
-const two_houses = """
-  id,date,event,cohort,birds,to,medicine,withdrawal_days,eggs,egg_days
-  h1,2027-03-01,hatch,A,900,,,,,
-  h2,2027-03-01,hatch,B,500,,,,,
-  t1,2027-03-02,treatment,A,,,tylosin,3,,28
-  t2,2027-03-02,treatment,B,,,amoxicillin,5,,
-  d1,2027-03-03,death,A,2,,,,,
-  e1,2027-03-09,egg_sale,A,,packer,,,800,
-  s1,2027-03-09,meat_sale,B,100,plant,,,,
-
-  """
-
 fn other_kind(id: Str, was: Str, now: Str) -> Text {
   "replace can't change event {id} from {was} to {now}; if you mean that, remove it and add it"
 }
@@ -769,195 +705,4 @@ test "correct reports a bad file, and writes nothing" with scenarios {
     expect run_command("correct latin1.csv cull.csv")
       == complaint(2, "latin1.csv: it isn't UTF-8 text")
   })
-}
-
-// These helpers follow README.md, and share no code with the command's CSV or its table.
-fn event_row(event: Event) -> Text {
-  action = match event.action {
-    :hatch(cohort, birds) => "hatch,{cohort},{birds},,,,,"
-    :transfer(moved) => "transfer,{moved.from},{moved.birds},{moved.to},,,,"
-    :death(cohort, birds) => "death,{cohort},{birds},,,,,"
-    :cull(cohort, birds) => "cull,{cohort},{birds},,,,,"
-    :sale(sale) if sale.product == :meat => "meat_sale,{sale.cohort},{sale.number},{sale.buyer},,,,"
-    :sale(sale) => "egg_sale,{sale.cohort},,{sale.buyer},,,{sale.number},"
-    :treatment(given) => {
-      egg_days = match given.egg_days {
-        :as_meat => ""
-        :days(days) => "{days}"
-        :unrestricted => "none"
-      }
-
-      "treatment,{given.cohort},,,{given.medicine},{given.withdrawal_days},,{egg_days}"
-    }
-  }
-
-  "{event.id},{event.date},{action}\n"
-}
-
-fn change_row(change: Change) -> Text {
-  match change {
-    :add(event) => "add,{event_row(event)}"
-    :replace(event) => "replace,{event_row(event)}"
-    :replace_short(event) => "replace,{event_row(event)}"
-    :remove(id) => "remove,{id}\n"
-  }
-}
-
-// Returns what a command printed, without the spaces that line up the columns.
-fn printed_lines(outcome: CommandResult) -> List<Text> {
-  expect outcome.exit_code == 0 and outcome.stderr == ""
-  outcome.stdout.lines().map(line => line.words().list().join(" "))
-}
-
-// Returns the lines that `show` should print.
-fn expected_lines(records: [Event], day: Int, product: Product?) -> List<Text> {
-  lines: List<Text> = model.statuses_on(records, day, product).map((cohort, status) => {
-    held = status.restriction else return "{cohort} {status.birds} clear"
-    cause = "{held.treatment.medicine} given to {held.treatment.cohort} on {held.treated_on}"
-    "{cohort} {status.birds} restricted {held.last_day} {held.event_id}: {cause}"
-  })
-
-  if lines.is_empty() { return ["no cohort has had birds by {march(day)}"] }
-  ["cohort birds status through treatment"] + lines.sorted()
-}
-
-const recall_headings = "sale date cohort product number buyer through treatment"
-
-// Returns the rows that `recall` should print.
-fn expected_recalls(records: [Event]) -> List<Text> {
-  model.recalls(records).map(recall => {
-    (sale, held) = (recall.sale, recall.restriction)
-    sold = "{sale.cohort} {sale.product.name} {sale.number} {sale.buyer}"
-    cause = "{held.treatment.medicine} given to {held.treatment.cohort} on {held.treated_on}"
-    "{recall.id} {recall.date} {sold} {held.last_day} {held.event_id}: {cause}"
-  })
-}
-
-// Returns the lines that `correct` should print.
-fn expected_notice(records: [Event], corrected: [Event]) -> List<Text> {
-  before = expected_recalls(records) catch _ { [] }
-  after = expected_recalls(corrected)
-  var lines = after.filter(row => not before.has(row))
-  if not lines.is_empty() { lines.insert(0, recall_headings) }
-  for row in before {
-    id = row.cut(' ').0
-    if not after.any(other => other.cut(' ').0 == id) { lines.push("no longer to recall: {id}") }
-  }
-
-  lines
-}
-
-// Runs `correct`, and returns the records that the file should then hold.
-fn expect_correction(records: [Event], changes: [Change]) -> List<Event> {
-  columns = if changes.any(change => change is :replace_short(_)) { header } else { long_header }
-  outcome = run_correction("change,{columns}" + changes.map(change_row).join(""))
-  wanted = model.corrected(records, changes) catch impossible {
-    expect outcome.exit_code == 1 and outcome.stdout == ""
-    expect outcome.stderr.words().has(impossible.id)
-    return copy records
-  }
-
-  expect printed_lines(outcome) == expected_notice(records, wanted)
-  wanted
-}
-
-test "the file and the table agree with the model through corrections" (seed: u64) with scenarios {
-  with_farm(long_header, () => {
-    var rng = random.new(seed), records = List<Event>()
-    for _ in 0..60 {
-      changes = model.random_correction(edit rng, records)
-      records = expect_correction(records, model.sometimes_shortened(edit rng, changes))
-      expect read_file("farm.csv") == long_header + records.map(event_row).join("")
-    }
-
-    rows = expected_recalls(records)
-    heading = if rows.is_empty() { "no sale needs recalling" } else { recall_headings }
-    expect printed_lines(run_command("recall farm.csv")) == ["{heading}"] + rows
-
-    for day in 1..=model.last_checked_day {
-      for product in model.product_choices {
-        option = if product is some(chosen) { "--product {chosen.name}" } else { "" }
-        expect printed_lines(run_command("show farm.csv {march(day)} {option}"))
-          == expected_lines(records, day, product)
-      }
-    }
-  })
-}
-
-test "correct agrees with the model on a file that may be impossible" (seed: u64) with scenarios {
-  with_files([], () => {
-    var rng = random.new(seed), records = List<Event>()
-    for _ in 0..30 {
-      slip = model.random_event(edit rng, "slip")
-      damaged = records + [slip]
-      write_file("farm.csv", long_header + damaged.map(event_row).join(""))
-
-      mend: Change = :replace(model.random_replacement(edit rng, damaged, "slip"))
-      changes = [mend] + model.random_correction(edit rng, records)
-      saved = expect_correction(damaged, model.sometimes_shortened(edit rng, changes))
-      expect read_file("farm.csv") == long_header + saved.map(event_row).join("")
-      records = saved.filter(event => event.id != "slip")
-    }
-  })
-}
-
-// Either of these corrections fits the farm, but east hasn't enough birds for both.
-fn with_rival_corrections(scene: fn()) {
-  cull = "change,{header}add,c1,2027-03-12,cull,east,30\n"
-  move = "change,{header}replace,m2,2027-03-09,transfer,east,380,range\n"
-  with_files([("farm.csv", farm), ("cull.csv", cull), ("move.csv", move)], scene)
-}
-
-table Run | arguments: Str {
-  cull    | "correct farm.csv cull.csv"
-  move    | "correct farm.csv move.csv"
-  show    | "show farm.csv 2027-03-15"
-}
-
-test "two commands at once act as if one ran after the other" with scenarios {
-  first = each(Run.all)
-  second = each(Run.all)
-  with_rival_corrections(() => check_concurrent(first.arguments, second.arguments))
-}
-
-// Each of these corrections puts sales on the list, and it takes both to put s3 there.
-fn with_sales(scene: fn()) {
-  sales = "s1,2027-03-04,meat_sale,east,1,plant\ns2,2027-03-18,meat_sale,range,1,plant\n"
-  dose = "change,{header}add,t2,2027-03-03,treatment,east,,,iodine,30\n"
-  sale = """
-    change,{header.trim()}
-    add,s3,2027-03-06,meat_sale,east,1,plant
-    add,s4,2027-03-06,meat_sale,north,1,plant
-    """
-
-  with_files([("farm.csv", farm + sales), ("dose.csv", dose), ("sale.csv", sale)], scene)
-}
-
-test "two corrections at once tell of every sale that they put on the list" with scenarios {
-  (first, second) = each(
-    ("correct farm.csv dose.csv", "correct farm.csv sale.csv"),
-    ("correct farm.csv sale.csv", "correct farm.csv dose.csv"),
-    ("correct farm.csv dose.csv", "recall farm.csv"),
-  )
-
-  with_sales(() => check_concurrent(first, second))
-}
-
-test "if a save fails, even after it has replaced the file, correct says to ask" with scenarios {
-  (good_syncs, is_replaced) = each((0, false), (1, true))
-  with_sales(() => {
-    before = read_file("farm.csv")
-    scenarios.set_disk_fault(:error_after(good_syncs))
-    outcome = run_command("correct farm.csv dose.csv")
-    scenarios.set_disk_fault(:ok)
-
-    advice = "the correction may have been saved, and changes what to recall, so run recall"
-    expect outcome.exit_code == 2 and outcome.stdout == ""
-    expect outcome.stderr.ends_with("; {advice}\n")
-    expect (read_file("farm.csv") != before) == is_replaced
-  })
-}
-
-test "whatever fails, the file has the old history or the corrected one" with scenarios {
-  with_rival_corrections(() => check_all_or_nothing(Run.move.arguments))
 }
