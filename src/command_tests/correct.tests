@@ -119,6 +119,7 @@ test "a refused correction names the event, and leaves the file's bytes alone" w
     ),
     ("remove,t1\nremove,t2", "no event has the id t2"),
     ("add,h1,2027-03-01,hatch,east,1", "two events have the id h1"),
+    ("add,d1,2027-03-03,death,north,2,,,", "two events have the id d1"),
   )
 
   spaced = farm.replace(",", ", ")

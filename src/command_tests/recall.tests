@@ -22,6 +22,29 @@ test "recall lists the sales that were restricted, and changes no file" with sce
   })
 }
 
+test "recall counts an egg period of 0 days, and a leap day" with scenarios {
+  rows = """
+    h1,2028-01-10,hatch,A,500,,,,,
+    t1,2028-02-27,treatment,A,,,amprolium,2,,0
+    e1,2028-02-27,egg_sale,A,,packer,,,400,
+    e2,2028-02-28,egg_sale,A,,packer,,,410,
+    s1,2028-02-29,meat_sale,A,50,plant,,,,
+    s2,2028-03-01,meat_sale,A,60,plant,,,,
+
+    """
+
+  listed = """
+    sale  date        cohort  product  number  buyer   through     treatment
+    e1    2028-02-27  A       eggs        400  packer  2028-02-27  t1: amprolium given to A on 2028-02-27
+    s1    2028-02-29  A       meat         50  plant   2028-02-29  t1: amprolium given to A on 2028-02-27
+
+    """
+
+  with_farm(long_header + rows, () => {
+    expect run_command("recall farm.csv") == CommandResult { stdout: listed }
+  })
+}
+
 test "recall refuses what show refuses" with scenarios {
   rows = """
     h1,2027-03-01,hatch,north,500,,,,,

@@ -68,6 +68,36 @@ test "chicks are clear in an emptied cohort, but not if one old bird is left" wi
   })
 }
 
+test "a house starts afresh if it's restocked the next day, but not the same day" with scenarios {
+  rows = """
+    h1,2027-03-01,hatch,A,100,,,
+    h2,2027-03-01,hatch,B,100,,,
+    h3,2027-03-01,hatch,rearing,300,,,
+    t1,2027-03-02,treatment,A,,,tylosin,28
+    t2,2027-03-02,treatment,B,,,tylosin,28
+    m1,2027-03-05,transfer,A,100,range,,
+    c1,2027-03-05,cull,B,100,,,
+    m2,2027-03-05,transfer,rearing,120,A,,
+    m3,2027-03-06,transfer,rearing,130,B,,
+
+    """
+
+  shown = """
+    cohort   birds  status      through     treatment
+    A          120  restricted  2027-03-30  t1: tylosin given to A on 2027-03-02
+    B          130  clear
+    range      100  restricted  2027-03-30  t1: tylosin given to A on 2027-03-02
+    rearing     50  clear
+
+    """
+
+  with_farm(header + rows, () => {
+    expect run_command("show farm.csv 2027-03-07") == CommandResult { stdout: shown }
+    expect run_command("show farm.csv 2027-02-28")
+      == CommandResult { stdout: "no cohort has had birds by 2027-02-28\n" }
+  })
+}
+
 test "a new flock shows what it brought, though that ends sooner or the same day" with scenarios {
   rows = """
     h1,2027-03-01,hatch,A,100,,,

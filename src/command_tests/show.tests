@@ -1,7 +1,7 @@
 // What `show` prints, and the files and options that it refuses.
 import server/scenarios { CommandResult, read_file, run_command, write_file }
 import ../main { complaint, with_farm, with_files }
-import ./farms { farm, header, laying_farm }
+import ./farms { farm, header, laying_farm, long_header }
 
 test "show gives each cohort's count, restriction and treatment" with scenarios {
   before_mixing = """
@@ -150,6 +150,26 @@ test "show sorts the cohorts by their names' bytes" with scenarios {
   })
 }
 
+test "show reads a spreadsheet's file, and a row that starts with # is an event" with scenarios {
+  lines: List<Text> = [
+    "\u{feff}{header.trim()}",
+    "h1,2027-03-01,hatch,\"pr\u{e9}, east\",50,,,",
+    "",
+    "#h2, 2027-03-01 ,hatch,\"pre\u{301},  east\",7",
+    "t1,2027-03-02,treatment,\"pr\u{e9}, east\",,,tylosin,5",
+  ]
+
+  shown = """
+    cohort     birds  status      through     treatment
+    pré, east     57  restricted  2027-03-07  t1: tylosin given to pré, east on 2027-03-02
+
+    """
+
+  with_farm(lines.join("\r\n"), () => {
+    expect run_command("show farm.csv 2027-03-07") == CommandResult { stdout: shown }
+  })
+}
+
 test "show refuses any other product, or two of them" with scenarios {
   product = each("milk", "Eggs", "''", "", "meat --product eggs")
   with_farm(farm, () => {
@@ -175,5 +195,26 @@ test "show reports a bad file or date" with scenarios {
     expect run_command("show gone.csv 2027-03-01")
       == complaint(2, "gone.csv: no such file or folder")
     expect run_command("show farm.csv 2027-02-30").exit_code == 2
+  })
+}
+
+test "show asks for the longer header if a file has just one egg column" with scenarios {
+  with_farm("{header.trim()},eggs\nh1,2027-03-01,hatch,A,100,,,,\n", () => {
+    expect run_command("show farm.csv 2027-03-02")
+      == complaint(2, "farm.csv: line 1: expected the header {long_header.trim()}")
+  })
+}
+
+test "show refuses a treatment of only some of a cohort's birds" with scenarios {
+  rows = """
+    h1,2027-03-01,hatch,A,100,,,
+    d1,2027-03-02,death,A,1,,,
+    t1,2027-03-02,treatment,A,40,,tylosin,7
+
+    """
+
+  with_farm(header + rows, () => {
+    expect run_command("show farm.csv 2027-03-02")
+      == complaint(2, "farm.csv: line 4: birds has to be empty in this kind of row")
   })
 }
