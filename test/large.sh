@@ -1,6 +1,7 @@
 #!/bin/sh
 # Runs the built program on a long chain of cohorts, where the first events decide the last.
 set -eu
+. "$(dirname "$0")/helpers.sh"
 
 cohorts=${COHORTS:-50000}
 columns=id,date,event,cohort,birds,to,medicine,withdrawal_days
@@ -17,10 +18,6 @@ awk -v n="$cohorts" -v columns="$columns" 'BEGIN {
 }' > farm.csv
 
 last_cohort_on() { "$PROGRAM" show farm.csv "$1" | grep "^c$cohorts " | tr -s ' '; }
-
-expect_same() {
-  [ "$1" = "$2" ] || { echo "expected '$2', but got '$1'"; exit 1; }
-}
 
 cause='t: tylosin given to c1 on 2027-03-01'
 expect_same "$(last_cohort_on 2027-03-08)" "c$cohorts 14 restricted 2027-03-08 $cause"

@@ -1,6 +1,7 @@
 #!/bin/sh
 # Runs the built program on many houses, each of which is emptied and restocked in every month.
 set -eu
+. "$(dirname "$0")/helpers.sh"
 
 houses=${HOUSES:-5000}
 columns=id,date,event,cohort,birds,to,medicine,withdrawal_days,eggs,egg_days
@@ -17,10 +18,6 @@ awk -v n="$houses" -v columns="$columns" 'BEGIN {
     }
   }
 }' > farm.csv
-
-expect_same() {
-  [ "$1" = "$2" ] || { echo "expected '$2', but got '$1'"; exit 1; }
-}
 
 expect_same "$("$PROGRAM" show farm.csv 2027-01-20 | grep -c ' 0  restricted ')" "$houses"
 expect_same "$("$PROGRAM" show farm.csv 2027-12-01 | grep -c ' 10  clear$')" "$houses"

@@ -1,6 +1,7 @@
 #!/bin/sh
 # Runs the built program on a million events over ten years, half of which are sales.
 set -eu
+. "$(dirname "$0")/helpers.sh"
 
 columns=id,date,event,cohort,birds,to,medicine,withdrawal_days,eggs,egg_days
 
@@ -19,10 +20,6 @@ awk -v columns="$columns" 'BEGIN {
   }
 }' > farm.csv
 sales=504000
-
-expect_same() {
-  [ "$1" = "$2" ] || { echo "expected '$2', but got '$1'"; exit 1; }
-}
 
 # A treatment that's recorded ten years late puts every sale on the list.
 printf 'change,%s\nadd,t,2020-01-01,treatment,c0,,,tylosin,4000\n' "$columns" > fix.csv
