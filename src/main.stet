@@ -4,7 +4,7 @@ import io
 import system
 import time { Date }
 import ./flock/corrections { Change }
-import ./flock/event_file
+import ./flock/event_file { EventFile }
 import ./flock/events { Event, Product }
 import ./flock/flock { History }
 import ./flock/refusals { Refusal }
@@ -167,25 +167,25 @@ fn corrected_file(path: Path, text: Str, changes: [Change]) -> Corrected fails F
     }
   }
 
-  recorded = read_events(path, text)
+  EventFile { events: recorded, has_egg_columns } = read_event_file(path, text)
   history = History.new_corrected(recorded, changes) catch refusal {
     if flock.repeated_id(recorded) is some(id) { fail refused_file(path, :duplicate_id(id)) }
     fail Failure { exit_code: exit_refused, message: "correction refused: {refusal}" }
   }
 
   Corrected {
-    text: event_file.write_events(history.events, event_file.has_egg_columns(text)),
+    text: event_file.write_events(history.events, has_egg_columns),
     notice: report.recall_notice(history.recall_changes_since(recorded)),
   }
 }
 
 fn read_history(path: Path) -> History {
-  recorded = read_events(path, io.read_text(path))
+  recorded = read_event_file(path, io.read_text(path)).events
   History.new(recorded) catch refusal { fail refused_file(path, refusal) }
 }
 
-fn read_events(path: Path, text: Str) -> List<Event> fails Failure {
-  event_file.read_events(text) catch e { fail bad_file(path, "{e}") }
+fn read_event_file(path: Path, text: Str) -> EventFile fails Failure {
+  event_file.read_file(text) catch e { fail bad_file(path, "{e}") }
 }
 
 fn refused_file(path: Path, refusal: Refusal) -> Failure {

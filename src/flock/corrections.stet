@@ -65,8 +65,8 @@ fn Draft.apply(edit self, take change: Change) fails Refusal {
       @slot_of[event.id] = @slots.size
       @slots.push(event)
     }
-    :replace(event) => @replace(event, is_short: false)
-    :replace_short(event) => @replace(event, is_short: true)
+    :replace(event) => @replace(event, has_egg_columns: true)
+    :replace_short(event) => @replace(event, has_egg_columns: false)
     :remove(id) => {
       at = @slot_of.swap_remove(id) else fail :unknown_id(id)
       proof editing_one_slot(@slots, at, change)
@@ -76,12 +76,12 @@ fn Draft.apply(edit self, take change: Change) fails Refusal {
 }
 
 // The checks keep a wrong id, or a missing column, from wiping out a withdrawal period.
-fn Draft.replace(edit self, take event: Event, is_short: Bool) fails Refusal {
+fn Draft.replace(edit self, take event: Event, has_egg_columns: Bool) fails Refusal {
   at = @slot_of.get(event.id) else fail :unknown_id(event.id)
   was = @slots[at] else panic("an id's slot is filled")
   (recorded, wanted) = (was.action.kind(), event.action.kind())
   if recorded != wanted { fail :other_kind(event.id, recorded, wanted) }
-  if is_short and was.action.has_egg_days() { fail :needs_egg_days(event.id) }
+  if was.action.has_egg_days() and not has_egg_columns { fail :needs_egg_days(event.id) }
 
   proof editing_one_slot(@slots, at, :replace(event))
   @slots[at] = event

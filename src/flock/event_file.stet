@@ -9,6 +9,8 @@ import ./corrections { Change }
 import ./events { Action, Birds, Days, EggDays, Event, Name, Sale, Transfer, Treatment }
 import ./names
 
+pub data EventFile { events: List<Event>, has_egg_columns: Bool }
+
 pub data BadLine { line: Int, reason: Text }
 
 BadLine is Shown {
@@ -44,14 +46,22 @@ const event_columns: List<Column> = [
 
 const correction_columns: List<Column> = [Column.change] + event_columns
 
+// A file of either kind, which has been read as far as the end of its header.
+type Sheet { reader: csv.Reader, header: List<Text>, has_egg_columns: Bool }
+
 // Reading a cell empties it, so whatever is left at the end was in a column that doesn't apply.
 type Row { line: Int, columns: [Column], cells: List<Text> }
 
-pub fn read_events(text: Str) -> List<Event> fails BadLine {
+pub fn read_file(text: Str) -> EventFile fails BadLine {
+  claim if succeeds { result.has_egg_columns == has_egg_columns(text) }
+
   var recorded = List<Event>()
-  each_row(text, event_columns, (edit row) => recorded.push(row.take_event()))
-  recorded
+  sheet = Sheet.open(text)
+  sheet.each_row(event_columns, (edit row) => recorded.push(row.take_event()))
+  EventFile { events: recorded, has_egg_columns: sheet.has_egg_columns }
 }
+
+pub fn read_events(text: Str) -> List<Event> fails BadLine { read_file(text).events }
 
 // In a file without the egg columns, each `replace` is read as a `:replace_short`.
 pub fn read_correction(text: Str) -> List<Change> fails BadLine {
@@ -59,28 +69,30 @@ pub fn read_correction(text: Str) -> List<Change> fails BadLine {
     every change in result { change is not :replace(_) }
   }
 
-  is_long = has_egg_columns(text)
   var changes = List<Change>()
-  each_row(text, correction_columns, (edit row) => changes.push(row.take_change(is_long)))
+  sheet = Sheet.open(text)
+  sheet.each_row(correction_columns, (edit row) => {
+    changes.push(row.take_change(sheet.has_egg_columns))
+  })
+
   changes
 }
 
-// Whether a file's header has the columns `eggs` and `egg_days`.
+// Whether a file's header names either of the columns `eggs` and `egg_days`. A file that can be
+// read has both or neither.
 pub fn has_egg_columns(text: Str) -> Bool {
-  var reader = csv.reader(text, ',')
-  header = next_cells(edit reader) catch _ { return false }
-  header is some(cells) and header_of(egg_columns).any(name => cells.has(name))
+  sheet = Sheet.open(text) catch _ { return false }
+  sheet.has_egg_columns
 }
 
 // The egg columns are left out, unless they're asked for or an event uses them.
 pub fn write_events(recorded: [Event], with_egg_columns: Bool = false) -> Text {
-  is_long = with_egg_columns or recorded.any(event => uses_egg_columns(event.action))
-  header = header_of(if is_long { event_columns + egg_columns } else { event_columns })
+  has_egg_columns = with_egg_columns or recorded.any(event => uses_egg_columns(event.action))
   var writer = csv.Writer.for_programs(',', line_ending: :lf)
-  writer.write_row(header)
+  writer.write_row(header_of(all_columns(event_columns, has_egg_columns)))
   for event in recorded {
     var cells = [event.id, "{event.date}"] + action_cells(event.action)
-    if is_long { cells.extend(egg_cells(event.action)) }
+    if has_egg_columns { cells.extend(egg_cells(event.action)) }
     writer.write_row(cells)
   }
 
@@ -88,6 +100,10 @@ pub fn write_events(recorded: [Event], with_egg_columns: Bool = false) -> Text {
 }
 
 fn uses_egg_columns(action: Action) -> Bool { egg_cells(action).any(cell => not cell.is_empty()) }
+
+fn all_columns(required: [Column], has_egg_columns: Bool) -> List<Column> {
+  if has_egg_columns { required + egg_columns } else { required }
+}
 
 fn header_of(columns: [Column]) -> List<Text> { columns.map(column => "{column.name}") }
 
@@ -122,16 +138,25 @@ fn egg_cells(action: Action) -> [Text; 2] {
   }
 }
 
-// Anything that `read_row` leaves unread is refused, since saving the events would lose it.
-fn each_row(text: Str, required: [Column], read_row: fn(edit Row) fails BadLine) fails BadLine {
-  var columns = copy required
-  if has_egg_columns(text) { columns.extend(egg_columns) }
-  header = header_of(columns)
+fn Sheet.open(text: Str) -> Sheet fails BadLine {
   var reader = csv.reader(text, ',')
-  if next_cells(edit reader) != header {
-    fail BadLine { line: reader.line, reason: "expected the header {header.join(",")}" }
+  header = next_cells(edit reader) else []
+
+  // One is enough. A header that lacks the other is then refused with the longer header as the one
+  // to use, so its user isn't told to drop a column that may hold egg periods.
+  has_egg_columns = header_of(egg_columns).any(name => header.has(name))
+  Sheet { reader, header, has_egg_columns }
+}
+
+// Anything that `read_row` leaves unread is refused, since saving the events would lose it.
+fn Sheet.each_row(self, required: [Column], read_row: fn(edit Row) fails BadLine) fails BadLine {
+  columns = all_columns(required, @has_egg_columns)
+  header = header_of(columns)
+  if @header != header {
+    fail BadLine { line: @reader.line, reason: "expected the header {header.join(",")}" }
   }
 
+  var reader = copy @reader
   loop {
     cells = next_cells(edit reader) else return
     var row = Row { line: reader.line, columns, cells }
@@ -159,10 +184,10 @@ fn next_cells(edit reader: csv.Reader) -> List<Text>? fails BadLine {
 
 fn Row.error(self, take reason: Text) -> BadLine { BadLine { line: @line, reason } }
 
-fn Row.take_change(edit self, is_long: Bool) -> Change fails BadLine {
+fn Row.take_change(edit self, has_egg_columns: Bool) -> Change fails BadLine {
   match @take_cell(:change) {
     "add" => :add(@take_event())
-    "replace" if is_long => :replace(@take_event())
+    "replace" if has_egg_columns => :replace(@take_event())
     "replace" => :replace_short(@take_event())
     "remove" => :remove(@take_name(:id))
     else => fail @error("change has to be add, replace or remove")

@@ -55,8 +55,8 @@ test "an egg period is read and written as it was given" {
   expect write_events(recorded) == text
 }
 
-test "any events read back as they were written" (recorded: List<Event>, is_long: Bool) {
-  expect read_events(write_events(recorded, is_long)) == recorded
+test "any events read back as they were written" (recorded: List<Event>, with_egg_columns: Bool) {
+  expect read_events(write_events(recorded, with_egg_columns)) == recorded
 }
 
 test "a name reads back as it was written, even if it means something in CSV" {
