@@ -6,7 +6,7 @@ import csv
 import time { Date }
 import unicode
 import ./corrections { Change }
-import ./events { Action, Birds, Days, EggDays, Event, Name, Sale, Transfer, Treatment }
+import ./events { Action, Birds, Days, EggDays, Event, Kind, Name, Sale, Transfer, Treatment }
 import ./names
 
 pub data EventFile { events: List<Event>, has_egg_columns: Bool }
@@ -91,7 +91,8 @@ pub fn write_events(recorded: [Event], with_egg_columns: Bool = false) -> Text {
   var writer = csv.Writer.for_programs(',', line_ending: :lf)
   writer.write_row(header_of(all_columns(event_columns, has_egg_columns)))
   for event in recorded {
-    var cells = [event.id, "{event.date}"] + action_cells(event.action)
+    var cells =
+      [event.id, "{event.date}", "{event.action.kind().name}"] + action_cells(event.action)
     if has_egg_columns { cells.extend(egg_cells(event.action)) }
     writer.write_row(cells)
   }
@@ -107,23 +108,21 @@ fn all_columns(required: [Column], has_egg_columns: Bool) -> List<Column> {
 
 fn header_of(columns: [Column]) -> List<Text> { columns.map(column => "{column.name}") }
 
+// Returns the cells from `cohort` to `withdrawal_days`.
 fn action_cells(action: Action) -> List<Text> {
   match action {
-    :hatch(cohort, birds) => ["hatch", cohort, "{birds}", "", "", ""]
-    :transfer(moved) => ["transfer", moved.from, "{moved.birds}", moved.to, "", ""]
-    :death(cohort, birds) => ["death", cohort, "{birds}", "", "", ""]
-    :cull(cohort, birds) => ["cull", cohort, "{birds}", "", "", ""]
-    :treatment(given) => [
-      "treatment",
-      given.cohort,
+    :hatch(cohort, birds) | :death(cohort, birds) | :cull(cohort, birds) => [
+      cohort,
+      "{birds}",
       "",
       "",
-      given.medicine,
-      "{given.withdrawal_days}",
+      "",
     ]
+    :transfer(moved) => [moved.from, "{moved.birds}", moved.to, "", ""]
+    :treatment(given) => [given.cohort, "", "", given.medicine, "{given.withdrawal_days}"]
     :sale(sale) => match sale.product {
-      :meat => ["meat_sale", sale.cohort, "{sale.number}", sale.buyer, "", ""]
-      :eggs => ["egg_sale", sale.cohort, "", sale.buyer, "", ""]
+      :meat => [sale.cohort, "{sale.number}", sale.buyer, "", ""]
+      :eggs => [sale.cohort, "", sale.buyer, "", ""]
     }
   }
 }
@@ -206,29 +205,33 @@ fn Row.take_event(edit self) -> Event fails BadLine {
 }
 
 fn Row.take_action(edit self) -> Action fails BadLine {
-  kind = @take_cell(:event)
+  kind_name = @take_cell(:event)
   cohort = @take_name(:cohort)
+  kind = Kind.from_name(kind_name) else fail @error("event has to be {kind_choices()}")
   match kind {
-    "hatch" => :hatch(cohort, @take_birds())
-    "death" => :death(cohort, @take_birds())
-    "cull" => :cull(cohort, @take_birds())
-    "transfer" => {
+    :hatch => :hatch(cohort, @take_birds())
+    :death => :death(cohort, @take_birds())
+    :cull => :cull(cohort, @take_birds())
+    :transfer => {
       to = @take_name(:to)
       if to == cohort { fail @error("a transfer has to go to another cohort") }
       :transfer(Transfer { from: cohort, to, birds: @take_birds() })
     }
-    "treatment" => {
+    :treatment => {
       medicine = @take_name(:medicine)
       withdrawal_days = @take_days()
       :treatment(Treatment { cohort, medicine, withdrawal_days, egg_days: @take_egg_days() })
     }
-    "meat_sale" =>
+    :meat_sale =>
       :sale(Sale { cohort, product: :meat, number: @take_birds(), buyer: @take_name(:to) })
-    "egg_sale" =>
+    :egg_sale =>
       :sale(Sale { cohort, product: :eggs, number: @take_number(:eggs, 1), buyer: @take_name(:to) })
-    else =>
-      fail @error("event has to be hatch, transfer, death, cull, treatment, meat_sale or egg_sale")
   }
+}
+
+fn kind_choices() -> Text {
+  choices = Kind.all.map(kind => kind.name)
+  "{choices[..choices.size - 1].join(", ")} or {choices[choices.size - 1]}"
 }
 
 fn Row.take_name(edit self, column: Column) -> Name fails BadLine {

@@ -93,6 +93,7 @@ test "a bad row is refused with its line and the reason" {
       "x,2027-03-01,sale,A,5",
       "event has to be hatch, transfer, death, cull, treatment, meat_sale or egg_sale",
     ),
+    ("x,2027-03-01,sale", "cohort is missing"),
     ("x,2027-03-01,meat_sale,A,5", "to is missing"),
     ("x,2027-03-01,meat_sale,A,5,B\u{ad}", "to has the invisible character U+00AD"),
     ("x,2027-03-01,egg_sale,A,,packer", "eggs is missing"),

@@ -35,7 +35,7 @@ pub type Action =
   | treatment(Treatment)
   | sale(Sale)  // Eggs are dated by the day that they were laid.
 
-// These are named as in an event file.
+// An event file spells each kind by its name here, so renaming one changes the format.
 pub type Kind = hatch | transfer | death | cull | treatment | meat_sale | egg_sale
 
 pub fn Action.kind(self) -> Kind {
