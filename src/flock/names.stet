@@ -8,7 +8,7 @@ import unicode
 // one plain space between them, and its accents are in the normal form NFC. Otherwise a cohort
 // could be shown as clear beside a restricted one that prints the same. Different letters that look
 // alike, such as a Latin and a Cyrillic A, still make different names. So do `A` and `a`, though
-// a history can't have both as cohorts.
+// spellings.stet keeps a history from having both as cohorts.
 pub type Name = Text where is_name(it)
 
 pub type BadName = blank | control_character | invisible(Char)
@@ -31,15 +31,6 @@ pub fn parse(typed: Str) -> Name fails BadName {
   spelling = respelled(typed)
   if spelling.is_empty() { fail :blank }
   Name.of(spelling) else panic("respelling visible text gives a name")
-}
-
-// Folding a name's case turns a Greek iota subscript into a whole iota, unless it's composed with
-// its letter. It is in ᾴ, but can't be in that letter's capital, so the two wouldn't match. This
-// folds all but the loose subscripts, or returns none if the name hasn't any.
-internal fn fold_around_subscripts(name: Name) -> Text? {
-  subscript = "\u{345}"
-  if not name.contains(subscript) { return none }
-  name.split_text(subscript).map(unicode.fold_simple).join(subscript)
 }
 
 fn is_name(text: Str) -> Bool { is_plain_latin(text) or is_well_spelled(text) }

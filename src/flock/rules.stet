@@ -7,7 +7,6 @@ import unicode
 import ./corrections { Change }
 import ./events { Action, EggDays, Event, Name, Product }
 import ./flock { Restriction }
-import ./names
 import ./recalls { Recall, RecallChanges }
 
 // Within a day, hatches come first, then treatments and egg sales, then transfers, then losses and
@@ -99,10 +98,22 @@ pub spec fn mentions(events: [Event], cohort: Name) -> Bool {
   any event in events { is_about(event.action, cohort) }
 }
 
-// Whether `folded` is what's left of a name without its case. The foldings are taken as given.
+// Whether `folded` is what's left of a name without its case, whether its loose iota subscripts are
+// folded too or kept. Unicode's folding and composing are taken as given.
 pub spec fn folds_to(cohort: Name, folded: Text) -> Bool {
-  folded == unicode.nfc(unicode.fold_simple(cohort))
-    or names.fold_around_subscripts(cohort) is some(other) and folded == unicode.nfc(other)
+  opaque
+
+  folded == unicode.nfc(unicode.fold_simple(cohort)) or any kept: Text {
+    is_folded_around_subscripts(cohort, kept) and folded == unicode.nfc(kept)
+  }
+}
+
+// Whether the name has loose iota subscripts, and `text` is that name with all else folded.
+internal spec fn is_folded_around_subscripts(cohort: Name, text: Text) -> Bool {
+  opaque
+
+  parts = cohort.split_text("\u{345}")
+  cohort.contains("\u{345}") and text == parts.map(unicode.fold_simple).join("\u{345}")
 }
 
 pub spec fn has_one_spelling_each(events: [Event]) -> Bool {

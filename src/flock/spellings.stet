@@ -1,13 +1,39 @@
 // Keeps a cohort to one spelling, so that a slip of the shift key can't start a second one.
+// `keys_of` says when two names match.
 
 import unicode
 import ./events { Event, Name }
-import ./names
 import ./refusals { Problem }
 import ./rules { folds_to, has_one_spelling_each, mentions }
 
-// Each cohort's name as it was first used, by each way of folding its case.
+// Each cohort's name as it was first used, under each of its keys.
 pub type Spellings = Map<Text, Name>
+
+type CaseKeys { usual: Text, with_subscripts: Text? }
+
+const iota_subscript = "\u{345}"
+
+// Two names differ only in case if they share a key. The usual key is the name after Unicode's
+// simple case folding, with its accents composed again, since some letters, such as ǰ and ΐ, only
+// have a composed form in lower case. (`unicode.name_key` would match too much, such as ß with ss
+// and ᾳ with αι.)
+//
+// A name with a loose Greek iota subscript needs a second key. Folding turns a loose subscript into
+// a whole iota, but leaves one that's composed with its letter. It's composed in ᾴ, and can't be in
+// that letter's capital. So the capital matches άι by its usual key, and ᾴ by a key that keeps the
+// subscript. One key couldn't do both, since ᾴ and άι don't match each other.
+fn keys_of(cohort: Name) -> CaseKeys {
+  claim every key: Text {
+    folds_to(cohort, key) == (result.usual == key or result.with_subscripts == key)
+  }
+
+  usual = unicode.nfc(unicode.fold_simple(cohort))
+  if not cohort.contains(iota_subscript) { return CaseKeys { usual, with_subscripts: none } }
+
+  folded = cohort.split_text(iota_subscript).map(unicode.fold_simple).join(iota_subscript)
+  prove rules.is_folded_around_subscripts(cohort, folded)
+  CaseKeys { usual, with_subscripts: unicode.nfc(folded) }
+}
 
 // Whether these are just the cohorts that the events mention.
 pub spec fn are_spellings_of(spellings: Spellings, events: [Event]) -> Bool {
@@ -45,16 +71,13 @@ pub fn add_cohorts(edit spellings: Spellings, timeline: [Event], at: Int) fails 
   }
 }
 
-// `unicode.name_key` would match too much, such as ß with ss and ᾳ with αι.
 fn add(edit spellings: Spellings, cohort: Name) fails Problem {
-  add_folded(edit spellings, cohort, unicode.fold_simple(cohort))
-  folded = names.fold_around_subscripts(cohort) else return
-  add_folded(edit spellings, cohort, folded)
+  keys = keys_of(cohort)
+  add_under(edit spellings, keys.usual, cohort)
+  if keys.with_subscripts is some(key) { add_under(edit spellings, key, cohort) }
 }
 
-// Accents are composed again after folding, since some letters, such as ǰ and ΐ, only have a
-// composed form in lower case.
-fn add_folded(edit spellings: Spellings, cohort: Name, folded: Str) fails Problem {
-  first = spellings.get_or_insert_by(unicode.nfc(folded), () => cohort)
+fn add_under(edit spellings: Spellings, key: Text, cohort: Name) fails Problem {
+  first = spellings.get_or_insert_by(key, () => cohort)
   if first != cohort { fail :second_spelling(first, cohort) }
 }
