@@ -3,7 +3,6 @@
 import time { Date }
 import ./emptyings { Emptyings }
 import ./events { Action, Birds, Event, Name }
-import ./lemmas
 import ./refusals { Problem, Refusal }
 import ./rules {
   all_possible, farm_total, gain, has_arrival, has_counts_in_range, has_had_birds, head_count,
@@ -17,7 +16,7 @@ pub type Counts = Map<Name, Int>
 // Fails with the first event that conflicts with those before it. It also finds when each cohort is
 // emptied, which would otherwise mean counting them all again for every answer.
 pub fn check_timeline(timeline: [Event]) -> ignorable Emptyings fails Refusal {
-  proved require lemmas.is_in_date_order(timeline)
+  proved require rules.is_in_date_order(timeline)
 
   claim succeeds == all_possible(timeline)
   claim if succeeds { emptyings.are_emptyings_of(result, timeline) }

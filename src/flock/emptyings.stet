@@ -1,7 +1,6 @@
 // Keeps track of the days on which each cohort is emptied.
 
 import ./events { Action, Event, Name }
-import ./lemmas
 import ./rules { birds_on, gain, head_count, is_emptied, loses_birds }
 
 // The cohorts that lost their last birds on a day and ended it with none, by the day's number.
@@ -85,7 +84,7 @@ pub proof fn keep_up(
   after: Emptyings,
   counts: Map<Name, Int>,
 ) {
-  require 0 <= at < timeline.size, lemmas.is_in_date_order(timeline)
+  require 0 <= at < timeline.size, rules.is_in_date_order(timeline)
   require are_emptyings_of(before, timeline[..at]), is_updated(before, after, timeline[at], counts)
   require every cohort: Name { head_count(timeline[..at], cohort) >= 0 }
   require every cohort: Name { head_count(timeline[..at + 1], cohort) >= 0 }
@@ -105,7 +104,7 @@ pub proof fn keep_up(
 }
 
 proof fn emptied_after_next(timeline: [Event], at: Int, cohort: Name, day: Int) {
-  require 0 <= at < timeline.size, lemmas.is_in_date_order(timeline)
+  require 0 <= at < timeline.size, rules.is_in_date_order(timeline)
   require head_count(timeline[..at], cohort) >= 0, head_count(timeline[..at + 1], cohort) >= 0
 
   spec gained = gain(timeline[at].action, cohort)

@@ -7,11 +7,11 @@ import ./corrections { Change }
 import ./counts
 import ./emptyings { Emptyings }
 import ./events { Event, Name, Product }
-import ./lemmas
+import ./lemmas/counting
+import ./lemmas/routes
 import ./recalls { Recall, RecallChanges }
 import ./refusals { Refusal }
 import ./restrictions
-import ./routes
 import ./rules {
   all_possible, are_changes, tells_of_each_new_recall, came_first, corrected, covers, farm_total,
   has_had_birds, has_reached, has_unique_ids, head_count, changes_fit, is_first_conflict,
@@ -146,15 +146,15 @@ pub fn History.on(self, date: Date, product: Product? = none) -> Map<Name, Statu
   }
 
   past = @timeline_through(date)
-  proof lemmas.order_does_not_affect_counts(@timeline, @events, date)
-  proof lemmas.never_negative(@timeline, past.size)
+  proof counting.order_does_not_affect_counts(@timeline, @events, date)
+  proof counting.never_negative(@timeline, past.size)
   proof routes.also_reaches(@timeline, @events)
 
   // Only cohorts that have had birds are listed, and that leaves out none that's restricted.
   prove every dose: Event, cohort: Name {
     if has_reached(@timeline, dose, cohort, date.day_number()) { has_had_birds(past, cohort) }
   } by {
-    lemmas.reached_cohort_has_had_birds(@timeline, date, past.size, dose, cohort)
+    counting.reached_cohort_has_had_birds(@timeline, date, past.size, dose, cohort)
   }
 
   latest = restrictions.restrictions_on(@timeline, @emptied, date, product)

@@ -6,8 +6,8 @@ import ./corrections { Change }
 import ./event_file
 import ./events { Event, Name, Product }
 import ./flock { History, Restriction, Status }
-import ./lemmas
-import ./routes
+import ./lemmas/counting
+import ./lemmas/routes
 import ./rules {
   Route, birds_on, describes, gain, has_reached, is_justified, is_listed, is_route, lasts_through,
   treats,
@@ -200,7 +200,7 @@ pub proof fn cohort_that_stands_empty_is_clear(
       not treats(history.timeline[at], cohort)
     }
   } by {
-    lemmas.empty_cohort_is_not_treated(history.timeline, cohort, empty_on.day_number(), at)
+    counting.empty_cohort_is_not_treated(history.timeline, cohort, empty_on.day_number(), at)
   }
 }
 
@@ -210,7 +210,7 @@ pub proof fn count_is_birds_on(history: History, date: Date, cohort: Name, produ
     status.birds == birds_on(history.events, cohort, date.day_number())
   }
 
-  lemmas.birds_on_date(history.events, cohort, date)
+  counting.birds_on_date(history.events, cohort, date)
 }
 
 // The order in which events were recorded, a day's transfers included, never decides whether a
@@ -363,7 +363,7 @@ proof fn cause_is_recent(
   } by {
     spec event = route.transfers.last() else dose
     if event.date.day_number() <= empty_on and history.timeline.find(event) is some(at) {
-      lemmas.is_emptied_since(history.timeline, cohort, at, empty_on)
+      counting.is_emptied_since(history.timeline, cohort, at, empty_on)
     }
 
     prove empty_on < event.date.day_number()

@@ -6,7 +6,8 @@ import time { Date }
 import ./emptyings { Emptyings }
 import ./events { Event, Name, Product, Sale }
 import ./flock { Restriction }
-import ./lemmas
+import ./lemmas/day_states { all_came_first, are_restrictions_on, is_between_days }
+import ./lemmas/day_steps
 import ./restrictions
 import ./rules {
   are_changes, has_right_restriction, has_unique_ids, is_for, is_listed, names_the_first,
@@ -68,7 +69,7 @@ fn is_same_row(a: Recall, b: Recall) -> Bool {
 
 // Returns the sales to recall by date, and then by the id's bytes.
 internal fn recalls_in(timeline: [Event], emptied: Emptyings) -> List<Recall> {
-  proved require lemmas.is_in_date_order(timeline), emptyings.are_emptyings_of(emptied, timeline)
+  proved require rules.is_in_date_order(timeline), emptyings.are_emptyings_of(emptied, timeline)
 
   claim never panics
   claim every recall in result { is_right(timeline, recall) }
@@ -90,7 +91,7 @@ internal fn recalls_in(timeline: [Event], emptied: Emptyings) -> List<Recall> {
 }
 
 fn restricted_sales(timeline: [Event], emptied: Emptyings, product: Product) -> List<Recall> {
-  proved require lemmas.is_in_date_order(timeline), emptyings.are_emptyings_of(emptied, timeline)
+  proved require rules.is_in_date_order(timeline), emptyings.are_emptyings_of(emptied, timeline)
 
   claim never panics
   claim every recall in result {
@@ -108,10 +109,10 @@ fn restricted_sales(timeline: [Event], emptied: Emptyings, product: Product) -> 
   }
 
   var found = List<Recall>(), latest = Map<Name, Restriction>(), start = 0
-  proof lemmas.nothing_is_restricted_at_first(latest, timeline, product)
+  proof day_steps.nothing_is_restricted_at_first(latest, timeline, product)
   while start < timeline.size {
     // Each pass begins with what the night before has left.
-    invariant lemmas.is_between_days(latest, timeline, start, product)
+    invariant is_between_days(latest, timeline, start, product)
 
     // The whole day runs first, since its transfers may bring a restriction after an egg sale.
     end = restrictions.run_next_day(edit latest, timeline, start, product)
@@ -137,8 +138,8 @@ fn recall_of(
   timeline: ProofOnly<List<Event>>,
 ) -> Recall? {
   proved require timeline.has(event)
-  proved require lemmas.all_came_first(latest, timeline, event.date.day_number(), product)
-  proved require lemmas.are_restrictions_on(latest, timeline, event.date.day_number(), product)
+  proved require all_came_first(latest, timeline, event.date.day_number(), product)
+  proved require are_restrictions_on(latest, timeline, event.date.day_number(), product)
 
   claim never panics
   claim (result is not none) == (sells(event, product) and needs_recall(timeline, event))

@@ -3,7 +3,11 @@
 import time { Date }
 import ./emptyings { Emptyings }
 import ./events { Event, Name, Product, Transfer, Treatment }
-import ./lemmas
+import ./lemmas/day_states {
+  all_came_first, are_justified, are_restrictions_on, are_restrictions_so_far, ends_day, is_applied,
+  is_between_days, is_morning, is_passed_on, only_extends,
+}
+import ./lemmas/day_steps
 import ./rules
 
 // The product that was asked about can't be sold up to and including `last_day`, because of the
@@ -18,19 +22,19 @@ pub fn restrictions_on(
   date: Date,
   product: Product?,
 ) -> Map<Name, Restriction> {
-  proved require lemmas.is_in_date_order(timeline), emptyings.are_emptyings_of(emptied, timeline)
+  proved require rules.is_in_date_order(timeline), emptyings.are_emptyings_of(emptied, timeline)
 
   claim never panics
-  claim lemmas.are_restrictions_on(result, timeline, date.day_number(), product)
-  claim lemmas.all_came_first(result, timeline, date.day_number(), product)
+  claim are_restrictions_on(result, timeline, date.day_number(), product)
+  claim all_came_first(result, timeline, date.day_number(), product)
 
   var restrictions = Map<Name, Restriction>(), start = 0
 
   // The invariants hold before the first day, when no treatment has reached any cohort.
-  proof lemmas.nothing_is_restricted_at_first(restrictions, timeline, product)
+  proof day_steps.nothing_is_restricted_at_first(restrictions, timeline, product)
   while start < timeline.size and timeline[start].date.day_number() <= date.day_number() {
     // Each pass begins with what the night before has left.
-    invariant lemmas.is_between_days(restrictions, timeline, start, product)
+    invariant is_between_days(restrictions, timeline, start, product)
     invariant every at in 0..start { timeline[at].date.day_number() < date.day_number() }
 
     day = timeline[start].date.day_number()
@@ -39,7 +43,7 @@ pub fn restrictions_on(
     start_afresh(edit restrictions, emptied, timeline, start, proof_only(product))
   }
 
-  proof lemmas.quiet_day_passes(restrictions, timeline, date.day_number(), product)
+  proof day_steps.quiet_day_passes(restrictions, timeline, date.day_number(), product)
   restrictions
 }
 
@@ -50,15 +54,15 @@ pub fn run_next_day(
   start: Int,
   product: Product?,
 ) -> Int {
-  proved require start < timeline.size, lemmas.is_in_date_order(timeline)
-  proved require lemmas.is_between_days(restrictions, timeline, start, product)
+  proved require start < timeline.size, rules.is_in_date_order(timeline)
+  proved require is_between_days(restrictions, timeline, start, product)
   spec day = timeline[start].date.day_number()
 
   claim never panics
-  claim start < result <= timeline.size and lemmas.ends_day(timeline, result, day)
+  claim start < result <= timeline.size and ends_day(timeline, result, day)
   claim every at in start..result { timeline[at].date.day_number() == day }
-  claim lemmas.are_restrictions_on(restrictions, timeline, day, product)
-  claim lemmas.all_came_first(restrictions, timeline, day, product)
+  claim are_restrictions_on(restrictions, timeline, day, product)
+  claim all_came_first(restrictions, timeline, day, product)
 
   end = end_of_day(timeline, start)
   run_day(edit restrictions, timeline, start, end, product)
@@ -74,21 +78,21 @@ pub fn start_afresh(
   end: Int,
   product: ProofOnly<Product?>,
 ) {
-  proved require 0 < end <= timeline.size, lemmas.is_in_date_order(timeline)
+  proved require 0 < end <= timeline.size, rules.is_in_date_order(timeline)
   spec day = timeline[end - 1].date.day_number()
 
-  proved require lemmas.ends_day(timeline, end, day), emptyings.are_emptyings_of(emptied, timeline)
-  proved require lemmas.are_restrictions_on(restrictions, timeline, day, product)
-  proved require lemmas.all_came_first(restrictions, timeline, day, product)
+  proved require ends_day(timeline, end, day), emptyings.are_emptyings_of(emptied, timeline)
+  proved require are_restrictions_on(restrictions, timeline, day, product)
+  proved require all_came_first(restrictions, timeline, day, product)
 
   claim never panics
-  claim lemmas.is_between_days(restrictions, timeline, end, product)
+  claim is_between_days(restrictions, timeline, end, product)
 
   if emptied.get(timeline[end - 1].date.day_number()) is some(cohorts) {
     lift(edit restrictions, cohorts)
   }
 
-  proof lemmas.night_passes(old restrictions, restrictions, timeline, end, day, product)
+  proof day_steps.night_passes(old restrictions, restrictions, timeline, end, day, product)
 }
 
 fn lift(edit restrictions: Map<Name, Restriction>, cohorts: Set<Name>) {
@@ -113,10 +117,10 @@ pub fn Restriction.has_ended_before(self, date: Date) -> Bool {
 }
 
 fn end_of_day(timeline: [Event], start: Int) -> Int {
-  proved require 0 <= start < timeline.size, lemmas.is_in_date_order(timeline)
+  proved require 0 <= start < timeline.size, rules.is_in_date_order(timeline)
 
   claim start < result <= timeline.size
-  claim lemmas.ends_day(timeline, result, timeline[start].date.day_number())
+  claim ends_day(timeline, result, timeline[start].date.day_number())
 
   day = timeline[start].date.day_number()
   var end = start + 1
@@ -135,25 +139,25 @@ fn run_day(
   proved require 0 <= start < end <= timeline.size
   spec day = timeline[start].date.day_number()
 
-  proved require lemmas.ends_day(timeline, start, day - 1), lemmas.ends_day(timeline, end, day)
-  proved require lemmas.is_morning(restrictions, timeline, day, product)
+  proved require ends_day(timeline, start, day - 1), ends_day(timeline, end, day)
+  proved require is_morning(restrictions, timeline, day, product)
 
   claim never panics
-  claim lemmas.are_restrictions_on(restrictions, timeline, day, product)
-  claim lemmas.all_came_first(restrictions, timeline, day, product)
+  claim are_restrictions_on(restrictions, timeline, day, product)
+  claim all_came_first(restrictions, timeline, day, product)
 
-  proof lemmas.day_begins(restrictions, timeline, day, start, product)
+  proof day_steps.day_begins(restrictions, timeline, day, start, product)
   for at in start..end {
     // So far, each cohort has just what the file's order brings it.
-    invariant lemmas.are_restrictions_so_far(restrictions, timeline, day, at, product)
+    invariant are_restrictions_so_far(restrictions, timeline, day, at, product)
 
     spec before = restrictions
     apply(edit restrictions, timeline[at], product)
-    proof lemmas.restrictions_keep_up(timeline, day, at, before, restrictions, product)
+    proof day_steps.restrictions_keep_up(timeline, day, at, before, restrictions, product)
   }
 
   spec in_order = restrictions
-  proof lemmas.arrivals_are_justified(in_order, timeline, day, end, product)
+  proof day_steps.arrivals_are_justified(in_order, timeline, day, end, product)
   spread(
     edit restrictions,
     transfers_in(timeline[start..end]),
@@ -161,11 +165,11 @@ fn run_day(
     proof_only(day),
     proof_only(product),
   )
-  proof lemmas.day_ends(timeline, day, end, in_order, restrictions, product)
+  proof day_steps.day_ends(timeline, day, end, in_order, restrictions, product)
 }
 
 fn apply(edit restrictions: Map<Name, Restriction>, event: Event, product: Product?) {
-  claim lemmas.is_applied(event, old restrictions, restrictions, product)
+  claim is_applied(event, old restrictions, restrictions, product)
 
   match event.action {
     :treatment(treatment) => {
@@ -192,7 +196,7 @@ fn spread(
   day: ProofOnly<Int>,
   product: ProofOnly<Product?>,
 ) {
-  proved require lemmas.are_justified(restrictions, timeline, day, product)
+  proved require are_justified(restrictions, timeline, day, product)
   proved require every moved in transfers {
     any move in timeline {
       move.action == :transfer(moved) and move.date.day_number() == day
@@ -200,9 +204,9 @@ fn spread(
   }
 
   claim never panics
-  claim lemmas.only_extends(old restrictions, restrictions)
-  claim lemmas.are_justified(restrictions, timeline, day, product)
-  claim every moved in transfers { lemmas.is_passed_on(restrictions, moved) }
+  claim only_extends(old restrictions, restrictions)
+  claim are_justified(restrictions, timeline, day, product)
+  claim every moved in transfers { is_passed_on(restrictions, moved) }
 
   places = List.filled_by(transfers.size, at => at)
   var waiting = places.filter(at => extension(restrictions, transfers[at]) is not none)
@@ -214,16 +218,16 @@ fn spread(
   waiting.reverse()
   leaving = places.group_by(at => transfers[at].from[..])
   while waiting.pop() is some(at) {
-    invariant lemmas.only_extends(old restrictions, restrictions)
-    invariant lemmas.are_justified(restrictions, timeline, day, product)
+    invariant only_extends(old restrictions, restrictions)
+    invariant are_justified(restrictions, timeline, day, product)
     invariant every place in waiting { 0 <= place < transfers.size }
     invariant every place in 0..transfers.size {
-      waiting.has(place) or lemmas.is_passed_on(restrictions, transfers[place])
+      waiting.has(place) or is_passed_on(restrictions, transfers[place])
     }
 
     transfer = transfers[at]
     carried = extension(restrictions, transfer) else continue
-    proof lemmas.carried_is_justified(timeline, day, transfer, carried, product)
+    proof day_steps.carried_is_justified(timeline, day, transfer, carried, product)
     restrictions[transfer.to] = carried
     if leaving.get(transfer.to) is some(onward) { waiting.extend(onward) }
   }

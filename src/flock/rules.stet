@@ -32,6 +32,12 @@ pub spec fn is_timeline_of(timeline: [Event], recorded: [Event]) -> Bool {
     and keeps_ties(timeline, recorded, comes_before)
 }
 
+pub spec fn is_in_date_order(timeline: [Event]) -> Bool {
+  every i in 0..timeline.size, j in 0..i {
+    timeline[j].date.day_number() <= timeline[i].date.day_number()
+  }
+}
+
 pub spec fn up_to(events: [Event], date: Date) -> [Event] {
   events.filter(event => event.date.day_number() <= date.day_number())
 }

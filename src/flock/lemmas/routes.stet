@@ -1,6 +1,6 @@
 // Facts about which cohorts a treatment reaches, and when it arrives in them.
-import ./events { Event, Name }
-import ./rules {
+import ../events { Event, Name }
+import ../rules {
   Route, birds_on, has_arrived, has_reached, is_emptied, is_route, is_same_flock, loses_birds,
   still_counts, treats,
 }
