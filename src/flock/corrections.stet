@@ -4,7 +4,9 @@ pub module
 
 import ./events { Event, Name }
 import ./refusals { Refusal }
-import ./rules { can_change, changed, corrected, has_id, has_unique_ids, changes_fit, keeps_kinds }
+import ./rules {
+  can_change, changed, corrected, has_id, has_unique_ids, changes_fit, keeps_egg_days, keeps_kinds,
+}
 
 pub type Change =
   | add(Event)  // It goes after all the others.
@@ -119,4 +121,15 @@ proof fn kinds_are_kept(recorded: [Event], changes: [Change]) {
   claim keeps_kinds(recorded, changes, corrected(recorded, changes))
 
   if changes.size > 0 { kinds_are_kept(recorded, changes[..changes.size - 1]) }
+}
+
+// A file without the egg columns holds no `:replace`, only `:replace_short`.
+internal proof fn egg_days_are_kept(recorded: [Event], changes: [Change]) {
+  require has_unique_ids(recorded), changes_fit(recorded, changes)
+  require every change in changes { change is not :replace(_) }
+
+  claim has_unique_ids(corrected(recorded, changes))
+  claim keeps_egg_days(recorded, changes, corrected(recorded, changes))
+
+  if changes.size > 0 { egg_days_are_kept(recorded, changes[..changes.size - 1]) }
 }

@@ -1,8 +1,13 @@
-// The harm that must never happen, put in terms of birds and dates, and not of how a restriction is
-// passed from one cohort to another.
+// What users rely on that no one function's claims can say, because it compares several answers or
+// runs from a file to a history. In order, these are about:
+// - where treated birds go, and cohorts that are emptied, put in terms of birds and dates and not
+//   of how a restriction is passed on;
+// - answers that have to agree, whatever the records' order, and for each product and each sale;
+// - slips in the records, which are a name in a second case and a missing egg column.
+// The terms that they use come first, and the private steps of their proofs come last.
 import time { Date }
 import unicode
-import ./corrections { Change }
+import ./corrections
 import ./event_file
 import ./events { Event, Name, Product }
 import ./flock { History, Restriction, Status }
@@ -70,6 +75,7 @@ spec fn is_given_or_brought(
 }
 
 // Whichever way a treated bird goes, its cohort is restricted until its withdrawal period is over.
+// That includes leaving on the day of the treatment, whichever was recorded first.
 pub proof fn treated_bird_is_never_clear(
   history: History,
   date: Date,
@@ -86,34 +92,6 @@ pub proof fn treated_bird_is_never_clear(
   claim is_restricted(history.on(date, product), whereabouts(treated, rides))
 
   dose_follows_bird(history.events, dose, treated, rides, date.day_number())
-}
-
-// Birds of a treated flock that leave on the day of the treatment, or later, are restricted,
-// whichever was recorded first.
-pub proof fn birds_moved_out_are_never_clear(
-  history: History,
-  date: Date,
-  dose: Event,
-  move: Event,
-  product: Product?,
-) {
-  require history.events.has(dose), history.events.has(move)
-  require if move.action is :transfer(moved) {
-    could_stay(history.events, moved.from, dose.date.day_number(), move.date.day_number())
-      and could_stay(history.events, moved.to, move.date.day_number(), date.day_number())
-  }
-
-  require lasts_through(dose, date.day_number(), product)
-
-  claim if move.action is :transfer(moved) and treats(dose, moved.from) {
-    is_restricted(history.on(date, product), moved.to)
-  }
-
-  if move.action is :transfer(moved) and treats(dose, moved.from) {
-    stays_in_same_flock(history.events, moved.to, move.date.day_number(), date.day_number())
-    routes.reaches_treated_cohort(history.events, dose, moved.from, move.date.day_number())
-    routes.goes_with_transfer(history.events, dose, move, date.day_number())
-  }
 }
 
 // While even one bird is left, a restriction runs its course.
@@ -296,18 +274,8 @@ pub proof fn short_header_keeps_egg_periods(recorded: [Event], correction: Str) 
 
   if event_file.read_correction(correction) returns changes
       and History.new_corrected(recorded, changes) returns _ {
-    egg_days_are_kept(recorded, changes)
+    corrections.egg_days_are_kept(recorded, changes)
   }
-}
-
-proof fn egg_days_are_kept(recorded: [Event], changes: [Change]) {
-  require rules.has_unique_ids(recorded), rules.changes_fit(recorded, changes)
-  require every change in changes { change is not :replace(_) }
-
-  claim rules.has_unique_ids(rules.corrected(recorded, changes))
-  claim rules.keeps_egg_days(recorded, changes, rules.corrected(recorded, changes))
-
-  if changes.size > 0 { egg_days_are_kept(recorded, changes[..changes.size - 1]) }
 }
 
 proof fn is_restricted_as_long(
