@@ -147,16 +147,9 @@ fn apply(edit counts: Counts, action: Action) fails Problem {
     }
   }
 
-  match action {
-    :hatch(cohort, birds) => add_birds(edit counts, cohort, birds)
-    :transfer(transfer) => {
-      remove_birds(edit counts, transfer.from, transfer.birds)
-      add_birds(edit counts, transfer.to, transfer.birds)
-    }
-    :death(cohort, birds) | :cull(cohort, birds) => remove_birds(edit counts, cohort, birds)
-    :sale(sale) => if sale.product == :meat { remove_birds(edit counts, sale.cohort, sale.number) }
-    :treatment(_) => {}
-  }
+  touched = action.touched()
+  if touched.source is some(loss) { remove_birds(edit counts, loss.cohort, loss.birds) }
+  if touched.destination is some(arrival) { add_birds(edit counts, arrival.cohort, arrival.birds) }
 }
 
 fn add_birds(edit counts: Counts, cohort: Name, birds: Birds) fails Problem {

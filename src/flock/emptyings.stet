@@ -1,6 +1,6 @@
 // Keeps track of the days on which each cohort is emptied.
 
-import ./events { Action, Event, Name }
+import ./events { Event, Name }
 import ./rules { birds_on, gain, head_count, is_emptied, loses_birds }
 
 // The cohorts that lost their last birds on a day and ended it with none, by the day's number.
@@ -24,37 +24,15 @@ pub fn update(edit emptied: Emptyings, event: Event, counts: Map<Name, Int>) {
   claim is_updated(old emptied, emptied, event, counts)
 
   day = event.date.day_number()
+  touched = event.action.touched()
 
   // A cohort that's restocked on the same day hasn't stood empty, so its flocks may have met.
-  if destination(event.action) is some(cohort) and edit emptied.get(day) is some(cohorts) {
-    cohorts.swap_remove(cohort)
+  if touched.destination is some(arrival) and edit emptied.get(day) is some(cohorts) {
+    cohorts.swap_remove(arrival.cohort)
   }
 
-  if source(event.action) is some(cohort) and (counts.get(cohort) else 0) == 0 {
-    emptied.get_or_insert_by(day, () => Set()).add(cohort)
-  }
-}
-
-// Returns the cohort that gains birds.
-fn destination(action: Action) -> read Name? {
-  claim every cohort: Name { (result == cohort) == (gain(action, cohort) > 0) }
-
-  match action {
-    :hatch(cohort, _) => cohort
-    :transfer(transfer) => transfer.to
-    :death(_, _) | :cull(_, _) | :treatment(_) | :sale(_) => none
-  }
-}
-
-// Returns the cohort that loses birds.
-fn source(action: Action) -> read Name? {
-  claim every cohort: Name { (result == cohort) == (gain(action, cohort) < 0) }
-
-  match action {
-    :transfer(transfer) => transfer.from
-    :death(cohort, _) | :cull(cohort, _) => cohort
-    :sale(sale) => if sale.product == :meat { sale.cohort } else { none }
-    :hatch(_, _) | :treatment(_) => none
+  if touched.source is some(loss) and (counts.get(loss.cohort) else 0) == 0 {
+    emptied.get_or_insert_by(day, () => Set()).add(loss.cohort)
   }
 }
 

@@ -49,6 +49,39 @@ pub fn Action.kind(self) -> Kind {
   }
 }
 
+// The cohorts that an action is about, by what it does to their counts.
+internal data Touched {
+  source: Movement? = none,       // The cohort that loses birds.
+  destination: Movement? = none,  // The cohort that gains them.
+  unchanged: read Name? = none,   // The cohort that's treated, or whose eggs are sold.
+}
+
+internal data Movement { cohort: read Name, birds: Birds }
+
+internal fn Action.touched(self) -> Touched {
+  claim every cohort: Name {
+    (result.source?.cohort == cohort) == (rules.gain(self, cohort) < 0)
+  }
+
+  claim every cohort: Name {
+    (result.destination?.cohort == cohort) == (rules.gain(self, cohort) > 0)
+  }
+
+  match self {
+    :hatch(cohort, birds) => Touched { destination: Movement { cohort, birds } }
+    :transfer(moved) => Touched {
+      source: Movement { cohort: moved.from, birds: moved.birds },
+      destination: Movement { cohort: moved.to, birds: moved.birds },
+    }
+    :death(cohort, birds) | :cull(cohort, birds) => Touched { source: Movement { cohort, birds } }
+    :treatment(given) => Touched { unchanged: given.cohort }
+    :sale(sale) => match sale.product {
+      :meat => Touched { source: Movement { cohort: sale.cohort, birds: sale.number } }
+      :eggs => Touched { unchanged: sale.cohort }
+    }
+  }
+}
+
 pub fn Action.has_egg_days(self) -> Bool {
   self is :treatment(treatment) and treatment.egg_days != :as_meat
 }

@@ -60,15 +60,10 @@ pub fn add_cohorts(edit spellings: Spellings, timeline: [Event], at: Int) fails 
       == (mentions(timeline[..at], cohort) or rules.is_about(timeline[at].action, cohort))
   }
 
-  match timeline[at].action {
-    :hatch(cohort, _) | :death(cohort, _) | :cull(cohort, _) => add(edit spellings, cohort)
-    :transfer(transfer) => {
-      add(edit spellings, transfer.from)
-      add(edit spellings, transfer.to)
-    }
-    :treatment(treatment) => add(edit spellings, treatment.cohort)
-    :sale(sale) => add(edit spellings, sale.cohort)
-  }
+  touched = timeline[at].action.touched()
+  if touched.source is some(loss) { add(edit spellings, loss.cohort) }
+  if touched.destination is some(arrival) { add(edit spellings, arrival.cohort) }
+  if touched.unchanged is some(cohort) { add(edit spellings, cohort) }
 }
 
 fn add(edit spellings: Spellings, cohort: Name) fails Problem {
