@@ -1,9 +1,9 @@
-import ./counts
 import ./samples { cull, death, egg_sale, hatch, march, meat_sale, transfer }
+import ./timelines
 
 // Lists each day of March on which a cohort is emptied, after A and B have hatched 10 birds each.
 fn summary(later: [Event]) -> Text {
-  emptied = counts.check_timeline([hatch("hA", 1, "A", 10), hatch("hB", 1, "B", 10)] + later)
+  emptied = timelines.replay([hatch("hA", 1, "A", 10), hatch("hB", 1, "B", 10)] + later)
   var found = List<Text>()
   for day in 1..=31 {
     cohorts = emptied.get(march(day).day_number()) else continue

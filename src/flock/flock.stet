@@ -18,6 +18,7 @@ import ./rules {
   is_justified, is_timeline_of, lasts_through, up_to, has_right_restriction, is_for, is_listed,
   needs_recall, names_the_first, keeps_kinds,
 }
+import ./timelines
 
 pub type Restriction = restrictions.Restriction
 
@@ -52,7 +53,7 @@ pub fn History.new(take recorded: List<Event>) -> History fails Refusal {
 
   if repeated_id(recorded) is some(id) { fail :duplicate_id(id) }
   timeline = events.in_time_order(recorded)
-  emptied = counts.check_timeline(timeline)
+  emptied = timelines.replay(timeline)
   History { events: recorded, timeline, emptied }
 }
 

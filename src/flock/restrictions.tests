@@ -1,12 +1,12 @@
-import ./counts
 import ./samples { cull, hatch, march, transfer, treatment }
+import ./timelines
 
 const stocked: List<Name> = ["A", "B", "C", "D", "K", "L", "Z"]
 
 // Each of the stocked cohorts begins with 5 birds.
 fn restrictions_after(later: [Event], product: Product?) -> Map<Name, Restriction> {
   timeline = stocked.map(cohort => hatch("h{cohort}", 1, cohort, 5)) + later
-  restrictions_on(timeline, counts.check_timeline(timeline), march(31), product)
+  restrictions_on(timeline, timelines.replay(timeline), march(31), product)
 }
 
 // Lists each restricted cohort with its last day of March and its treatment's id.
