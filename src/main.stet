@@ -169,8 +169,7 @@ fn corrected_file(path: Path, text: Str, changes: [Change]) -> Corrected fails F
 
   EventFile { events: recorded, has_egg_columns } = read_event_file(path, text)
   history = History.new_corrected(recorded, changes) catch refusal {
-    if flock.repeated_id(recorded) is some(id) { fail refused_file(path, :duplicate_id(id)) }
-    fail Failure { exit_code: exit_refused, message: "correction refused: {refusal}" }
+    fail refused_correction(path, recorded, refusal)
   }
 
   Corrected {
@@ -190,6 +189,15 @@ fn read_event_file(path: Path, text: Str) -> EventFile fails Failure {
 
 fn refused_file(path: Path, refusal: Refusal) -> Failure {
   Failure { exit_code: exit_refused, message: "{path}: {refusal}" }
+}
+
+// The library gives the same refusal whether the event file already used an id twice, or the
+// correction adds one that's in use. No correction can mend the first, so that's reported as a
+// fault of the event file, as `show` reports it.
+fn refused_correction(path: Path, recorded: [Event], refusal: Refusal) -> Failure {
+  is_files_fault = refusal is :duplicate_id(_) and flock.repeated_id(recorded) is not none
+  if is_files_fault { return refused_file(path, refusal) }
+  Failure { exit_code: exit_refused, message: "correction refused: {refusal}" }
 }
 
 fn bad_file(path: Path, reason: Str) -> Failure {
