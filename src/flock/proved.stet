@@ -259,7 +259,10 @@ pub proof fn no_two_cohorts_differ_only_in_case(
 
   prove rules.mentions(history.timeline, a) and rules.mentions(history.timeline, b)
   prove rules.is_possible(history.timeline, history.timeline.size - 1)
+
+  // Each name has its usual key, so two that fold alike share one.
   prove rules.folds_to(a, unicode.nfc(unicode.fold_simple(a)))
+  prove rules.folds_to(b, unicode.nfc(unicode.fold_simple(b)))
 }
 
 // A correction file that says nothing of eggs leaves each treatment's `egg_days` as it was, unless
