@@ -94,16 +94,4 @@ proof fn emptied_after_next(timeline: [Event], at: Int, cohort: Name, day: Int) 
       gained < 0 and head_count(timeline[..at + 1], cohort) == 0
         or gained <= 0 and is_emptied(timeline[..at], cohort, day)
     }
-
-  spec today = timeline[at].date.day_number()
-  prove head_count(timeline[..at + 1], cohort) == head_count(timeline[..at], cohort) + gained
-  prove birds_on(timeline[..at + 1], cohort, day)
-    == birds_on(timeline[..at], cohort, day) + if today <= day { gained } else { 0 }
-  prove loses_birds(timeline[..at + 1], cohort, day)
-    == (loses_birds(timeline[..at], cohort, day) or today == day and gained < 0)
-  if day == today {
-    prove birds_on(timeline[..at], cohort, day) == head_count(timeline[..at], cohort)
-  } else if day > today {
-    prove not loses_birds(timeline[..at], cohort, day)
-  }
 }
