@@ -61,6 +61,5 @@
   corrected records. A file that can't be read, or that uses an id twice, has to be mended by hand.
 - `correct` needs the event file to exist, if only as a header, and follows a symbolic link to it.
   It rewrites the file as plain CSV with LF line ends, and keeps no copy of what it replaced.
-- Another hard link to the event file keeps the old events.
 - If a correction changes the recall list, and then saving or printing fails, `correct` exits with
   2, says whether it was or may have been saved, and says to run `recall`.

@@ -1,32 +1,67 @@
 # flock
 
-A library and a small command that keep a dated history of poultry cohorts. For any date they give
-each cohort's count, whether its meat and eggs are restricted, and which treatment is responsible.
-Restrictions follow birds through transfers, and a late correction is checked against the whole
-history before it's taken. They also record sales, and say which of those to recall.
+Flock tells a poultry farm which of its birds and eggs can't be sold yet because of medicine, and
+which past sales have to be recalled. It's a library for farm software, with a small command.
 
-## The command
+A **cohort** is a group of birds that are managed together, such as those in one house. A
+**withdrawal period** is the number of days after a treatment during which the birds' meat or eggs
+can't be sold, and you supply it with the treatment. A cohort is **restricted** while such a period
+runs, and is otherwise **clear**. When restricted birds join a cohort, the whole cohort takes on the
+latest end date among them, and birds that are moved out afterward carry it along.
 
-Build it with `stet build`, which writes tmp/main. Then, in this folder:
+You keep a **history**, which is a dated list of **events**: hatches, transfers between cohorts,
+deaths, culls (birds removed on purpose), treatments and sales. From those, Flock works out each
+cohort's count on any date, whether it's restricted, and which treatment is responsible. You can
+correct the history late, and every answer is then worked out again. A correction is refused if it
+would leave a **conflict**, such as a transfer of more birds than a cohort has.
 
+Flock only knows what's recorded, so read
+[When treated birds can be shown as clear](#when-treated-birds-can-be-shown-as-clear) before you
+rely on it.
+
+## An example
+
+In this folder, build the command, and put it beside copies of the example files.
+
+    $ stet build
     $ cp tmp/main tmp/flock; cp examples/*.csv tmp; cd tmp
+
+The events are in farm.csv. The cohort north is treated on 5 March, with a period of 10 days. Then
+100 of its birds join east, and 350 of east's go on to range. So all three are restricted.
+
     $ ./flock show farm.csv 2027-03-12
     cohort  birds  status      through     treatment
     east       50  restricted  2027-03-15  t1: tylosin given to north on 2027-03-05
     north     400  restricted  2027-03-15  t1: tylosin given to north on 2027-03-05
     range     346  restricted  2027-03-15  t1: tylosin given to north on 2027-03-05
+
+The correction in never-moved.csv removes the transfer from north to east. It's refused, because
+east wouldn't have had enough birds for the next transfer.
+
     $ ./flock correct farm.csv never-moved.csv
     flock: correction refused: event m2 on 2027-03-09 takes 350 birds from east, which would have 300
+
+The one in moved-earlier.csv dates that transfer 4 March, the day before the treatment. It's saved
+in farm.csv, and only north is still restricted.
+
     $ ./flock correct farm.csv moved-earlier.csv
     $ ./flock show farm.csv 2027-03-12
     cohort  birds  status      through     treatment
     east       50  clear
     north     400  restricted  2027-03-15  t1: tylosin given to north on 2027-03-05
     range     346  clear
+
+Next, sales.csv adds a sale of north's meat and one of its eggs. Both were made during the period,
+so `correct` says to recall them.
+
     $ ./flock correct farm.csv sales.csv
     sale  date        cohort  product  number  buyer   through     treatment
     e1    2027-03-12  north   eggs        300  packer  2027-03-15  t1: tylosin given to north on 2027-03-05
     s1    2027-03-12  north   meat         50  plant   2027-03-15  t1: tylosin given to north on 2027-03-05
+
+Last, egg-period.csv gives the treatment a period of just 3 days for eggs. That leaves only the meat
+to recall.
+
     $ ./flock correct farm.csv egg-period.csv
     no longer to recall: e1
     $ ./flock recall farm.csv
@@ -38,26 +73,24 @@ Build it with `stet build`, which writes tmp/main. Then, in this folder:
     north     350  clear
     range     346  clear
 
-`show` gives the end of that day. `through` is the last restricted day, which is the treatment's
-date plus its withdrawal days. `--product meat` or `--product eggs` counts that product's periods
-alone. Without it, each treatment counts with the longer of its two.
+## The commands
 
-`recall` lists each sale whose cohort was restricted for that product at the end of the sale's date,
-by date and then by id, or prints `no sale needs recalling`. Such a sale is never a conflict.
+**`flock show EVENTS DATE`** prints each cohort as it is at the end of that day. The column
+`through` has the last restricted day, which is the treatment's date plus its withdrawal days. Add
+`--product meat` or `--product eggs` to count that product's periods alone. Otherwise each treatment
+counts with the longer of its two.
 
-Once `correct` has saved, it prints the rows of that list that are new or differ in any cell, and
-then a line for each sale that has left it. A file that was impossible counts as having had an empty
-list. **If `correct` is killed or the power fails, run `recall`,** since it may have saved without
-telling you.
+**`flock recall EVENTS`** lists each sale whose cohort was restricted for that product at the end of
+the sale's date, by date and then by id. If there's none, it prints `no sale needs recalling`. Such
+a sale is never a reason to refuse the records.
 
-**Nothing else may write to the event file, or hold it open for writing, while `correct` runs.**
-`correct` replaces the whole file, so rows that another program writes meanwhile, or later through
-the file that it held open, can be lost with no error. A lost treatment or transfer can show treated
-birds and their eggs as clear. Other software should add its rows through `correct`, whose runs take
-turns.
+**`flock correct EVENTS CORRECTION`** makes all of a correction's changes to the event file, or none
+of them. Once it has saved, it prints the rows of the recall list that are new or differ in any
+cell, and then a line for each sale that has left the list. A file that had a conflict counts as
+having had an empty list.
 
-The exit code is 1 if a history or a correction is refused, and 2 for a wrong command line or a file
-that can't be read or written.
+The exit code is 1 if the events or a correction are refused, and 2 for a wrong command line or a
+file that can't be read or written.
 
 ## The files
 
@@ -94,8 +127,7 @@ that `show` refuses for a conflict.
 
 **A `replace` has to keep the kind of event,** so that a wrong id can't turn a treatment into a
 death. All seven kinds differ: a death isn't a cull, and a meat sale isn't an egg sale. To change
-the kind, `remove` the event and `add` it, which one correction can do. **A wrong id of the same
-kind isn't caught,** so one treatment can still be written over another.
+the kind, `remove` the event and `add` it, which one correction can do.
 
 **A correction file without the egg columns can't `replace` a treatment that has any `egg_days`,**
 even `none` or one that equals its meat period. Use the longer header, where an empty or left-off
@@ -106,11 +138,7 @@ Like an unknown id, either of those refuses the whole correction, ahead of any c
 the event file is impossible. Each goes by the event as the earlier changes left it. The first wrong
 change is named, and if it breaks both rules, the refusal gives the kinds.
 
-**A file that's cut short can be read as whole,** whether it's an event file or a correction file. A
-last line needs no line end, so a whole file can look just the same. With its last row cut from
-`…,28` to `…,2`, a file shows treated birds as clear 26 days early, with no warning. Cells or rows
-that are lost from the end can go unnoticed too, and `correct` saves what it read. So make sure that
-a file has been fully written or copied before you use it.
+## How the events are followed
 
 **Events on the same day** take effect in this order: hatches; treatments and egg sales; transfers;
 and then deaths, culls and meat sales. So birds that move on the day of a treatment always carry it.
@@ -132,18 +160,47 @@ what it brings, is given or mixes with. Birds that were moved out still carry th
   day's sales are recalled as usual.
 - A cohort that's restocked on the day that its last birds leave doesn't start afresh, in whatever
   order the rows are, since the two flocks may have met. Restocking it the next day is enough.
+- A cohort that birds only pass through has their restriction that day, and then starts afresh.
 - While even one bird is left, the restriction stays. So record every loss, if need be by a late
   correction, which can empty a cohort or undo that.
 
-A history is refused if a count would go below zero, if a treatment or an egg sale is for a cohort
-that has no birds that day, or if two cohorts' names differ only in case, as `east` and `East` do.
-That goes for any alphabet, by Unicode's simple case folding, and for emptied cohorts too. The
-refusal names the first event to take effect with a second spelling. To respell a name, replace
-every event that uses it in one correction.
+**An event that can't have happened is a conflict,** and a history that has one is refused as
+impossible. It's a conflict if a count would go below zero, if a treatment or an egg sale is for a
+cohort that has no birds that day, or if two cohorts' names differ only in case, as `east` and
+`East` do. That goes for any alphabet, by Unicode's simple case folding, and for emptied cohorts
+too. The refusal names the first event to take effect with a second spelling. To respell a name,
+replace every event that uses it in one correction.
 
-**Any other misspelling still starts a new cohort,** with no warning. Treated birds that are moved
-to `eats` leave `east` clear. The same goes for a missing accent, a Cyrillic `А` for a Latin `A`,
-`ss` for `ß`, and the Turkish `İ` for `i` or `I` for `ı`.
+## When treated birds can be shown as clear
+
+Each of these can show treated birds or their eggs as clear, or keep a sale off the recall list.
+Flock doesn't catch any of them.
+
+- **A treatment or a transfer is left out,** or is recorded with too short a period.
+- **A cohort's name is misspelled.** Only a difference in case is caught, and any other misspelling
+  starts a new cohort. Treated birds that are moved to `eats` leave `east` clear. The same goes for
+  a missing accent, a Cyrillic `А` for a Latin `A`, `ss` for `ß`, and the Turkish `İ` for `i` or `I`
+  for `ı`.
+- **A year is mistyped.** No date is compared with today's, so a treatment that's dated 2072 instead
+  of 2027 is taken, and restricts nothing until then.
+- **A row is "commented out".** An event file has no comments, and a row that starts with `#` is an
+  event like any other. So `#d1,2027-03-11,death,east,4` is still a death, with the id `#d1`. If it
+  takes the last birds on record, east starts afresh.
+- **A `replace` has the id of another event of the same kind.** One treatment can be written over
+  another that way.
+- **A file is cut short,** whether it's an event file or a correction file. A last line needs no
+  line end, so a whole file can look just the same. With its last row cut from `…,28` to `…,2`, a
+  file shows treated birds as clear 26 days early. Cells or rows that are lost from the end can go
+  unnoticed too, and `correct` saves what it read. So make sure that a file has been fully written
+  or copied before you use it.
+- **Another program writes to the event file, or holds it open for writing, while `correct` runs.**
+  `correct` replaces the whole file, so rows that are written meanwhile, or later through the file
+  that was held open, can be lost with no error. Other software should add its rows through
+  `correct`, whose runs take turns.
+- **The event file is read through another hard link,** which keeps the old events after `correct`.
+
+**If `correct` is killed or the power fails, run `recall`.** It may have saved the correction
+without telling you which sales that put on the list.
 
 ## The library
 
@@ -194,88 +251,81 @@ Each call of `on`, `recalls` or `correct` replays the events. The command takes 
 to 1.6 GB for two million of them in a million cohorts, or about 1 GB for a million of which half
 are sales to recall.
 
-## What's proved and what's tested
+## What's proved
 
-These are proved of the library's `History`, for all inputs, in the terms of src/flock/rules.stet.
-What they say of restrictions holds for meat, for eggs, and for the longer of the two periods. They
-go by the records, so they can't catch a move that's left out or a cohort that's misspelled.
-- Events take effect in the order above, and no count is below zero after any of them.
-- No two cohorts have names that differ only in case. Which letters pair up is taken on trust from
-  Stet's `unicode` library, and `Straße` and `STRASSE` count as different names. That a letter with
-  accents matches its capital where only one of them has a composed form, as `ᾴ` does, is only
-  tested.
-- A cohort's count on a date is what hatched or moved in by then, less what moved out, died, was
-  culled or was sold for meat. Every cohort that has had birds is listed, and the counts add up to
-  all that hatched less all that died, were culled or were sold.
-- A history is accepted exactly when its ids are unique, its counts fit in 64 bits, and it has none
-  of the conflicts above. So starting afresh has no part in that, or in the counts.
-- A treatment restricts its cohort until its period ends, and each transfer out carries that
-  restriction to the next cohort, through any chain of them. It only leaves a cohort early if that
-  cohort starts afresh.
-- Wherever a treated bird goes, it's never shown as clear before its period ends, in whatever order
-  a day's transfers happened or are listed.
-- While a cohort ends each day with at least one bird, its restriction is never lifted early.
-- After a day that it ends with no birds, a cohort is listed with 0 as clear until birds next come.
-  Any later restriction comes from a treatment that it was given after that day, or that a transfer
-  has brought since.
+These hold for all inputs. They go by the records, so they can't catch the mistakes that are listed
+above. What they say of restrictions holds for meat, for eggs, and for the longer of the two
+periods. All but the last group are about the library's `History`.
+
+**Treated birds are never shown as clear.**
+- Wherever a treated bird goes, its cohort is restricted until its period ends, in whatever order a
+  day's transfers happened or are listed.
+- Each transfer carries its cohort's restriction to the next, through any chain of them. A
+  restriction is never lifted early while its cohort ends each day with at least one bird.
+- With no product, a cohort is clear exactly when both its meat and its eggs are.
+
+**No cohort is held back without a cause.**
+- A restriction names a treatment that was given or brought to the cohort since it last started
+  afresh, and ends when that one's period does. A cohort that stands empty is listed with 0 birds as
+  clear, from the day after it's emptied.
+- If several treatments end on the same day, none reached the flock before the one that's named. For
+  that, a day's transfers are taken in the file's order, and a treatment that could only have come
+  in another order counts as arriving last.
 - Two possible histories with the same events, in any order, restrict the same cohorts through the
   same dates.
-- A restriction names a treatment that was given or brought to the cohort since it last started
-  afresh, and ends when that one's period does.
-- If several treatments end on that day, none of the others reached the flock before the one that's
-  named. To say which came first, a day's transfers are taken in the file's order, and a treatment
-  that could only have come in another order counts as arriving last that day.
-- With no product, a cohort is clear exactly when both its meat and its eggs are.
-- A sale is listed for recall exactly when its cohort is restricted for that product at the end of
-  its date, whatever the order of the records. It's listed once, in order of date and id, with the
-  end date that `on` gives, and a treatment that's chosen as above.
-- A correction returns exactly the rows of the recall list that are new or differ, and the ids that
-  have left it. So it tells of every sale that it puts on the list. So does `recall_changes_since`,
-  which counts impossible records as having had an empty list.
-- An accepted correction makes exactly its changes, and leaves the very history that the corrected
-  records would have made from the start.
-- A `replace` never changes an event's kind. After a correction, every event that it didn't `remove`
-  is still there, as the same kind.
-- A correction that's read from a file without the egg columns leaves the `egg_days` of every
-  treatment that it didn't `remove` as it was. Telling which header a file has is only tested.
-- A refused correction leaves the history as it was. It's only refused for an unknown or repeated
-  id, for a `replace` that breaks one of those two rules, or else for a conflict, and then the first
+
+**The counts are right, and only a possible history is accepted.**
+- Every cohort that has had birds is listed. Its count is what hatched or moved in, less what moved
+  out, died, was culled or was sold for meat, and no transfer makes or loses a bird.
+- Events take effect in the order above. A history is accepted exactly when its ids are unique, its
+  counts fit in 64 bits and it has no conflict. So no count is ever below zero, and no two cohorts'
+  names differ only in case. Which letters pair up is taken on trust from Stet's `unicode` library.
+
+**No recall is missed.**
+- A sale is listed exactly when its cohort is restricted for that product at the end of its date,
+  whatever the order of the records. It's listed once, in order of date and id, with the cohort's
+  end date and a treatment that's chosen as above.
+- A correction returns exactly the rows of the list that are new or differ, and the ids that have
+  left it. So does `recall_changes_since`.
+
+**A correction is taken whole or not at all.**
+- An accepted one makes exactly its changes, and leaves the very history that the corrected records
+  would have made from the start. With `new_corrected`, that holds whatever conflicts they had.
+- Every event that it doesn't `remove` is still there, as the same kind. If it's read from a file
+  without the egg columns, every such treatment keeps its `egg_days` too.
+- A refused one leaves the history as it was. It's only refused for an unknown or repeated id, for a
+  `replace` that breaks one of those two rules, or else for a conflict, and then the first
   conflicting event is named.
-- `History.new_corrected` gives the history of the corrected records, whatever conflicts they had
-  before. It only refuses for such an id or `replace`, or for a conflict that's left, and then names
-  the first conflict.
 - Making a history, correcting it and asking about a date or the recalls never panic, unless memory
   runs out.
 
-These are proved of the command:
-- `show` changes no file, and prints the library's answer for the events that it read, and the date
-  and product that it was given. The table has one row for each cohort, in order, with its count and
-  its restriction, and says `clear` only if there's none.
-- `recall` changes no file, and prints the library's list for the events that it read, with one row
-  for each sale.
-- `correct` writes only the event file, and replaces it at most once. What it saves is the events
-  that it read, in their order, with exactly the correction's changes, and they make a possible
-  history. So a correction that the library refuses is never saved.
-- `correct` saves before it prints the sales to recall. It only succeeds if it has printed a row for
-  each sale that's new to the list or differs.
+**The command gives the library's answers, for the events that it read.**
+- `show` and `recall` change no file. They print one row for each cohort or sale, in order, and
+  `show` says `clear` only if there's no restriction for the date and product that it was given.
+- `correct` writes only the event file, and replaces it at most once. It saves the events in their
+  order, with exactly the correction's changes, and only if they make a possible history. It saves
+  before it prints, and only succeeds if it has printed each recall that's new or differs.
 - Once the command line has been parsed, that command is run, with its files and its date. The exit
   code is 0 if it succeeds, and never if it fails.
 
-The command's proofs don't show that a file is read rightly, that the saved file reads back as the
-same events, or that it gets to the disk. These are only tested:
-- Reading and writing CSV, keeping the header, and which spellings make the same name.
-- Parsing the command line, whether a failure exits with 1 or 2, and the table's headings and
-  alignment.
-- That the command takes every file and correction that the library would.
-- What a refusal says beyond a conflict's event, that the first of several wrong changes is named,
-  and that it's named ahead of a conflict.
-- Which of two treatments that end on the same day is named, if one transfer brings both or both
-  count as arriving last, and that `recall` and `show` then name the same one.
-- The lines that say `no longer to recall`, and the advice to run `recall` if saving or printing
-  fails.
-- That following a day's transfers comes to an end, and is quick for a chain of 100,000.
-- Saving: a refused correction leaves the file's bytes alone, two runs at once take turns, and a
-  crash or a failing disk leaves the old file or the new one.
+## What's only tested
+
+- **Files.** Reading and writing CSV are only tested, and so are telling which header a file has,
+  keeping that header, and reading a saved file back as the same events. So is that the command
+  takes every file and correction that the library would.
+- **Saving.** Tests show that a refused correction leaves the file's bytes alone, that two runs at
+  once take turns, and that a crash or a failing disk leaves the old file or the new one.
+- **Names.** Tests show which spellings make the same name, and that a letter with accents matches
+  its capital where only one of them has a composed form, as `ᾴ` does.
+- **Ties.** Tests show which of two treatments that end on the same day is named, if one transfer
+  brings both or both count as arriving last, and that `recall` and `show` then name the same one.
+- **Refusals.** Tests cover what a refusal says beyond a conflict's event, and that the first of
+  several wrong changes is named, ahead of any conflict.
+- **The command line and the output.** Tests cover parsing the arguments, whether a failure exits
+  with 1 or 2, the tables' headings and alignment, the lines that say `no longer to recall`, and the
+  advice to run `recall` if saving or printing fails.
+- **Speed.** Tests show that following a day's transfers comes to an end, and is quick for a chain
+  of 100,000.
 
 The library and the command are also compared with a slow model, through random corrections. That
 covers every field of every status and recall, the saved file and what each command prints, and
@@ -285,3 +335,15 @@ cohorts that are often emptied and restocked.
 The forms of names, numbers of birds or eggs and end dates are checked at run time, when an event is
 made. The CSV reader reports a bad one with its line, and a caller's code that builds one panics. So
 does code that gives `:replace_short` a treatment with `egg_days`.
+
+## Working on Flock
+
+Run `stet test --scripts` for the tests, and `stet prove` for the proofs. NOTES.md has the rules
+that must always hold, and the smaller ones that this page leaves out.
+
+- src/main.stet is the command. Its tests are in src/command_tests, and the scripts in test/ run it
+  on large files.
+- src/flock/flock.stet has `History`, and is the place to start reading the library. The slow model
+  is in model.tests beside it.
+- src/flock/rules.stet defines the terms of the claims, and proved.stet has the claims that span
+  several calls. The lemmas that their proofs share are in src/flock/lemmas.
